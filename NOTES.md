@@ -1,0 +1,22 @@
+# Notes
+
+## Open questions about the spec
+- **Where exactly is a destination?** We take it, and the entrance, to be a point that the middle of
+  the footprint stands on. So the room around that point can set the limit when no barrier does.
+  Barriers alone would pass a destination deep in a tapering dead end that no wheelchair fits into.
+  The price is that a destination drawn hard against a table fails, and the report says why.
+- **What shape is a chair allowance?** We pull the chairs straight out from each side, and the
+  obstacle is the convex outline around the table and those strips. A corner between two sides with
+  chairs is therefore cut diagonally, and is less than the allowance away from the table's corner.
+- **What is the required width?** The spec gives none. It's 91.5 cm (36 inches, rounded up) unless
+  the user gives another.
+
+## Rules that must always hold
+1. A reported width is the widest round footprint that can really get from the entrance to the
+   destination.
+2. Gaps are compared exactly, diagonal ones too. Rounding never makes a gap look wider than it is.
+3. A destination fails if its width is under the required width, and passes if it's equal or over.
+4. The barrier that's named really cuts the destination off, and its widest gap is the reported width.
+5. Removing a table never reduces a reported width.
+6. Chairs never get less room than their allowance.
+7. A plan with a mistake in it is refused, with its line. No part of a plan is silently skipped.
