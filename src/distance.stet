@@ -1,0 +1,75 @@
+// Exact distances. A distance is kept as its square, which is a fraction of square millimeters
+// whenever it's measured between corners and sides that lie on whole millimeters.
+
+// Both leave room for any square that the coordinates of a plan can give.
+pub type Square = Int where 0 <= it <= 1 << 60
+pub type Denominator = Int where 1 <= it <= 1 << 60
+
+// The square is `whole + remainder / denominator`. Splitting off the whole part keeps the products
+// in a comparison within 128 bits. The fraction isn't reduced, so compare with the methods, not
+// `==`.
+pub type Distance {
+  pub readonly whole: Square,
+  pub readonly remainder: Square,
+  pub readonly denominator: Denominator,
+} where remainder < denominator
+
+pub spec fn Distance.numerator(self) -> Int { @whole * @denominator + @remainder }
+
+pub fn Distance.zero() -> Distance { Distance { whole: 0, remainder: 0, denominator: 1 } }
+
+// The distance whose square is `numerator / denominator`.
+pub fn Distance.from_square(numerator: i128, denominator: Denominator = 1) -> Distance {
+  require numerator >= 0
+  claim result.numerator() == numerator and result.denominator == denominator
+
+  Distance {
+    whole: Int(numerator / denominator),
+    remainder: Int(numerator % denominator),
+    denominator,
+  }
+}
+
+pub fn Distance.is_zero(self) -> Bool {
+  claim result == (@numerator() == 0)
+
+  @whole == 0 and @remainder == 0
+}
+
+pub fn Distance.is_less_than(self, other: Distance) -> Bool {
+  claim result == (@numerator() * other.denominator < other.numerator() * @denominator)
+
+  if @whole != other.whole { return @whole < other.whole }
+  i128(@remainder) * other.denominator < i128(other.remainder) * @denominator
+}
+
+pub fn Distance.is_at_least(self, millimeters: Size) -> Bool {
+  claim result == (@numerator() >= millimeters * millimeters * @denominator)
+
+  // The verdict agrees with the width that's printed beside it.
+  claim result == (@rounded_down() >= millimeters)
+
+  @whole >= i128(millimeters) * millimeters
+}
+
+pub fn Distance.doubled(self) -> Distance {
+  claim result.numerator() == 4 * @numerator() and result.denominator == @denominator
+
+  Distance.from_square(4 * (i128(@whole) * @denominator + @remainder), @denominator)
+}
+
+// In whole millimeters.
+pub fn Distance.rounded_down(self) -> Size {
+  claim result * result * @denominator <= @numerator()
+  claim @numerator() < (result + 1) * (result + 1) * @denominator
+
+  @whole.isqrt()
+}
+
+// In whole millimeters.
+pub fn Distance.rounded_up(self) -> Size {
+  claim result * result * @denominator >= @numerator()
+
+  below = @rounded_down()
+  if @remainder == 0 and below * below == @whole { below } else { below + 1 }
+}
