@@ -1,0 +1,124 @@
+// The proof that `Segment.span_from` finds a segment's nearest point, in each of its three cases.
+part of geometry
+
+proof fn start_is_nearest(segment: Segment, point: Point, length: Distance) {
+  require segment.along(point) <= 0
+  require length.numerator() == point.squared_distance(segment.from) and length.denominator == 1
+  claim segment.keeps_away(point, length) and segment.comes_as_near(point, length)
+
+  prove scaled_square(segment, point, 0, 1) == length.numerator()
+  prove every part: Int, whole: Int {
+    if 0 <= part <= whole {
+      length.numerator() * whole * whole <= scaled_square(segment, point, part, whole)
+    }
+  } by {
+    moves_away(
+      segment.from.x - point.x,
+      segment.from.y - point.y,
+      segment.to.x - segment.from.x,
+      segment.to.y - segment.from.y,
+      part,
+      whole,
+    )
+  }
+}
+
+proof fn end_is_nearest(segment: Segment, point: Point, length: Distance) {
+  require segment.along(point) >= segment.from.squared_distance(segment.to)
+  require length.numerator() == point.squared_distance(segment.to) and length.denominator == 1
+  claim segment.keeps_away(point, length) and segment.comes_as_near(point, length)
+
+  prove scaled_square(segment, point, 1, 1) == length.numerator()
+  prove every part: Int, whole: Int {
+    if 0 <= part <= whole {
+      length.numerator() * whole * whole <= scaled_square(segment, point, part, whole)
+    }
+  } by {
+    moves_away(
+      segment.to.x - point.x,
+      segment.to.y - point.y,
+      segment.from.x - segment.to.x,
+      segment.from.y - segment.to.y,
+      whole - part,
+      whole,
+    )
+  }
+}
+
+proof fn foot_is_nearest(segment: Segment, point: Point, length: Distance) {
+  spec squared_length = segment.from.squared_distance(segment.to)
+  spec across = turn(segment.from, segment.to, point)
+
+  require 0 < segment.along(point) < squared_length
+  require length.numerator() == across * across and length.denominator == squared_length
+
+  claim segment.keeps_away(point, length) and segment.comes_as_near(point, length)
+
+  spec along = segment.along(point)
+  pythagoras(segment, point, length, along, squared_length)
+  prove every part: Int, whole: Int {
+    length.numerator() * whole * whole
+      <= scaled_square(segment, point, part, whole) * length.denominator
+  } by {
+    pythagoras(segment, point, length, part, whole)
+  }
+}
+
+// From (x, y), a step (dx, dy) that doesn't point back toward the origin never gets nearer to it.
+proof fn moves_away(x: Int, y: Int, dx: Int, dy: Int, part: Int, whole: Int) {
+  spec (end_x, end_y) = (x * whole + dx * part, y * whole + dy * part)
+  claim if part >= 0 and whole >= 0 and x * dx + y * dy >= 0 {
+    (x * x + y * y) * whole * whole <= end_x * end_x + end_y * end_y
+  }
+
+  product_is_not_negative(part, whole)
+  product_is_not_negative(x * dx + y * dy, part * whole)
+  product_is_not_negative(dx * dx + dy * dy, part * part)
+}
+
+// A squared distance splits into a part across the segment and a part along it, so it's least where
+// the second part is zero.
+proof fn pythagoras(segment: Segment, point: Point, length: Distance, part: Int, whole: Int) {
+  spec squared_length = segment.from.squared_distance(segment.to)
+  spec across = turn(segment.from, segment.to, point)
+  spec along = squared_length * part - segment.along(point) * whole
+  spec square = scaled_square(segment, point, part, whole)
+
+  require length.numerator() == across * across and length.denominator == squared_length
+
+  claim length.numerator() * whole * whole <= square * length.denominator
+  claim if along == 0 {
+    length.numerator() * whole * whole == square * length.denominator
+  }
+
+  spec (dx, dy) = (segment.to.x - segment.from.x, segment.to.y - segment.from.y)
+  spec x = (segment.from.x - point.x) * whole + dx * part
+  spec y = (segment.from.y - point.y) * whole + dy * part
+  prove across * whole == x * dy - y * dx
+  prove along == x * dx + y * dy
+  two_squares(x, y, dx, dy, across * whole, along)
+  drop_square(square, length.denominator, length.numerator(), across, whole, along)
+}
+
+proof fn drop_square(
+  square: Int,
+  denominator: Int,
+  numerator: Int,
+  across: Int,
+  whole: Int,
+  along: Int,
+) {
+  require square * denominator == (across * whole) * (across * whole) + along * along
+  require numerator == across * across
+  claim numerator * whole * whole <= square * denominator
+  claim if along == 0 { numerator * whole * whole == square * denominator }
+}
+
+proof fn two_squares(x: Int, y: Int, dx: Int, dy: Int, across: Int, along: Int) {
+  require across == x * dy - y * dx, along == x * dx + y * dy
+  claim (x * x + y * y) * (dx * dx + dy * dy) == across * across + along * along
+}
+
+proof fn product_is_not_negative(a: Int, b: Int) {
+  claim if a >= 0 and b >= 0 { a * b >= 0 }
+}
