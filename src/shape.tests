@@ -1,0 +1,58 @@
+import ./distance { Distance }
+
+// So few places that shapes often touch, overlap or line up.
+type Small = Int where -6 <= it <= 6
+type Cloud = List<(Small, Small)> where 1 <= it.size <= 6
+
+fn points_of(pairs: [(Int, Int)]) -> List<Point> { pairs.map(((x, y)) => Point { x, y }) }
+
+fn shape_of(pairs: [(Int, Int)]) -> Shape { Shape.around(points_of(pairs)) }
+
+fn rectangle(left: Int, top: Int, right: Int, bottom: Int) -> Shape {
+  shape_of([(left, top), (right, top), (right, bottom), (left, bottom)])
+}
+
+// The gap between two hulls is the widest empty strip between the two sets of points. That strip
+// runs along or across a line through two of the points. This knows nothing of hulls or sides.
+fn widest_strip(first: [Point], second: [Point]) -> Distance {
+  var widest = Distance.zero()
+  points = first + second
+  for a in points {
+    for b in points {
+      for (dx, dy) in [(b.x - a.x, b.y - a.y), (a.y - b.y, b.x - a.x)] {
+        start = first.map(point => point.x * dx + point.y * dy).max() else panic("no points")
+        end = second.map(point => point.x * dx + point.y * dy).min() else panic("no points")
+        if end <= start { continue }
+        strip = Distance.from_square((end - start) * (end - start), dx * dx + dy * dy)
+        if widest.is_less_than(strip) { widest = strip }
+      }
+    }
+  }
+
+  widest
+}
+
+test "a gap is exactly the widest empty strip" (first: Cloud, second: Cloud, shift: Small) {
+  near = first.map(((x, y)) => Point { x, y })
+  far = second.map(((x, y)) => Point { x: x + 2 * shift, y })
+  measured = Shape.around(near).span_to(Shape.around(far)).length
+  expected = widest_strip(near, far)
+  expect not measured.is_less_than(expected) and not expected.is_less_than(measured)
+}
+
+test "measures diagonally between corners" {
+  span = rectangle(0, 0, 100, 100).span_to(rectangle(130, 140, 200, 200))
+  expect span.length.whole == 2500 and span.middle().rounded() == Point { x: 115, y: 120 }
+}
+
+test "shapes that cross or nest have no gap" {
+  expect rectangle(0, 40, 100, 60).span_to(rectangle(40, 0, 60, 100)).length.is_zero()
+  expect rectangle(0, 0, 100, 100).span_to(rectangle(40, 40, 60, 60)).length.is_zero()
+  expect shape_of([(50, 50)]).span_to(rectangle(0, 0, 100, 100)).length.is_zero()
+}
+
+test "a hull drops inner, repeated and in-line points" {
+  hull = shape_of([(4, 4), (0, 0), (2, 0), (1, 1), (4, 0), (0, 4), (4, 4)])
+  expect hull.corners == points_of([(0, 0), (4, 0), (4, 4), (0, 4)])
+  expect shape_of([(2, 2), (0, 0), (1, 1)]).corners == points_of([(0, 0), (2, 2)])
+}
