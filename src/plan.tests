@@ -1,0 +1,94 @@
+import ./shape { Bounds }
+
+const sample = """
+  # Every kind of line
+  wall hall: 0,0 1000,0 1000,600
+  wall stage front: 0,500 300.5,500
+
+  table #4: 100,100 280,100 280,175 100,175 chairs 45 0 60 0  # long sides only
+  table dice: 500,100 600,100 600,200 500,200 chairs 50
+  table bare: 700,100 800,100 700,200
+  entrance: -50,300
+  destination First  aid: 900,300
+  """
+
+fn bounds(left: Int, top: Int, right: Int, bottom: Int) -> Bounds {
+  Bounds { low: Point { x: left, y: top }, high: Point { x: right, y: bottom } }
+}
+
+test "reads every kind of line" {
+  plan = parse(sample)
+  expect plan.obstacles.map(obstacle => (obstacle.label, obstacle.shape.bounds)) == [
+    ("wall hall (part 1)", bounds(0, 0, 10000, 0)),
+    ("wall hall (part 2)", bounds(10000, 0, 10000, 6000)),
+    ("wall stage front", bounds(0, 5000, 3005, 5000)),
+    ("table #4", bounds(1000, 550, 2800, 2350)),
+    ("table dice", bounds(4500, 500, 6500, 2500)),
+    ("table bare", bounds(7000, 1000, 8000, 2000)),
+  ]
+  expect plan.entrance == Point { x: -500, y: 3000 }
+  expect plan.destinations == [Destination { name: "First aid", point: Point { x: 9000, y: 3000 } }]
+}
+
+test "reads a file from Windows" {
+  expect parse("\u{feff}" + sample.replace("\n", "\r\n")) == parse(sample)
+}
+
+fn expect_refused(line: [u8], problem: Problem) {
+  mistake = Mistake { line_number: 10, problem }
+  _ = parse(concat([sample, "\n", line])) catch found {
+    expect found == mistake
+    return
+  }
+
+  panic("the line was accepted")
+}
+
+test "refuses a line that isn't UTF-8" { expect_refused([0xff], :not_utf8) }
+
+test "refuses a line that it doesn't know" {
+  expect_refused(
+    each("tabel a: 0,0 1,0 0,1", "wall a 0,0 1,0", ": 0,0", "entrance a: 0,0"),
+    :unknown_line,
+  )
+}
+
+test "refuses bad names" {
+  expect_refused("wall: 0,0 1,0", :no_name)
+  expect_refused("destination \u{1b}[2J: 0,0", :unsafe_name)
+  expect_refused("table dice: 0,0 1,0 0,1", :repeated_name)
+  expect_refused("destination First aid: 0,0", :repeated_name)
+}
+
+test "refuses bad points" {
+  expect_refused("destination a: 1, 2", :bad_point)
+  expect_refused("destination a: 1,2,3", :bad_point)
+  expect_refused("wall a: 0,0 1,0 chairs 45", :bad_point)
+  expect_refused("destination a: 1.25,2", :bad_number)
+  expect_refused("destination a: 1,1000001", :bad_number)
+  expect_refused("destination a: 1,2 3,4", :not_one_point)
+  expect_refused("destination a:", :not_one_point)
+}
+
+test "refuses bad tables and walls" {
+  expect_refused("table a:", :not_convex)
+  expect_refused("table a: 0,0 4,0 1,1 0,4", :not_convex)
+  expect_refused("table a: 0,0 1,0 0,1 chairs", :allowance_count)
+  expect_refused("table a: 0,0 1,0 0,1 chairs 45 45", :allowance_count)
+  expect_refused("table a: 0,0 1,0 0,1 chairs -1", :negative_allowance)
+  expect_refused("wall a: 0,0", :short_wall)
+  expect_refused("wall a: 0,0 1,1 1,1", :short_wall)
+}
+
+test "needs one entrance and a destination" {
+  expect_refused("entrance: 0,0", :second_entrance)
+  expect parse("destination a: 0,0") fails Mistake { line_number: none, problem: :no_entrance }
+  expect parse("entrance: 0,0") fails Mistake { line_number: none, problem: :no_destination }
+}
+
+test "a damaged plan is read or refused, and never panics" (position: u16, new_byte: u8?) {
+  var input = copy sample.bytes
+  index = Int(position) % input.size
+  if new_byte is some(byte) { input[index] = byte } else { input.truncate(index) }
+  _ = parse(input) catch _ { return }
+}
