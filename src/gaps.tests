@@ -1,0 +1,30 @@
+type Small = Int where -8 <= it <= 8
+type Reach = Int where 0 <= it <= 300
+
+fn shape_of(pairs: [(Int, Int)]) -> Shape { Shape.around(pairs.map(((x, y)) => Point { x, y })) }
+
+test "the sweep misses no gap, and sorts them" (drawn: List<[(Small, Small); 2]>, thirds: Reach) {
+  shapes = drawn.first_items(12).map(ends => shape_of(ends.map(((x, y)) => (Int(x), Int(y)))))
+  reach = Distance.from_square(thirds, 3)
+  var expected = List<(Int, Int)>()
+  for first, shape in shapes {
+    for second in first + 1..shapes.size {
+      if shape.span_to(shapes[second]).length.is_less_than(reach) { expected.push((first, second)) }
+    }
+  }
+
+  gaps = narrower_than(reach, shapes)
+  expect gaps.map(gap => (Int(gap.link.first), Int(gap.link.second))).sorted() == expected
+  for index in 1..gaps.size {
+    expect not gaps[index].width.is_less_than(gaps[index - 1].width)
+  }
+}
+
+test "a ray through a link's corner or middle counts once" {
+  // The link runs straight down from (0, 0), through (0, 15), to (0, 20).
+  shapes = [shape_of([(0, 0), (0, 10)]), shape_of([(0, 20), (0, 30)])]
+  [gap] = narrower_than(Distance.from_square(400), shapes) else panic("expected one gap")
+  expect gap.is_crossed_by_ray(Point { x: -50, y: each(0, 14, 15, 16, 19) }, shapes)
+  expect not gap.is_crossed_by_ray(Point { x: -50, y: each(-1, 20) }, shapes)
+  expect not gap.is_crossed_by_ray(Point { x: 50, y: 15 }, shapes)
+}
