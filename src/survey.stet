@@ -1,0 +1,143 @@
+// Finds what limits the footprint on its way from the entrance to each destination.
+//
+// A footprint is stopped either by a ring of obstacles whose gaps are all too narrow for it, or by
+// not fitting at one of the two ends. So the limit is the narrowest of three things: the room at
+// the entrance, the room at the destination, and the first ring to separate them.
+import ./distance { Distance }
+import ./gaps { Gap }
+import ./geometry { Point, Span }
+import ./plan { Plan }
+import ./rings { Forest, Link, Step }
+import ./shape { Shape }
+
+// The widest footprint that can stand on a point, and the obstacles that it then touches.
+pub data Room { width: Distance, nearest: List<Size> }
+
+// A gap that isn't closed altogether.
+pub data Opening { link: Link, span: Span }
+
+// `openings` go around the ring, beginning with the widest. `obstacles` includes those that touch.
+pub data Barrier { width: Distance, openings: List<Opening>, obstacles: List<Size> }
+
+pub type Limit =
+  | nothing        // the plan has no obstacles
+  | barrier(Size)  // an index into the survey's barriers
+  | entrance_room(Room)
+  | destination_room(Room)
+
+// `limits` has an item for each destination. Several may share a barrier.
+pub data Survey { limits: List<Limit>, barriers: List<Barrier> }
+
+// It's none if there's no limit.
+pub fn Survey.width(self, destination: Size) -> Distance? {
+  match @limits[destination] {
+    :nothing => none
+    :barrier(index) => @barriers[index].width
+    :entrance_room(room) | :destination_room(room) => room.width
+  }
+}
+
+pub fn Survey.passes(self, destination: Size, required_millimeters: Size) -> Bool {
+  claim result
+    == (@width(destination) is not some(width) or width.rounded_down() >= required_millimeters)
+
+  width = @width(destination) else return true
+  width.is_at_least(required_millimeters)
+}
+
+pub fn Survey.new(plan: Plan) -> Survey {
+  shapes = plan.obstacles.map(obstacle => obstacle.shape)
+  if shapes.is_empty() {
+    return Survey { limits: List.filled(plan.destinations.size, Limit.nothing), barriers: [] }
+  }
+
+  // Each limit starts as the tighter of the two ends, and only a narrower barrier replaces it.
+  entrance_room = room_at(plan.entrance, shapes)
+  var survey = Survey { limits: [], barriers: [] }
+  var end_widths = List<Distance>()
+  var reach = Distance.zero()
+  for destination in plan.destinations {
+    room = room_at(destination.point, shapes)
+    is_tighter = room.width.is_less_than(entrance_room.width)
+    width = if is_tighter { room.width } else { entrance_room.width }
+    survey.limits.push(
+      if is_tighter { :destination_room(room) } else { :entrance_room(entrance_room) }
+    )
+    end_widths.push(width)
+    if reach.is_less_than(width) { reach = width }
+  }
+
+  search = Search(shapes, plan.entrance, reach)
+  var barrier_closed_by = Map<Size, Size>()
+  for index, destination in plan.destinations {
+    ring = search.first_ring(destination.point, end_widths[index]) else continue
+    if not barrier_closed_by.has(ring[0].link) {
+      barrier_closed_by[ring[0].link] = survey.barriers.size
+      survey.barriers.push(search.barrier(ring))
+    }
+
+    survey.limits[index] = :barrier(barrier_closed_by[ring[0].link])
+  }
+
+  survey
+}
+
+fn room_at(point: Point, shapes: [Shape]) -> Room {
+  spot = Shape.around([point])
+  var clearance = spot.span_to(shapes[0]).length, nearest = List<Size>()
+  for index, shape in shapes {
+    if spot.bounds.squared_distance(shape.bounds) > clearance.whole { continue }
+    length = spot.span_to(shape).length
+    if length.is_less_than(clearance) {
+      clearance = length
+      nearest.clear()
+    }
+
+    if not clearance.is_less_than(length) { nearest.push(index) }
+  }
+
+  Room { width: clearance.doubled(), nearest }
+}
+
+// What the searches for all destinations share. The last three lists match, from the narrowest up.
+type Search {
+  shapes: [Shape],
+  forest: Forest,
+  gaps: List<Gap>,
+  links: List<Link>,
+  is_crossed_from_entrance: List<Bool>,
+}
+
+// A footprint as wide as `reach` has to fit at the entrance.
+fn Search.new(shapes: [Shape], entrance: Point, reach: Distance) -> Search {
+  found = gaps.narrower_than(reach, shapes)
+  links = found.map(gap => gap.link)
+  is_crossed_from_entrance = found.map(gap => gap.is_crossed_by_ray(entrance, shapes))
+  Search {
+    shapes,
+    forest: Forest(shapes.size, links),
+    gaps: found,
+    links,
+    is_crossed_from_entrance,
+  }
+}
+
+// Looks among the gaps that are narrower than `end_width`, which has to fit at both ends. The line
+// between the ends goes out along one's ray, and comes back along the other's.
+fn Search.first_ring(self, destination: Point, end_width: Distance) -> List<Step>? {
+  count = @gaps.partition_point(gap => gap.width.is_less_than(end_width))
+  is_crossed = List.filled_by(count, index => {
+    @is_crossed_from_entrance[index] != @gaps[index].is_crossed_by_ray(destination, @shapes)
+  })
+
+  @forest.first_ring(@links, is_crossed)
+}
+
+fn Search.barrier(self, ring: [Step]) -> Barrier {
+  openings = ring.filter(step => not @gaps[step.link].width.is_zero()).map(step => {
+    link = @links[step.link]
+    Opening { link, span: @shapes[link.first].span_to(@shapes[link.second]) }
+  })
+
+  Barrier { width: @gaps[ring[0].link].width, openings, obstacles: ring.map(step => step.from) }
+}
