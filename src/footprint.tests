@@ -1,0 +1,207 @@
+// Holds the survey to the rules in NOTES.md, on generated floors. The model pushes a round
+// footprint over a grid, and knows nothing of gaps or rings.
+import random
+import ./distance { Distance }
+import ./geometry { Point }
+import ./plan { Destination, Obstacle, Plan }
+import ./shape { Shape }
+import ./survey { Survey }
+
+// Corners lie on a lattice of 13 by 13, so that things often touch, tie or line up with a ray.
+const lattice_step = 100
+const floor_size = 12 * lattice_step
+const grid_step = 10
+
+fn obstacle(points: [Point]) -> Obstacle {
+  Obstacle { label: "", kind: :wall, shape: Shape.around(points) }
+}
+
+fn lattice_point(edit rng: random.Rng, around: Point, spread: Size) -> Point {
+  Point {
+    x: (around.x + (rng.below(2 * spread + 1) - spread) * lattice_step).clamp(0, floor_size),
+    y: (around.y + (rng.below(2 * spread + 1) - spread) * lattice_step).clamp(0, floor_size),
+  }
+}
+
+// Most points of a crowded floor are limited by their own room, so this takes the roomiest of a
+// few.
+fn roomy_point(edit rng: random.Rng, obstacles: [Obstacle]) -> Point {
+  points =
+    List.filled_by(1 + rng.below(8), _ => Point { x: rng.below(25) * 50, y: rng.below(25) * 50 })
+  points.max_by(point => clearance(point.x, point.y, obstacles)) else panic("no points")
+}
+
+fn generated_floor(seed: u64) -> Plan {
+  var rng = random.new(seed), obstacles = List<Obstacle>()
+  corners =
+    [(0, 0), (1, 0), (1, 1), (0, 1)].map(((x, y)) => Point { x: x * floor_size, y: y * floor_size })
+  for side in 0..4 {
+    if rng.below(8) > 0 {
+      obstacles.push(obstacle([corners[side], corners[(side + 1) % 4]]))
+    }
+  }
+
+  for _ in 0..2 + rng.below(7) {
+    center = lattice_point(edit rng, Point { x: floor_size / 2, y: floor_size / 2 }, 6)
+    corner_count = 2 + rng.below(3)
+    spread = if corner_count == 2 { 5 } else { 2 }
+    obstacles.push(
+      obstacle(List.filled_by(corner_count, _ => lattice_point(edit rng, center, spread)))
+    )
+  }
+
+  entrance = roomy_point(edit rng, obstacles)
+  destinations =
+    List.filled_by(4, _ => Destination { name: "", point: roomy_point(edit rng, obstacles) })
+  Plan { obstacles, entrance, destinations }
+}
+
+fn clearance(x: Int, y: Int, obstacles: [Obstacle]) -> F64 {
+  var nearest = F64.infinity()
+  for item in obstacles {
+    corners = item.shape.corners
+    var is_inside = corners.size > 2
+    for index, from in corners {
+      to = corners[(index + 1) % corners.size]
+      (dx, dy, px, py) = (F64(to.x - from.x), F64(to.y - from.y), F64(x - from.x), F64(y - from.y))
+      if dx * py < dy * px { is_inside = false }
+      part = if from == to {
+        0.0
+      } else {
+        ((px * dx + py * dy) / (dx * dx + dy * dy)).clamp(0.0, 1.0)
+      }
+
+      (away_x, away_y) = (px - part * dx, py - part * dy)
+      nearest = min(nearest, (away_x * away_x + away_y * away_y).sqrt())
+    }
+
+    if is_inside { return 0.0 }
+  }
+
+  nearest
+}
+
+// The widest footprint that reaches each destination in steps of the grid. From the grid's edge it
+// can go out as far as it likes, and come back at any other point of the edge.
+fn widths_by_flooding(floor: Plan) -> List<F64> {
+  side = floor_size / grid_step + 1
+  room = List.filled_by(side * side, cell => {
+    2.0 * clearance(cell % side * grid_step, cell / side * grid_step, floor.obstacles)
+  })
+
+  edge = List.filled_by(side, at => [at, at * side, at * side + side - 1, (side - 1) * side + at])
+  var widths = List<F64?>.filled(side * side, none)
+  var frontier = Heap<(F64, Int)>()
+  var has_gone_out = false
+  start = cell_at(floor.entrance)
+  frontier.push((room[start], start), is_wider)
+  while frontier.pop(is_wider) is some((width, cell)) {
+    if widths[cell] is not none { continue }
+    widths[cell] = width
+    (x, y) = (cell % side, cell / side)
+    for (next_x, next_y) in [(x - 1, y), (x + 1, y), (x, y - 1), (x, y + 1)] {
+      next = next_y * side + next_x
+      if 0 <= next_x < side and 0 <= next_y < side {
+        if widths[next] is none { frontier.push((min(width, room[next]), next), is_wider) }
+      } else if not has_gone_out {
+        has_gone_out = true
+        for cells in edge {
+          for outer in cells { frontier.push((min(width, room[outer]), outer), is_wider) }
+        }
+      }
+    }
+  }
+
+  floor.destinations.map(
+    destination => widths[cell_at(destination.point)] else panic("not reached")
+  )
+}
+
+fn cell_at(point: Point) -> Int {
+  point.y / grid_step * (floor_size / grid_step + 1) + point.x / grid_step
+}
+
+fn is_wider(a: (F64, Int), b: (F64, Int)) -> Bool { a.0 > b.0 }
+
+fn exact_width(found: Survey, destination: Size) -> Distance {
+  found.width(destination) else panic("a floor with obstacles has a limit")
+}
+
+test "a width is what a footprint can really manage" {
+  var barrier_count = 0
+  for seed in 0..500 {
+    floor = generated_floor(u64(seed))
+    found = Survey(floor)
+    for index, flooded in widths_by_flooding(floor) {
+      exact = exact_width(found, index)
+      width = (F64(exact.whole) + F64(exact.remainder) / F64(exact.denominator)).sqrt()
+
+      // Between two grid points, the footprint's middle is at most half a step from one of them.
+      // And a true route is never more than half a diagonal from a route on the grid.
+      expect flooded - F64(grid_step) - 1e-6 <= width <= flooded + 1.415 * F64(grid_step)
+      if found.limits[index] is :barrier(_) and width > 0.0 { barrier_count += 1 }
+    }
+  }
+
+  expect barrier_count >= 100  // Otherwise these floors would say little about barriers.
+}
+
+test "closing a barrier's gaps seals its destinations off, with no other obstacle" {
+  for seed in 1000..1400 {
+    floor = generated_floor(u64(seed))
+    found = Survey(floor)
+    for number, barrier in found.barriers {
+      plugs =
+        barrier.openings.map(gap => obstacle([gap.span.from.rounded(), gap.span.to.rounded()]))
+      sealed = Plan {
+        ..floor,
+        obstacles: barrier.obstacles.map(index => floor.obstacles[index]) + plugs,
+      }
+
+      for index, flooded in widths_by_flooding(sealed) {
+        // The grid can step over a wall, and each end of a plug is rounded by under a millimeter.
+        if found.limits[index] == :barrier(number) { expect flooded <= F64(grid_step + 2) }
+      }
+    }
+  }
+}
+
+test "a barrier's width is that of its widest gap" (seed: u64) {
+  for barrier in Survey(generated_floor(seed)).barriers {
+    expect barrier.openings.all(gap => not barrier.width.is_less_than(gap.span.length))
+    expect is_same(barrier.width, barrier.openings.first()?.span.length else Distance.zero())
+  }
+}
+
+fn is_same(a: Distance, b: Distance) -> Bool { not a.is_less_than(b) and not b.is_less_than(a) }
+
+test "removing an obstacle never reduces a width" (seed: u64) {
+  floor = generated_floor(seed)
+  before = Survey(floor)
+  for removed in 0..floor.obstacles.size {
+    after = Survey(Plan {
+      ..floor,
+      obstacles: floor.obstacles[..removed] + floor.obstacles[removed + 1..],
+    })
+
+    for index in 0..floor.destinations.size {
+      expect not exact_width(after, index).is_less_than(exact_width(before, index))
+    }
+  }
+}
+
+fn mirrored(point: Point) -> Point { Point { x: -point.y, y: -point.x } }
+
+test "a width is exactly the same mirrored, in another order, and on the way back" (seed: u64) {
+  floor = generated_floor(seed)
+  found = Survey(floor)
+  for index, destination in floor.destinations {
+    back = Survey(Plan {
+      obstacles: floor.obstacles.reversed().map(item => obstacle(item.shape.corners.map(mirrored))),
+      entrance: mirrored(destination.point),
+      destinations: [Destination { name: "", point: mirrored(floor.entrance) }],
+    })
+
+    expect is_same(exact_width(back, 0), exact_width(found, index))
+  }
+}
