@@ -10,8 +10,11 @@ import ./plan { Plan }
 import ./rings { Forest, Link, Step }
 import ./shape { Shape }
 
-// The widest footprint that can stand on a point, and the obstacles that it then touches.
-pub data Room { width: Distance, nearest: List<Size> }
+// How far a point is from the obstacles that are nearest to it.
+pub data Room { clearance: Distance, nearest: List<Size> }
+
+// The widest footprint that can stand on the point.
+fn Room.width(self) -> Distance { @clearance.doubled() }
 
 // A gap that isn't closed altogether.
 pub data Opening { link: Link, span: Span }
@@ -33,7 +36,7 @@ pub fn Survey.width(self, destination: Size) -> Distance? {
   match @limits[destination] {
     :nothing => none
     :barrier(index) => @barriers[index].width
-    :entrance_room(room) | :destination_room(room) => room.width
+    :entrance_room(room) | :destination_room(room) => room.width()
   }
 }
 
@@ -43,6 +46,24 @@ pub fn Survey.passes(self, destination: Size, required_millimeters: Size) -> Boo
 
   width = @width(destination) else return true
   width.is_at_least(required_millimeters)
+}
+
+pub fn Survey.failure_count(self, required_millimeters: Size) -> Size {
+  claim (result == 0) == every index in 0..@limits.size { @passes(index, required_millimeters) }
+
+  var count: Size = 0
+  for index in 0..@limits.size {
+    if not @passes(index, required_millimeters) { count += 1 }
+  }
+
+  count
+}
+
+// The indexes of the destinations that a barrier limits.
+pub fn Survey.behind(self, barrier: Size) -> List<Size> {
+  List
+    .filled_by(@limits.size, index => Size(index))
+    .filter(index => @limits[index] == :barrier(barrier))
 }
 
 pub fn Survey.new(plan: Plan) -> Survey {
@@ -58,8 +79,8 @@ pub fn Survey.new(plan: Plan) -> Survey {
   var reach = Distance.zero()
   for destination in plan.destinations {
     room = room_at(destination.point, shapes)
-    is_tighter = room.width.is_less_than(entrance_room.width)
-    width = if is_tighter { room.width } else { entrance_room.width }
+    is_tighter = room.width().is_less_than(entrance_room.width())
+    width = if is_tighter { room.width() } else { entrance_room.width() }
     survey.limits.push(
       if is_tighter { :destination_room(room) } else { :entrance_room(entrance_room) }
     )
@@ -96,7 +117,7 @@ fn room_at(point: Point, shapes: [Shape]) -> Room {
     if not clearance.is_less_than(length) { nearest.push(index) }
   }
 
-  Room { width: clearance.doubled(), nearest }
+  Room { clearance, nearest }
 }
 
 // What the searches for all destinations share. The last three lists match, from the narrowest up.
@@ -135,7 +156,7 @@ fn Search.first_ring(self, destination: Point, end_width: Distance) -> List<Step
 
 fn Search.barrier(self, ring: [Step]) -> Barrier {
   openings = ring.filter(step => not @gaps[step.link].width.is_zero()).map(step => {
-    link = @links[step.link]
+    link = Link { first: step.from, second: step.to }
     Opening { link, span: @shapes[link.first].span_to(@shapes[link.second]) }
   })
 

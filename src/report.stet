@@ -1,0 +1,77 @@
+// The report that's printed: a line for each destination, and then each barrier's gaps.
+import unicode
+import ./centimeters { length_text, point_text }
+import ./distance { Distance }
+import ./plan { Plan }
+import ./survey { Barrier, Limit, Survey }
+
+pub fn summary(floor: Plan, found: Survey, required: Size) -> Text {
+  var rows: List<List<Text>> = [["Destination", "Width", "Verdict", "Limited by"]]
+  for index, destination in floor.destinations {
+    rows.push([
+      destination.name,
+      found.width(index).map(width => width_text(width)) else "any",
+      if found.passes(index, required) { "pass" } else { "FAIL" },
+      limit_text(floor, found.limits[index]),
+    ])
+  }
+
+  total = floor.destinations.size
+  reached =
+    "{total - found.failure_count(required)} of {total.with_noun("destination", "destinations")}"
+  "A footprint of {length_text(required)} reaches {reached}.\n\n"
+    + unicode.format_table(rows, [:left, :right])
+}
+
+pub fn barrier_details(floor: Plan, found: Survey, number: Size) -> Text {
+  barrier = found.barriers[number]
+  names = found.behind(number).map(index => floor.destinations[index].name).join(", ")
+  title = "Barrier {barrier_name(number)}, on the way to {names}"
+  if barrier.openings.is_empty() {
+    return "{title}, has no gap.\n  These touch all the way around: {labels(floor, barrier.obstacles)}\n"
+  }
+
+  var rows = List<List<Text>>()
+  for index, gap in barrier.openings {
+    rows.push([
+      "  {index + 1}",
+      width_text(gap.span.length),
+      "{floor.obstacles[gap.link.first].label} to {floor.obstacles[gap.link.second].label}",
+      "at {point_text(gap.span.middle().rounded())}",
+      if gap.span.length.is_less_than(barrier.width) { "" } else { "sets the limit" },
+    ])
+  }
+
+  "{title}, has {rows.size.with_noun("gap", "gaps")}:\n"
+    + unicode.format_table(rows, [:right, :right])
+}
+
+// A to Z, and then AA, as in a spreadsheet.
+pub fn barrier_name(number: Size) -> Text {
+  letter = "{Char(u8(Int('A') + number % 26))}"
+  if number < 26 { letter } else { barrier_name(number / 26 - 1) + letter }
+}
+
+expect [0, 25, 26, 701, 702].map(number => barrier_name(number)) == ["A", "Z", "AA", "ZZ", "AAA"]
+
+// Rounded down, so that a gap is never narrower than it's said to be.
+pub fn width_text(width: Distance) -> Text { length_text(width.rounded_down()) }
+
+fn limit_text(floor: Plan, limit: Limit) -> Text {
+  match limit {
+    :nothing => "nothing"
+    :barrier(number) => "barrier {barrier_name(number)}"
+    :entrance_room(room) => room_text(floor, "the entrance", room)
+    :destination_room(room) => room_text(floor, "the destination", room)
+  }
+}
+
+fn room_text(floor: Plan, place: Str, room: survey.Room) -> Text {
+  nearest = labels(floor, room.nearest)
+  if room.clearance.is_zero() { return "{place} being blocked by {nearest}" }
+  "{place} being {width_text(room.clearance)} from {nearest}"
+}
+
+fn labels(floor: Plan, obstacles: [Size]) -> Text {
+  obstacles.map(index => floor.obstacles[index].label).join(", ")
+}
