@@ -1,4 +1,4 @@
-// aisles [PLAN] [--width CM]
+// aisles [PLAN] [--width CM] [--no-maps]
 //
 // Exits with 0 if every destination passes, 1 if any fails, 2 if the plan or the command line can't
 // be used, and 3 if output was lost.
@@ -7,6 +7,7 @@ import io
 import system
 import ./centimeters { Centimeters }
 import ./plan
+import ./text_map
 import ./report
 import ./survey { Survey }
 
@@ -17,6 +18,7 @@ type RequiredWidth = Centimeters where it > 0, "must be more than 0"
 data Options {
   file: cli.File?,
   width: RequiredWidth = 91.5,  // the width that every destination needs
+  no_maps: Bool,                // list the barriers without drawing them
 }
 
 Options is cli.Cli { file as "PLAN", width as "-w --width CM" }
@@ -41,6 +43,7 @@ fn run(options: Options) -> Bool {
     print(report.summary(floor, found, required))
     for number in 0..found.barriers.size {
       print("\n" + report.barrier_details(floor, found, number))
+      if not options.no_maps { print("\n" + text_map.draw(floor, found, number)) }
     }
   }) catch e {
     fail Failure.write_failed("the output is incomplete: {e}")

@@ -28,9 +28,37 @@ test "reports each destination, and the gaps of each barrier" with scenarios {
 
     """
 
+  map = """
+
+      ###########################*##############################################
+      #                          *                                             .
+      #                          2                                             .
+      #                          *::::##########::::                           .
+      #                          :::::##########::::                           .
+      #                          :::::##########::::                           .
+      #                          :::::##########::::                           .
+      #                          :::::##########::::                           .
+      #                          :::::##########::::                           .
+      #             E            :::::##########::::             X             .
+      #                          :::::##########::::                           .
+      #                          :::::##########::::                           .
+      #                          :::::##########::::                           .
+      #                          :::::##########::::                           .
+      #                          :::::##########:::*                           .
+      #                                            *                           .
+      #                                            1                           .
+      #                                            *                           .
+      #############################################*############################
+
+      E entrance   X destination   *1* gap   # barrier   : its chairs   . others
+      The top left is 0,0. A character is 11.0 cm by 22.0 cm.
+
+    """
+
   with_tool(() => {
-    expect run_command("hall") == CommandResult { exit_code: 1, stdout: expected }
-    expect run_command("", input: small_hall) == CommandResult { exit_code: 1, stdout: expected }
+    expect run_command("hall") == CommandResult { exit_code: 1, stdout: expected + map }
+    expect run_command("--no-maps", input: small_hall)
+      == CommandResult { exit_code: 1, stdout: expected }
   })
 }
 

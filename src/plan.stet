@@ -3,7 +3,7 @@ import unicode
 import ./centimeters
 import ./chairs
 import ./geometry { Point }
-import ./shape { Shape }
+import ./shape { Bounds, Shape }
 
 pub type ObstacleKind = table(top: Shape) | wall
 
@@ -12,6 +12,13 @@ pub data Obstacle { label: Text, kind: ObstacleKind, shape: Shape }
 
 pub data Destination { name: Text, point: Point }
 pub data Plan { obstacles: List<Obstacle>, entrance: Point, destinations: List<Destination> }
+
+pub fn Plan.bounds(self) -> Bounds {
+  var points = @destinations.map(destination => destination.point)
+  points.push(@entrance)
+  for obstacle in @obstacles { points.extend(obstacle.shape.corners) }
+  Bounds.around(points)
+}
 
 // `line_number` is none for something that the whole plan lacks.
 pub data Mistake { line_number: Int?, problem: Problem }

@@ -1,5 +1,3 @@
-import ./shape { Bounds }
-
 const sample = """
   # Every kind of line
   wall hall: 0,0 1000,0 1000,600

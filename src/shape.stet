@@ -14,6 +14,24 @@ pub fn Bounds.around(points: [Point]) -> Bounds {
   Bounds { low, high }
 }
 
+pub fn Bounds.width(self) -> Int { @high.x - @low.x }
+pub fn Bounds.height(self) -> Int { @high.y - @low.y }
+
+pub fn Bounds.padded(self, margin: Size) -> Bounds {
+  Bounds {
+    low: Point { x: @low.x - margin, y: @low.y - margin },
+    high: Point { x: @high.x + margin, y: @high.y + margin },
+  }
+}
+
+// The two have to overlap.
+pub fn Bounds.within(self, other: Bounds) -> Bounds {
+  Bounds {
+    low: Point { x: max(@low.x, other.low.x), y: max(@low.y, other.low.y) },
+    high: Point { x: min(@high.x, other.high.x), y: min(@high.y, other.high.y) },
+  }
+}
+
 // Nothing in one of them is nearer than the root of this to anything in the other.
 pub fn Bounds.squared_distance(self, other: Bounds) -> Int {
   dx = max(0, max(other.low.x - @high.x, @low.x - other.high.x))
