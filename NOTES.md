@@ -20,3 +20,17 @@
 5. Removing a table never reduces a reported width.
 6. Chairs never get less room than their allowance.
 7. A plan with a mistake in it is refused, with its line. No part of a plan is silently skipped.
+
+## Other rules
+- Chairs on a slanted side are rounded outward to whole millimeters, which adds under 1.5 mm.
+- Tables, chairs and walls may touch or overlap. Such a joint closes a barrier, and isn't listed as a gap.
+- An entrance or a destination that's on a wall, on a table or among its chairs has a width of 0. It
+  fails, and the plan isn't refused.
+- If a barrier ties with the room at an end, the report names the end. If the ends tie, it names the
+  entrance. If barriers tie, it names just one.
+- A plan with no tables or walls has no limit. Its widths are printed as "any", and pass.
+- A plan has exactly one entrance, and at least one destination.
+- Names may have spaces, but no colon. Two tables, two walls or two destinations can't share one.
+- `#` begins a comment at the start of a line or anywhere after the colon, so a table can be called #4.
+- A floor that's too large to draw at 30 cm a column is cropped to the barrier's gaps and destinations.
+  A gap's number or a destination's mark is left off a map where it would run into another.
