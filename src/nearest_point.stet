@@ -70,10 +70,6 @@ proof fn moves_away(x: Int, y: Int, dx: Int, dy: Int, part: Int, whole: Int) {
   claim if part >= 0 and whole >= 0 and x * dx + y * dy >= 0 {
     (x * x + y * y) * whole * whole <= end_x * end_x + end_y * end_y
   }
-
-  product_is_not_negative(part, whole)
-  product_is_not_negative(x * dx + y * dy, part * whole)
-  product_is_not_negative(dx * dx + dy * dy, part * part)
 }
 
 // A squared distance splits into a part across the segment and a part along it, so it's least where
@@ -94,31 +90,10 @@ proof fn pythagoras(segment: Segment, point: Point, length: Distance, part: Int,
   spec (dx, dy) = (segment.to.x - segment.from.x, segment.to.y - segment.from.y)
   spec x = (segment.from.x - point.x) * whole + dx * part
   spec y = (segment.from.y - point.y) * whole + dy * part
-  prove across * whole == x * dy - y * dx
-  prove along == x * dx + y * dy
   two_squares(x, y, dx, dy, across * whole, along)
-  drop_square(square, length.denominator, length.numerator(), across, whole, along)
-}
-
-proof fn drop_square(
-  square: Int,
-  denominator: Int,
-  numerator: Int,
-  across: Int,
-  whole: Int,
-  along: Int,
-) {
-  require square * denominator == (across * whole) * (across * whole) + along * along
-  require numerator == across * across
-  claim numerator * whole * whole <= square * denominator
-  claim if along == 0 { numerator * whole * whole == square * denominator }
 }
 
 proof fn two_squares(x: Int, y: Int, dx: Int, dy: Int, across: Int, along: Int) {
   require across == x * dy - y * dx, along == x * dx + y * dy
   claim (x * x + y * y) * (dx * dx + dy * dy) == across * across + along * along
-}
-
-proof fn product_is_not_negative(a: Int, b: Int) {
-  claim if a >= 0 and b >= 0 { a * b >= 0 }
 }
