@@ -17,8 +17,8 @@ pub fn summary(floor: Plan, found: Survey, required: Size) -> Text {
   }
 
   total = floor.destinations.size
-  reached =
-    "{total - found.failure_count(required)} of {total.with_noun("destination", "destinations")}"
+  passing = total - found.failure_count(required)
+  reached = "{passing.with_commas()} of {total.with_noun("destination", "destinations")}"
   "A footprint of {length_text(required)} reaches {reached}.\n\n"
     + unicode.format_table(rows, [:left, :right])
 }

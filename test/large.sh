@@ -19,6 +19,6 @@ awk 'BEGIN {
 code=0
 "$PROGRAM" plan > out || code=$?
 [ "$code" = 1 ]
-grep -qx 'A footprint of 91.5 cm reaches 4900 of 4901 destinations.' out
+grep -qx 'A footprint of 91.5 cm reaches 4,900 of 4,901 destinations.' out
 grep -qx 'Back room  *80.0 cm  FAIL  *barrier A' out
 grep -qx '35-35  *150.0 cm  pass  *barrier [A-Z]*' out
