@@ -11,7 +11,8 @@ import ./text_map
 import ./report
 import ./survey { Survey }
 
-type RequiredWidth = Centimeters where it > 0, "must be more than 0"
+type RequiredWidth = Centimeters
+  where 0 < it.units <= centimeters.max_millimeters, "must be from 0.1 to 1000000"
 
 // Finds the widest round footprint that can get from a hall's entrance to each destination, and the
 // gaps that set the limit. It reads standard input if there's no PLAN.

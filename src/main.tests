@@ -94,7 +94,10 @@ test "refuses a bad plan or a bad width, and reports nothing" with scenarios {
     expect run_command("", input: "") == refusal("the plan has no entrance")
     expect run_command("", input: small_hall + "\nentrance: 1,1")
       == refusal("line 6: there's already an entrance")
-    expect run_command("hall --width 0") == refusal("--width: must be more than 0 (see --help)")
+    for width in ["0", "1000000.1", "900000000000000000"] {
+      expect run_command("hall --width {width}")
+        == refusal("--width: must be from 0.1 to 1000000 (see --help)")
+    }
   })
 }
 
