@@ -38,12 +38,20 @@ pub fn barrier_details(floor: Plan, found: Survey, number: Size) -> Text {
       width_text(gap.span.length),
       "{floor.obstacles[gap.link.first].label} to {floor.obstacles[gap.link.second].label}",
       "at {point_text(gap.span.middle().rounded())}",
-      if gap.span.length.is_less_than(barrier.width) { "" } else { "sets the limit" },
+      remark(gap.span.length, barrier.width),
     ])
   }
 
   "{title}, has {rows.size.with_noun("gap", "gaps")}:\n"
     + unicode.format_table(rows, [:right, :right])
+}
+
+// Two gaps may be printed with the same width, and only one of them set the limit.
+fn remark(gap: Distance, limit: Distance) -> Str {
+  claim (result == "sets the limit")
+    == (gap.numerator() * limit.denominator >= limit.numerator() * gap.denominator)
+
+  if gap.is_less_than(limit) { "" } else { "sets the limit" }
 }
 
 // A to Z, and then AA, as in a spreadsheet.
@@ -55,7 +63,15 @@ pub fn barrier_name(number: Size) -> Text {
 expect [0, 25, 26, 701, 702].map(number => barrier_name(number)) == ["A", "Z", "AA", "ZZ", "AAA"]
 
 // Rounded down, so that a gap is never narrower than it's said to be.
-pub fn width_text(width: Distance) -> Text { length_text(width.rounded_down()) }
+pub fn width_text(width: Distance) -> Text {
+  claim any shown: Size {
+    result == length_text(shown)
+      and shown * shown * width.denominator <= width.numerator()
+      and width.numerator() < (shown + 1) * (shown + 1) * width.denominator
+  }
+
+  length_text(width.rounded_down())
+}
 
 fn limit_text(floor: Plan, limit: Limit) -> Text {
   match limit {

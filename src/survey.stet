@@ -49,6 +49,8 @@ pub fn Survey.passes(self, destination: Size, required_millimeters: Size) -> Boo
 }
 
 pub fn Survey.failure_count(self, required_millimeters: Size) -> Size {
+  claim result
+    == range_list(0, @limits.size).count(index => not @passes(index, required_millimeters))
   claim (result == 0) == every index in 0..@limits.size { @passes(index, required_millimeters) }
 
   var count: Size = 0
