@@ -68,6 +68,24 @@ test "a point among the chairs or on a wall has no room" {
   expect limit_in("wall a: 0,0 0,100\nentrance: 0,50\ndestination a: 90,0") == (0, "entrance [0]")
 }
 
+test "the entrance wins a tie with the destination" {
+  expect limit_in(hall + "destination far: 850,300") == (3000, "entrance [3]")
+  expect limit_in(hall + "destination far: 850.1,300") == (2998, "destination [1]")
+}
+
+test "the room at an end wins a tie with a barrier" {
+  screen = hall + "wall screen: 500,300 500,600\n"
+  expect limit_in(screen + "destination far: 750,300") == (3000, "entrance [3]")
+
+  door = "wall screen: 500,100 500,600\n"
+  expect limit_in(hall + door + "destination far: 950,300") == (1000, "destination [1]")
+  expect limit_in(hall + door + "destination far: 949.9,300") == (1000, "[1000]")
+
+  // The search has to leave the gap out for this destination, though it's found for the other.
+  expect limit_in(hall + door + "destination far: 950,300\ndestination roomy: 750,300")
+    == (1000, "destination [1]")
+}
+
 test "an empty floor has no limit" {
   text = "entrance: 0,0\ndestination a: 0,0"
   expect limit_in(text) == (none, "nothing") and Survey(plan.parse(text)).passes(0, 915)

@@ -31,6 +31,12 @@ expect_text out '90.0 cm  FAIL     barrier A'
 expect_exit 0 "$PROGRAM" --width 90 < plan
 expect_text out '90.0 cm  pass     barrier A'
 
+# Output that's lost isn't taken for a verdict.
+if [ -w /dev/full ]; then
+  expect_exit 3 sh -c '"$PROGRAM" --width 90 plan > /dev/full'
+  expect_text err 'the output is incomplete'
+fi
+
 expect_exit 2 "$PROGRAM" missing
 expect_text err 'no such file or folder'
 
