@@ -1,3 +1,5 @@
+import ./drawn_hall { Item, Spot, draw_hall }
+
 const sample = """
   # Every kind of line
   wall hall: 0,0 1000,0 1000,600
@@ -26,6 +28,19 @@ test "reads every kind of line" {
   ]
   expect plan.entrance == Point { x: -500, y: 3000 }
   expect plan.destinations == [Destination { name: "First aid", point: Point { x: 9000, y: 3000 } }]
+}
+
+fn spot_of(point: Point) -> Spot { Spot { x: point.x, y: point.y } }
+
+test "every obstacle of a drawn hall takes up exactly the floor that it should" (seed: u64) {
+  hall = draw_hall(seed)
+  plan = parse(hall.text)
+  expect plan.obstacles.map(obstacle => {
+    Item { label: obstacle.label, outline: obstacle.shape.corners.map(spot_of) }
+  }) == hall.items
+
+  expect spot_of(plan.entrance) == hall.entrance
+  expect plan.destinations.map(destination => spot_of(destination.point)) == hall.destinations
 }
 
 test "reads a file from Windows" {
