@@ -1,5 +1,8 @@
 // These tests run the real main on a simulated machine.
 import server/scenarios { CommandResult, run_command, start_command }
+import ./drawn_hall { draw_hall, in_centimeters }
+import ./exact_model { Answer, answer_for, pairs_of }
+import ./exact_report { expect_report, passes }
 
 const small_hall = """
   wall hall: 0,0 800,0 800,400 0,400 0,0
@@ -81,6 +84,41 @@ test "says when there's no limit, no room or no gap" with scenarios {
     expect ["wall v (part 1)", "wall v (part 2)", "wall w"].all(
       label => sealed.stdout.contains(label)
     )
+  })
+}
+
+// Runs the tool on a drawn hall, and returns the model's answers. The required width is a
+// destination's own, or a millimeter more, so that a verdict is always close.
+fn expect_exact_report(seed: u64) -> List<Answer> {
+  hall = draw_hall(seed)
+  pairs = pairs_of(hall)
+  answers = hall.destinations.map(destination => answer_for(hall, pairs, destination))
+  close = answers[Int(seed % 4)].width?.whole_millimeters() else 915
+  required = (close + Int(seed / 4 % 2)).clamp(1, 10_000_000)
+
+  ran = run_command("--no-maps --width {in_centimeters(required)}", input: hall.text)
+  expect ran.stderr == ""
+  expect ran.exit_code == if answers.all(answer => passes(answer, required)) { 0 } else { 1 }
+  expect_report(ran.stdout, hall, pairs, answers, required)
+  answers
+}
+
+test "the report on any drawn hall is exact" (seed: u64) with scenarios {
+  with_tool(() => { _ = expect_exact_report(seed) })
+}
+
+test "the report is exact on halls that have every kind of limit, large and small" with scenarios {
+  set_time_limit(120s)
+  with_tool(() => {
+    var answers = List<Answer>()
+    for seed in 0..400 { answers.append(expect_exact_report(u64(seed))) }
+
+    barriers = answers.filter(answer => answer.cause is :barrier).filter_map(answer => answer.width)
+    expect barriers.count(width => width.across == 0) >= 20
+    expect barriers.count(width => 0.0 < width.roughly() < 100.0) >= 20
+    expect barriers.count(width => width.roughly() > 100_000.0) >= 20
+    expect answers.count(answer => answer.cause is :entrance(_)) >= 100
+    expect answers.count(answer => answer.cause is :destination(_)) >= 100
   })
 }
 
