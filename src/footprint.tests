@@ -2,6 +2,7 @@
 // footprint over a grid, and knows nothing of gaps or rings.
 import random
 import ./distance { Distance }
+import ./drawn_hall { draw_hall }
 import ./geometry { Point }
 import ./plan { Destination, Obstacle, Plan }
 import ./shape { Shape }
@@ -81,19 +82,37 @@ fn clearance(x: Int, y: Int, obstacles: [Obstacle]) -> F64 {
   nearest
 }
 
+// A square of `side` by `side` points, which has to cover the floor and have its ends among them.
+data Grid { low: Point, step: Int, side: Int }
+
+const lattice_grid = Grid {
+  low: Point { x: 0, y: 0 },
+  step: grid_step,
+  side: floor_size / grid_step + 1,
+}
+
+fn Grid.cell_at(self, point: Point) -> Int {
+  (point.y - @low.y) / @step * @side + (point.x - @low.x) / @step
+}
+
+fn Grid.point_of(self, cell: Int) -> Point {
+  Point { x: @low.x + cell % @side * @step, y: @low.y + cell / @side * @step }
+}
+
 // The widest footprint that reaches each destination in steps of the grid. From the grid's edge it
 // can go out as far as it likes, and come back at any other point of the edge.
-fn widths_by_flooding(floor: Plan) -> List<F64> {
-  side = floor_size / grid_step + 1
+fn widths_by_flooding(floor: Plan, grid: Grid = lattice_grid) -> List<F64> {
+  side = grid.side
   room = List.filled_by(side * side, cell => {
-    2.0 * clearance(cell % side * grid_step, cell / side * grid_step, floor.obstacles)
+    point = grid.point_of(cell)
+    2.0 * clearance(point.x, point.y, floor.obstacles)
   })
 
   edge = List.filled_by(side, at => [at, at * side, at * side + side - 1, (side - 1) * side + at])
   var widths = List<F64?>.filled(side * side, none)
   var frontier = Heap<(F64, Int)>()
   var has_gone_out = false
-  start = cell_at(floor.entrance)
+  start = grid.cell_at(floor.entrance)
   frontier.push((room[start], start), is_wider)
   while frontier.pop(is_wider) is some((width, cell)) {
     if widths[cell] is not none { continue }
@@ -113,12 +132,8 @@ fn widths_by_flooding(floor: Plan) -> List<F64> {
   }
 
   floor.destinations.map(
-    destination => widths[cell_at(destination.point)] else panic("not reached")
+    destination => widths[grid.cell_at(destination.point)] else panic("not reached")
   )
-}
-
-fn cell_at(point: Point) -> Int {
-  point.y / grid_step * (floor_size / grid_step + 1) + point.x / grid_step
 }
 
 fn is_wider(a: (F64, Int), b: (F64, Int)) -> Bool { a.0 > b.0 }
@@ -127,23 +142,52 @@ fn exact_width(found: Survey, destination: Size) -> Distance {
   found.width(destination) else panic("a floor with obstacles has a limit")
 }
 
+// Returns how many of the destinations are limited by a barrier with a gap in it.
+fn expect_flooded_widths(floor: Plan, grid: Grid) -> Int {
+  found = Survey(floor)
+  var barrier_count = 0
+  for index, flooded in widths_by_flooding(floor, grid) {
+    exact = exact_width(found, index)
+    width = (F64(exact.whole) + F64(exact.remainder) / F64(exact.denominator)).sqrt()
+
+    // Between two grid points, the footprint's middle is at most half a step from one of them.
+    // And a true route is never more than half a diagonal from a route on the grid.
+    expect flooded - F64(grid.step) - 1e-6 <= width <= flooded + 1.415 * F64(grid.step)
+    if found.limits[index] is :barrier(_) and width > 0.0 { barrier_count += 1 }
+  }
+
+  barrier_count
+}
+
 test "a width is what a footprint can really manage" {
   var barrier_count = 0
   for seed in 0..500 {
-    floor = generated_floor(u64(seed))
-    found = Survey(floor)
-    for index, flooded in widths_by_flooding(floor) {
-      exact = exact_width(found, index)
-      width = (F64(exact.whole) + F64(exact.remainder) / F64(exact.denominator)).sqrt()
-
-      // Between two grid points, the footprint's middle is at most half a step from one of them.
-      // And a true route is never more than half a diagonal from a route on the grid.
-      expect flooded - F64(grid_step) - 1e-6 <= width <= flooded + 1.415 * F64(grid_step)
-      if found.limits[index] is :barrier(_) and width > 0.0 { barrier_count += 1 }
-    }
+    barrier_count += expect_flooded_widths(generated_floor(u64(seed)), lattice_grid)
   }
 
   expect barrier_count >= 100  // Otherwise these floors would say little about barriers.
+}
+
+test "a footprint can manage the same among chairs, off the lattice and at any size" {
+  set_time_limit(120s)
+  var barrier_count = 0
+  for seed in 0..200 {
+    floor = plan.parse(draw_hall(u64(seed)).text)
+    bounds = floor.bounds()
+    extent = max(bounds.width(), bounds.height())
+    grid = Grid { low: bounds.low, step: max(1, extent.ceil_div(160)), side: min(extent, 160) + 1 }
+    on_grid = Plan {
+      ..floor,
+      entrance: grid.point_of(grid.cell_at(floor.entrance)),
+      destinations: floor.destinations.map(destination => {
+        Destination { ..destination, point: grid.point_of(grid.cell_at(destination.point)) }
+      }),
+    }
+
+    barrier_count += expect_flooded_widths(on_grid, grid)
+  }
+
+  expect barrier_count >= 100
 }
 
 test "closing a barrier's gaps seals its destinations off, with no other obstacle" {
@@ -203,5 +247,37 @@ test "a width is exactly the same mirrored, in another order, and on the way bac
     })
 
     expect is_same(exact_width(back, 0), exact_width(found, index))
+  }
+}
+
+// Up to a floor of 10 km, anywhere that a plan allows.
+type Factor = Int where 1 <= it <= 8333
+type Shift = Int where -10_000_000 <= it <= 0
+
+fn enlarged(point: Point, factor: Factor, shift: (Shift, Shift)) -> Point {
+  Point { x: point.x * factor + shift.0, y: point.y * factor + shift.1 }
+}
+
+test "a floor that's enlarged and moved has exactly the enlarged widths" (
+  seed: u64,
+  factor: Factor,
+  shift: (Shift, Shift),
+) {
+  floor = generated_floor(seed)
+  small = Survey(floor)
+  large = Survey(Plan {
+    obstacles: floor.obstacles.map(item => {
+      obstacle(item.shape.corners.map(corner => enlarged(corner, factor, shift)))
+    }),
+    entrance: enlarged(floor.entrance, factor, shift),
+    destinations: floor.destinations.map(destination => {
+      Destination { ..destination, point: enlarged(destination.point, factor, shift) }
+    }),
+  })
+
+  for index in 0..floor.destinations.size {
+    width = exact_width(small, index)
+    square = (i128(width.whole) * width.denominator + width.remainder) * factor * factor
+    expect is_same(exact_width(large, index), Distance.from_square(square, width.denominator))
   }
 }
