@@ -1,7 +1,7 @@
 // Points and segments, in millimeters. Everything here is exact.
 import ./distance { Distance }
 
-part nearest_point
+part nearest_point, nearest_pair
 
 // 100 km, which is far beyond any plan with its chairs pulled out, and small enough that the
 // products below fit.
@@ -56,12 +56,15 @@ spec fn scaled_square(segment: Segment, point: Point, part: Int, whole: Int) -> 
   dx * dx + dy * dy
 }
 
+// A place along a segment. Its numbers may be any size.
+spec data Portion { part: Int, whole: Int }
+
 // No point of the segment is nearer to `point` than `length`.
 pub spec fn Segment.keeps_away(self, point: Point, length: Distance) -> Bool {
-  every part: Int, whole: Int {
-    if 0 <= part <= whole {
-      length.numerator() * whole * whole
-        <= scaled_square(self, point, part, whole) * length.denominator
+  every at: Portion {
+    if 0 <= at.part <= at.whole {
+      length.numerator() * at.whole * at.whole
+        <= scaled_square(self, point, at.part, at.whole) * length.denominator
     }
   }
 }
@@ -105,8 +108,45 @@ pub fn Segment.span_from(self, point: Point) -> Span {
   Span { from: point.exact(squared_length), to: @point_at(along, squared_length), length }
 }
 
+// A place along each of two segments: `first / whole` of one, and `second / whole` of the other.
+spec data Places { first: Int, second: Int, whole: Int }
+
+spec fn Places.are_on_segments(self) -> Bool { 0 <= @first <= @whole and 0 <= @second <= @whole }
+
+// The step from the second place to the first, times `whole`.
+spec fn Places.offset(self, a: Segment, b: Segment) -> (Int, Int) {
+  (
+    (a.from.x - b.from.x) * @whole + (a.to.x - a.from.x) * @first - (b.to.x - b.from.x) * @second,
+    (a.from.y - b.from.y) * @whole + (a.to.y - a.from.y) * @first - (b.to.y - b.from.y) * @second,
+  )
+}
+
+spec fn Places.are_apart(self, a: Segment, b: Segment, length: Distance) -> Bool {
+  (dx, dy) = @offset(a, b)
+  length.numerator() * @whole * @whole <= (dx * dx + dy * dy) * length.denominator
+}
+
+// No point of one segment is nearer than `length` to any point of the other.
+pub spec fn Segment.keeps_clear_of(self, other: Segment, length: Distance) -> Bool {
+  every places: Places {
+    if places.are_on_segments() { places.are_apart(self, other, length) }
+  }
+}
+
+// The other's ends are on opposite sides of this one's line.
+spec fn Segment.divides(self, other: Segment) -> Bool {
+  (start, end) = (turn(@from, @to, other.from), turn(@from, @to, other.to))
+  (start < 0 and end > 0) or (start > 0 and end < 0)
+}
+
+pub spec fn Segment.crosses(self, other: Segment) -> Bool {
+  @divides(other) and other.divides(self)
+}
+
 // Where two segments pass through each other. It's none if they only touch.
 pub fn Segment.crossing(self, other: Segment) -> ExactPoint? {
+  claim (result is not none) == @crosses(other)
+
   (before, after) = (turn(other.from, other.to, @from), turn(other.from, other.to, @to))
   if before.sign() * after.sign() >= 0 { return none }
   if turn(@from, @to, other.from).sign() * turn(@from, @to, other.to).sign() >= 0 { return none }

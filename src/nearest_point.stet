@@ -7,9 +7,9 @@ proof fn start_is_nearest(segment: Segment, point: Point, length: Distance) {
   claim segment.keeps_away(point, length) and segment.comes_as_near(point, length)
 
   prove scaled_square(segment, point, 0, 1) == length.numerator()
-  prove every part: Int, whole: Int {
-    if 0 <= part <= whole {
-      length.numerator() * whole * whole <= scaled_square(segment, point, part, whole)
+  prove every at: Portion {
+    if 0 <= at.part <= at.whole {
+      length.numerator() * at.whole * at.whole <= scaled_square(segment, point, at.part, at.whole)
     }
   } by {
     moves_away(
@@ -17,8 +17,8 @@ proof fn start_is_nearest(segment: Segment, point: Point, length: Distance) {
       segment.from.y - point.y,
       segment.to.x - segment.from.x,
       segment.to.y - segment.from.y,
-      part,
-      whole,
+      at.part,
+      at.whole,
     )
   }
 }
@@ -29,9 +29,9 @@ proof fn end_is_nearest(segment: Segment, point: Point, length: Distance) {
   claim segment.keeps_away(point, length) and segment.comes_as_near(point, length)
 
   prove scaled_square(segment, point, 1, 1) == length.numerator()
-  prove every part: Int, whole: Int {
-    if 0 <= part <= whole {
-      length.numerator() * whole * whole <= scaled_square(segment, point, part, whole)
+  prove every at: Portion {
+    if 0 <= at.part <= at.whole {
+      length.numerator() * at.whole * at.whole <= scaled_square(segment, point, at.part, at.whole)
     }
   } by {
     moves_away(
@@ -39,8 +39,8 @@ proof fn end_is_nearest(segment: Segment, point: Point, length: Distance) {
       segment.to.y - point.y,
       segment.from.x - segment.to.x,
       segment.from.y - segment.to.y,
-      whole - part,
-      whole,
+      at.whole - at.part,
+      at.whole,
     )
   }
 }
@@ -56,11 +56,11 @@ proof fn foot_is_nearest(segment: Segment, point: Point, length: Distance) {
 
   spec along = segment.along(point)
   pythagoras(segment, point, length, along, squared_length)
-  prove every part: Int, whole: Int {
-    length.numerator() * whole * whole
-      <= scaled_square(segment, point, part, whole) * length.denominator
+  prove every at: Portion {
+    length.numerator() * at.whole * at.whole
+      <= scaled_square(segment, point, at.part, at.whole) * length.denominator
   } by {
-    pythagoras(segment, point, length, part, whole)
+    pythagoras(segment, point, length, at.part, at.whole)
   }
 }
 
