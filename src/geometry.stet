@@ -16,6 +16,12 @@ pub data Segment { from: Point, to: Point }
 // The shortest line from one thing to another.
 pub data Span { from: ExactPoint, to: ExactPoint, length: Distance } where from.scale == to.scale
 
+// Whether `length` really is the distance between the two ends.
+pub spec fn Span.is_true(self) -> Bool {
+  (dx, dy) = (@from.x - @to.x, @from.y - @to.y)
+  @length.numerator() * @from.scale * @from.scale == (dx * dx + dy * dy) * @length.denominator
+}
+
 // Positive if a, b and c turn from the x axis toward the y axis, negative if they turn the other
 // way, and zero if they're in line.
 pub fn turn(a: Point, b: Point, c: Point) -> Int {
@@ -39,8 +45,26 @@ fn nearest_whole(numerator: i128, denominator: Int) -> Int {
   Int((2 * numerator + denominator).floor_div(2 * denominator))
 }
 
+pub spec fn ExactPoint.is_at(self, point: Point) -> Bool {
+  @x == point.x * @scale and @y == point.y * @scale
+}
+
+spec fn Segment.has_at(self, point: ExactPoint, part: Int) -> Bool {
+  0 <= part <= point.scale
+    and point.x == @from.x * point.scale + (@to.x - @from.x) * part
+    and point.y == @from.y * point.scale + (@to.y - @from.y) * part
+}
+
+pub spec fn Segment.has(self, point: ExactPoint) -> Bool {
+  any part: Int { @has_at(point, part) }
+}
+
 // The point that's `part / whole` of the way along.
 fn Segment.point_at(self, part: Int, whole: Int) -> ExactPoint {
+  require 0 <= part <= whole and whole > 0
+  claim result.scale == whole and @has_at(result, part)
+  claim never panics
+
   ExactPoint {
     x: i128(@from.x) * whole + i128(@to.x - @from.x) * part,
     y: i128(@from.y) * whole + i128(@to.y - @from.y) * part,
@@ -87,25 +111,32 @@ fn Segment.along(self, point: Point) -> Int {
 pub fn Segment.span_from(self, point: Point) -> Span {
   claim @keeps_away(point, result.length)
   claim @comes_as_near(point, result.length)
+  claim result.from.is_at(point) and @has(result.to) and result.is_true()
+  claim never panics
 
   squared_length = @from.squared_distance(@to)
   along = @along(point)
   if along <= 0 {
     span = Span.between(point, @from)
     proof start_is_nearest(self, point, span.length)
+    prove @has_at(span.to, 0)
     return span
   }
 
   if along >= squared_length {
     span = Span.between(point, @to)
     proof end_is_nearest(self, point, span.length)
+    prove @has_at(span.to, 1)
     return span
   }
 
   across: i128 = turn(@from, @to, point)
+  proof foot_is_in_range(self, point)
   length = Distance.from_square(across * across, squared_length)
   proof foot_is_nearest(self, point, length)
-  Span { from: point.exact(squared_length), to: @point_at(along, squared_length), length }
+  span = Span { from: point.exact(squared_length), to: @point_at(along, squared_length), length }
+  proof foot_is_true(self, point, span)
+  span
 }
 
 // A place along each of two segments: `first / whole` of one, and `second / whole` of the other.
@@ -146,11 +177,15 @@ pub spec fn Segment.crosses(self, other: Segment) -> Bool {
 // Where two segments pass through each other. It's none if they only touch.
 pub fn Segment.crossing(self, other: Segment) -> ExactPoint? {
   claim (result is not none) == @crosses(other)
+  claim if result is some(point) { @has(point) and other.has(point) }
+  claim never panics
 
   (before, after) = (turn(other.from, other.to, @from), turn(other.from, other.to, @to))
   if before.sign() * after.sign() >= 0 { return none }
   if turn(@from, @to, other.from).sign() * turn(@from, @to, other.to).sign() >= 0 { return none }
-  @point_at(before.abs(), before.abs() + after.abs())
+  point = @point_at(before.abs(), before.abs() + after.abs())
+  proof crossing_is_on_both(self, other, point)
+  point
 }
 
 pub fn Span.between(from: Point, to: Point) -> Span {

@@ -159,3 +159,22 @@ proof fn kept_away_at(segment: Segment, point: Point, length: Distance, at: Port
   claim length.numerator() * at.whole * at.whole
     <= scaled_square(segment, point, at.part, at.whole) * length.denominator
 }
+
+proof fn crossing_is_on_both(a: Segment, b: Segment, point: ExactPoint) {
+  spec (before, after) = (turn(b.from, b.to, a.from), turn(b.from, b.to, a.to))
+  spec (start, end) = (turn(a.from, a.to, b.from), turn(a.from, a.to, b.to))
+
+  require a.crosses(b)
+  require point.scale == before.abs() + after.abs() and a.has_at(point, before.abs())
+
+  claim b.has(point)
+
+  prove before - after == end - start
+  if before > 0 {
+    prove point.scale == before - after and a.has_at(point, before)
+    prove b.has_at(point, -start)
+  } else {
+    prove point.scale == after - before and a.has_at(point, -before)
+    prove b.has_at(point, start)
+  }
+}

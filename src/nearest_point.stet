@@ -97,3 +97,52 @@ proof fn two_squares(x: Int, y: Int, dx: Int, dy: Int, across: Int, along: Int) 
   require across == x * dy - y * dx, along == x * dx + y * dy
   claim (x * x + y * y) * (dx * dx + dy * dy) == across * across + along * along
 }
+
+// The foot is no farther than the segment's start, so its square fits in a Distance.
+proof fn foot_is_in_range(segment: Segment, point: Point) {
+  spec across = turn(segment.from, segment.to, point)
+  claim 0 <= across * across <= (1 << 57) * segment.from.squared_distance(segment.to)
+
+  spec (dx, dy) = (segment.to.x - segment.from.x, segment.to.y - segment.from.y)
+  spec (x, y) = (point.x - segment.from.x, point.y - segment.from.y)
+  two_squares(x, y, dx, dy, -across, segment.along(point))
+  prove x * x + y * y <= 1 << 57
+  within_product(x * x + y * y, dx * dx + dy * dy, across, segment.along(point))
+}
+
+proof fn within_product(first: Int, second: Int, across: Int, along: Int) {
+  require first <= 1 << 57, second >= 0, first * second == across * across + along * along
+  claim 0 <= across * across <= (1 << 57) * second
+}
+
+proof fn foot_is_true(segment: Segment, point: Point, span: Span) {
+  spec squared_length = segment.from.squared_distance(segment.to)
+  spec across = turn(segment.from, segment.to, point)
+  spec along = segment.along(point)
+
+  require span.length.numerator() == across * across and span.length.denominator == squared_length
+  require span.from.is_at(point) and span.from.scale == squared_length
+  require segment.has_at(span.to, along)
+
+  claim span.is_true()
+
+  spec (dx, dy) = (span.from.x - span.to.x, span.from.y - span.to.y)
+  pythagoras(segment, point, span.length, along, squared_length)
+  square_at(segment, point, along, squared_length, dx, dy)
+  has_square(span, squared_length, scaled_square(segment, point, along, squared_length))
+}
+
+proof fn has_square(span: Span, scale: Int, square: Int) {
+  spec (dx, dy) = (span.from.x - span.to.x, span.from.y - span.to.y)
+
+  require scale == span.from.scale and square == dx * dx + dy * dy
+  require span.length.numerator() * scale * scale == square * span.length.denominator
+
+  claim span.is_true()
+}
+
+proof fn square_at(segment: Segment, point: Point, part: Int, whole: Int, dx: Int, dy: Int) {
+  require dx == (point.x - segment.from.x) * whole - (segment.to.x - segment.from.x) * part
+  require dy == (point.y - segment.from.y) * whole - (segment.to.y - segment.from.y) * part
+  claim dx * dx + dy * dy == scaled_square(segment, point, part, whole)
+}
