@@ -16,6 +16,28 @@ pub type Distance {
 
 pub spec fn Distance.numerator(self) -> Int { @whole * @denominator + @remainder }
 
+// A square as claims see it, with numbers of any size.
+pub spec data Ratio { numerator: Int, denominator: Int } where numerator >= 0 and denominator > 0
+
+pub spec fn Distance.square(self) -> Ratio {
+  Ratio { numerator: @numerator(), denominator: @denominator }
+}
+
+pub spec fn Ratio.is_under(self, other: Ratio) -> Bool {
+  opaque
+  @numerator * other.denominator < other.numerator * @denominator
+}
+
+pub proof fn order_is_strict(a: Ratio, b: Ratio) {
+  about a.is_under(b)
+  claim not (a.is_under(b) and b.is_under(a))
+}
+
+pub proof fn order_is_transitive(a: Ratio, b: Ratio, c: Ratio) {
+  about a.is_under(c), b.is_under(c)
+  claim if a.is_under(c) { a.is_under(b) or b.is_under(c) }
+}
+
 pub fn Distance.zero() -> Distance { Distance { whole: 0, remainder: 0, denominator: 1 } }
 
 // The distance whose square is `numerator / denominator`.
@@ -38,6 +60,7 @@ pub fn Distance.is_zero(self) -> Bool {
 
 pub fn Distance.is_less_than(self, other: Distance) -> Bool {
   claim result == (@numerator() * other.denominator < other.numerator() * @denominator)
+  claim result == @square().is_under(other.square())
 
   if @whole != other.whole { return @whole < other.whole }
   i128(@remainder) * other.denominator < i128(other.remainder) * @denominator

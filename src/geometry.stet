@@ -1,5 +1,5 @@
 // Points and segments, in millimeters. Everything here is exact.
-import ./distance { Distance }
+import ./distance { Distance, Ratio }
 
 part nearest_point, nearest_pair
 
@@ -18,6 +18,7 @@ pub data Span { from: ExactPoint, to: ExactPoint, length: Distance } where from.
 
 // Whether `length` really is the distance between the two ends.
 pub spec fn Span.is_true(self) -> Bool {
+  opaque
   (dx, dy) = (@from.x - @to.x, @from.y - @to.y)
   @length.numerator() * @from.scale * @from.scale == (dx * dx + dy * dy) * @length.denominator
 }
@@ -49,6 +50,14 @@ pub spec fn ExactPoint.is_at(self, point: Point) -> Bool {
   @x == point.x * @scale and @y == point.y * @scale
 }
 
+pub spec fn Point.is_between(self, low: Point, high: Point) -> Bool {
+  low.x <= @x <= high.x and low.y <= @y <= high.y
+}
+
+pub spec fn ExactPoint.is_between(self, low: Point, high: Point) -> Bool {
+  low.x * @scale <= @x <= high.x * @scale and low.y * @scale <= @y <= high.y * @scale
+}
+
 spec fn Segment.has_at(self, point: ExactPoint, part: Int) -> Bool {
   0 <= part <= point.scale
     and point.x == @from.x * point.scale + (@to.x - @from.x) * part
@@ -56,6 +65,7 @@ spec fn Segment.has_at(self, point: ExactPoint, part: Int) -> Bool {
 }
 
 pub spec fn Segment.has(self, point: ExactPoint) -> Bool {
+  opaque
   any part: Int { @has_at(point, part) }
 }
 
@@ -85,6 +95,7 @@ spec data Portion { part: Int, whole: Int }
 
 // No point of the segment is nearer to `point` than `length`.
 pub spec fn Segment.keeps_away(self, point: Point, length: Distance) -> Bool {
+  opaque
   every at: Portion {
     if 0 <= at.part <= at.whole {
       length.numerator() * at.whole * at.whole
@@ -159,6 +170,7 @@ spec fn Places.are_apart(self, a: Segment, b: Segment, length: Distance) -> Bool
 
 // No point of one segment is nearer than `length` to any point of the other.
 pub spec fn Segment.keeps_clear_of(self, other: Segment, length: Distance) -> Bool {
+  opaque
   every places: Places {
     if places.are_on_segments() { places.are_apart(self, other, length) }
   }
@@ -171,6 +183,7 @@ spec fn Segment.divides(self, other: Segment) -> Bool {
 }
 
 pub spec fn Segment.crosses(self, other: Segment) -> Bool {
+  opaque
   @divides(other) and other.divides(self)
 }
 
@@ -189,6 +202,8 @@ pub fn Segment.crossing(self, other: Segment) -> ExactPoint? {
 }
 
 pub fn Span.between(from: Point, to: Point) -> Span {
+  claim result.from.is_at(from) and result.to.is_at(to) and result.is_true()
+
   Span {
     from: from.exact(),
     to: to.exact(),
@@ -197,6 +212,8 @@ pub fn Span.between(from: Point, to: Point) -> Span {
 }
 
 pub fn Span.touching_at(point: ExactPoint) -> Span {
+  claim result.is_true()
+
   Span { from: point, to: point, length: Distance.zero() }
 }
 

@@ -178,3 +178,8 @@ proof fn crossing_is_on_both(a: Segment, b: Segment, point: ExactPoint) {
     prove b.has_at(point, start)
   }
 }
+
+pub proof fn zero_is_kept_clear(a: Segment, b: Segment, length: Distance) {
+  about a.keeps_clear_of(b, length)
+  claim if length.numerator() == 0 { a.keeps_clear_of(b, length) }
+}

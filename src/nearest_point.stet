@@ -146,3 +146,66 @@ proof fn square_at(segment: Segment, point: Point, part: Int, whole: Int, dx: In
   require dy == (point.y - segment.from.y) * whole - (segment.to.y - segment.from.y) * part
   claim dx * dx + dy * dy == scaled_square(segment, point, part, whole)
 }
+
+pub proof fn keeps_away_less(segment: Segment, point: Point, length: Distance, shorter: Distance) {
+  about segment.keeps_away(point, length), segment.keeps_away(point, shorter)
+  claim if segment.keeps_away(point, length) and not length.square().is_under(shorter.square()) {
+    segment.keeps_away(point, shorter)
+  }
+
+  if segment.keeps_away(point, length) and not length.square().is_under(shorter.square()) {
+    prove every at: Portion {
+      if 0 <= at.part <= at.whole {
+        shorter.numerator() * at.whole * at.whole
+          <= scaled_square(segment, point, at.part, at.whole) * shorter.denominator
+      }
+    } by {
+      kept_away_at(segment, point, length, at)
+      still_under(
+        shorter.square(),
+        length.square(),
+        at.whole,
+        scaled_square(segment, point, at.part, at.whole),
+      )
+    }
+  }
+}
+
+proof fn still_under(small: Ratio, large: Ratio, whole: Int, square: Int) {
+  require not large.is_under(small)
+  require large.numerator * whole * whole <= square * large.denominator
+  claim small.numerator * whole * whole <= square * small.denominator
+
+  mul_monotonic(
+    small.numerator * large.denominator,
+    large.numerator * small.denominator,
+    whole * whole,
+  )
+  mul_monotonic(large.numerator * whole * whole, square * large.denominator, small.denominator)
+}
+
+pub proof fn has_start(segment: Segment, point: ExactPoint) {
+  require point.is_at(segment.from)
+  claim segment.has(point)
+
+  prove segment.has_at(point, 0)
+}
+
+// A segment lies within any upright rectangle that its ends do.
+pub proof fn stays_between_ends(segment: Segment, point: ExactPoint, low: Point, high: Point) {
+  require segment.has(point)
+  require segment.from.is_between(low, high) and segment.to.is_between(low, high)
+  claim point.is_between(low, high)
+
+  prove every part: Int {
+    if segment.has_at(point, part) { point.is_between(low, high) }
+  } by {
+    average_is_between(segment.from.x, segment.to.x, part, point.scale, low.x, high.x)
+    average_is_between(segment.from.y, segment.to.y, part, point.scale, low.y, high.y)
+  }
+}
+
+proof fn average_is_between(from: Int, to: Int, part: Int, whole: Int, low: Int, high: Int) {
+  require low <= from <= high, low <= to <= high, 0 <= part <= whole
+  claim low * whole <= from * whole + (to - from) * part <= high * whole
+}

@@ -1,10 +1,17 @@
 // Convex shapes, and the exact gap between two of them.
-import ./geometry { Point, Segment, Span, turn }
+import ./distance { Distance }
+import ./geometry { ExactPoint, Point, Segment, Span, turn }
+
+part shape_proofs
 
 // An upright rectangle, including its edges.
 pub data Bounds { low: Point, high: Point }
 
+pub spec fn Bounds.has(self, point: Point) -> Bool { point.is_between(@low, @high) }
+
 pub fn Bounds.around(points: [Point]) -> Bounds {
+  claim every point in points { result.has(point) }
+
   var low = points[0], high = points[0]
   for point in points {
     low = Point { x: min(low.x, point.x), y: min(low.y, point.y) }
@@ -42,6 +49,7 @@ pub fn Bounds.squared_distance(self, other: Bounds) -> Int {
 // A point, a segment or a filled convex polygon. A polygon's corners all make positive turns.
 pub type Shape { pub readonly corners: List<Point>, pub readonly bounds: Bounds }
   where corners.size > 0
+  claim every corner in @corners { @bounds.has(corner) }
 
 // The convex hull of the points.
 pub fn Shape.around(points: [Point]) -> Shape {
@@ -55,6 +63,8 @@ pub fn Shape.around(points: [Point]) -> Shape {
 
 // One half of Andrew's monotone chain. It leaves out the last point, where the other half begins.
 fn half_hull(sorted: [Point]) -> List<Point> {
+  claim every corner in result { sorted.has(corner) }
+
   var chain = List<Point>()
   for point in sorted {
     while chain.size >= 2 and turn(chain[chain.size - 2], chain[chain.size - 1], point) <= 0 {
@@ -76,8 +86,30 @@ pub fn side_of(corners: [Point], index: Int) -> Segment {
   }
 }
 
+// An index that's out of range gives the first corner, so that this always has a value.
+spec fn Shape.side(self, index: Int) -> Segment {
+  opaque
+
+  claim @bounds.has(result.from) and @bounds.has(result.to)
+
+  if not (0 <= index < @corners.size) { return Segment { from: @corners[0], to: @corners[0] } }
+  Segment {
+    from: @corners[index],
+    to: @corners[if index < @corners.size - 1 { index + 1 } else { 0 }],
+  }
+}
+
+// The point isn't beyond any of a polygon's sides.
+pub spec fn Shape.is_around(self, point: Point) -> Bool {
+  @corners.size >= 3
+    and every index in 0..@corners.size { turn(@side(index).from, @side(index).to, point) >= 0 }
+}
+
 // Whether the point is in a polygon or on its edge. A point or a segment has no inside.
 pub fn Shape.encloses(self, point: Point) -> Bool {
+  claim result == @is_around(point)
+  claim never panics
+
   if @corners.size < 3 { return false }
   for index in 0..@corners.size {
     side = side_of(@corners, index)
@@ -87,23 +119,78 @@ pub fn Shape.encloses(self, point: Point) -> Bool {
   true
 }
 
+// The point is on the outline, or is on whole millimeters and inside it.
+spec fn Shape.has(self, point: ExactPoint) -> Bool {
+  opaque
+  (any index in 0..@corners.size { @side(index).has(point) })
+    or any whole: Point { point.is_at(whole) and @is_around(whole) }
+}
+
+// The span runs from a point of one shape to a point of the other, and has that length.
+spec fn Shape.is_joined_to(self, other: Shape, span: Span) -> Bool {
+  span.is_true()
+    and ((@has(span.from) and other.has(span.to)) or (other.has(span.from) and @has(span.to)))
+}
+
+// No point of one outline is nearer than `length` to any point of the other.
+spec fn Shape.keeps_clear_of(self, other: Shape, length: Distance) -> Bool {
+  every index in 0..@corners.size {
+    every other_index in 0..other.corners.size {
+      @side(index).keeps_clear_of(other.side(other_index), length)
+    }
+  }
+}
+
+// Outlines that don't meet are apart or nested, and any one corner tells which.
+spec fn Shape.holds_first_corner_of(self, other: Shape) -> Bool {
+  @bounds.has(other.corners[0]) and @is_around(other.corners[0])
+}
+
 // The shortest line between two shapes, which may run in either direction. If they touch or
 // overlap, it's a point that they share.
 pub fn Shape.span_to(self, other: Shape) -> Span {
+  claim @is_joined_to(other, result)
+  claim @keeps_clear_of(other, result.length)
+  claim if @holds_first_corner_of(other) or other.holds_first_corner_of(self) {
+    result.length.is_zero()
+  }
+
+  // So a search may skip the shapes whose bounds are too far apart.
+  claim @bounds.squared_distance(other.bounds) <= result.length.whole
+  claim never panics
+
   if @bounds.squared_distance(other.bounds) == 0 and @overlap(other) is some(span) { return span }
 
   // Otherwise the shortest line has a corner at one end.
   (outward, inward) = (@span_from_corners(other), other.span_from_corners(self))
-  if inward.length.is_less_than(outward.length) { inward } else { outward }
+  shortest = if inward.length.is_less_than(outward.length) { inward } else { outward }
+  proof corners_are_nearest(self, other, outward.length, inward.length, shortest.length)
+  proof no_nearer_than_bounds(self, other, shortest)
+  shortest
 }
 
 // Finds the overlaps in which no corner need lie on a side: one inside the other, or sides that
 // cross.
 fn Shape.overlap(self, other: Shape) -> Span? {
+  claim (result is not none)
+    == (@is_around(other.corners[0]) or other.is_around(@corners[0]) or @crosses(other))
+  claim if result is some(span) { span.length.is_zero() and @is_joined_to(other, span) }
+  claim never panics
+
+  proof has_corner(self, 0, @corners[0].exact())
+  proof has_corner(other, 0, other.corners[0].exact())
   if @encloses(other.corners[0]) { return Span.touching_at(other.corners[0].exact()) }
   if other.encloses(@corners[0]) { return Span.touching_at(@corners[0].exact()) }
   for index in 0..@corners.size {
+    invariant every i in 0..index {
+      every j in 0..other.corners.size { not @side(i).crosses(other.side(j)) }
+    }
+
     for other_index in 0..other.corners.size {
+      invariant every j in 0..other_index { not @side(index).crosses(other.side(j)) }
+
+      prove @side(index) == side_of(@corners, index)
+      prove other.side(other_index) == side_of(other.corners, other_index)
       crossing = side_of(@corners, index).crossing(side_of(other.corners, other_index))
       if crossing is some(point) { return Span.touching_at(point) }
     }
@@ -113,10 +200,24 @@ fn Shape.overlap(self, other: Shape) -> Span? {
 }
 
 fn Shape.span_from_corners(self, other: Shape) -> Span {
+  claim @reaches(other, result)
+  claim @corners_keep_away(@corners.size, other, result.length)
+  claim never panics
+
   var shortest = Span.between(@corners[0], other.corners[0])
-  for corner in @corners {
+  proof has_corner(self, 0, shortest.from)
+  proof has_corner(other, 0, shortest.to)
+  for done, corner in @corners {
+    invariant @reaches(other, shortest) and @corners_keep_away(done, other, shortest.length)
+
     for index in 0..other.corners.size {
+      invariant @reaches(other, shortest) and @corners_keep_away(done, other, shortest.length)
+      invariant every j in 0..index { other.side(j).keeps_away(corner, shortest.length) }
+
+      prove other.side(index) == side_of(other.corners, index)
       span = side_of(other.corners, index).span_from(corner)
+      proof has_corner(self, done, span.from)
+      proof has_side(other, index, span.to)
       if span.length.is_less_than(shortest.length) { shortest = span }
     }
   }
