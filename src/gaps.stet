@@ -1,32 +1,146 @@
 // The gaps between obstacles, from the narrowest up.
-import ./distance { Distance }
-import ./geometry { ExactPoint, Point }
+import ./distance { Distance, Ratio }
+import ./geometry { ExactPoint, Point, Span }
 import ./rings { Link }
 import ./shape { Shape }
 
 // `link` holds the indexes of the two shapes, lower first.
 pub data Gap { link: Link, width: Distance, middle: ExactPoint }
 
+// Several spans may be the shortest, so a gap is always measured from the shape that's listed
+// first.
+spec fn span_between(shapes: [Shape], a: Int, b: Int) -> Span {
+  require 0 <= a < shapes.size and 0 <= b < shapes.size
+
+  shapes[min(a, b)].span_to(shapes[max(a, b)])
+}
+
+// The square of the gap between two of the shapes.
+pub spec fn gap_between(shapes: [Shape], a: Int, b: Int) -> Ratio {
+  require 0 <= a < shapes.size and 0 <= b < shapes.size
+
+  span_between(shapes, a, b).length.square()
+}
+
+pub spec fn Gap.is_true(self, shapes: [Shape]) -> Bool {
+  if not (@link.first < @link.second < shapes.size) { return false }
+  span = span_between(shapes, @link.first, @link.second)
+  @width == span.length
+    and @middle.x == span.from.x + span.to.x
+    and @middle.y == span.from.y + span.to.y
+    and @middle.scale == 2 * span.from.scale
+}
+
+// The gap between two of the shapes is in the list, unless it's at least `reach`.
+pub spec fn accounts_for(gaps: [Gap], reach: Distance, shapes: [Shape], a: Int, b: Int) -> Bool {
+  require 0 <= a < shapes.size and 0 <= b < shapes.size
+
+  not gap_between(shapes, a, b).is_under(reach.square())
+    or any gap in gaps { gap.link.first == min(a, b) and gap.link.second == max(a, b) }
+}
+
+pub spec fn are_in_order(gaps: [Gap]) -> Bool {
+  gaps.sorted((a, b) => a.width.square().is_under(b.width.square()))
+}
+
 // Every gap that's narrower than `reach`, including those between shapes that touch.
 pub fn narrower_than(reach: Distance, shapes: [Shape]) -> List<Gap> {
-  left_to_right =
-    List.filled_by(shapes.size, index => Size(index)).sorted_by(index => shapes[index].bounds.low.x)
+  claim every gap in result {
+    gap.is_true(shapes) and gap.width.square().is_under(reach.square())
+  }
+
+  claim every b in 0..shapes.size {
+    every a in 0..b { accounts_for(result, reach, shapes, a, b) }
+  }
+
+  claim are_in_order(result)
+
+  order = left_to_right(shapes)
   millimeters = reach.rounded_up()
   var gaps = List<Gap>()
-  for position, left in left_to_right {
+  for position, left in order {
+    invariant every gap in gaps {
+      gap.is_true(shapes) and gap.width.square().is_under(reach.square())
+    }
+
+    invariant every i in 0..position {
+      every j in i + 1..order.size { accounts_for(gaps, reach, shapes, order[i], order[j]) }
+    }
+
     bounds = shapes[left].bounds
-    for right in left_to_right[position + 1..] {
-      if shapes[right].bounds.low.x - bounds.high.x >= millimeters { break }
-      if bounds.squared_distance(shapes[right].bounds) > reach.whole { continue }
-      span = shapes[left].span_to(shapes[right])
-      if not span.length.is_less_than(reach) { continue }
+    for next in position + 1..order.size {
+      invariant every gap in gaps {
+        gap.is_true(shapes) and gap.width.square().is_under(reach.square())
+      }
+
+      invariant every i in 0..position {
+        every j in i + 1..order.size { accounts_for(gaps, reach, shapes, order[i], order[j]) }
+      }
+
+      invariant every j in position + 1..next { accounts_for(gaps, reach, shapes, left, order[j]) }
+
+      right = order[next]
+      if shapes[right].bounds.low.x - bounds.high.x >= millimeters {
+        prove every j in next..order.size { accounts_for(gaps, reach, shapes, left, order[j]) } by {
+          too_far_right(shapes, left, order[j], reach, millimeters)
+        }
+
+        break
+      }
+
+      if bounds.squared_distance(shapes[right].bounds) > reach.whole {
+        proof too_far_apart(shapes, left, right, reach)
+        continue
+      }
+
       link = Link { first: min(left, right), second: max(left, right) }
+      span = shapes[link.first].span_to(shapes[link.second])
+      if not span.length.is_less_than(reach) { continue }
       gaps.push(Gap { link, width: span.length, middle: span.middle() })
     }
   }
 
+  prove every b in 0..shapes.size {
+    every a in 0..b { accounts_for(gaps, reach, shapes, a, b) }
+  } by {
+    prove order.has(a) and order.has(b)
+  }
+
   gaps.sort_with((a, b) => a.width.is_less_than(b.width))
   gaps
+}
+
+// The shapes' indexes, in the order of their left edges.
+fn left_to_right(shapes: [Shape]) -> List<Size> {
+  claim every index in result { index < shapes.size }
+  claim every index in 0..shapes.size { result.has(index) }
+  claim every j in 0..result.size {
+    every i in 0..j {
+      result[i] != result[j] and shapes[result[i]].bounds.low.x <= shapes[result[j]].bounds.low.x
+    }
+  }
+
+  List.filled_by(shapes.size, index => Size(index)).sorted_by(index => shapes[index].bounds.low.x)
+}
+
+proof fn too_far_apart(shapes: [Shape], a: Int, b: Int, reach: Distance) {
+  require 0 <= a < shapes.size and 0 <= b < shapes.size
+  require shapes[a].bounds.squared_distance(shapes[b].bounds) > reach.whole
+  claim not gap_between(shapes, a, b).is_under(reach.square())
+
+  prove not span_between(shapes, a, b).length.is_less_than(reach)
+}
+
+proof fn too_far_right(shapes: [Shape], a: Int, b: Int, reach: Distance, millimeters: Size) {
+  require 0 <= a < shapes.size and 0 <= b < shapes.size
+  require shapes[b].bounds.low.x - shapes[a].bounds.high.x >= millimeters
+  require millimeters * millimeters * reach.denominator >= reach.numerator()
+  claim not gap_between(shapes, a, b).is_under(reach.square())
+
+  spec length = span_between(shapes, a, b).length
+  prove shapes[a].bounds.squared_distance(shapes[b].bounds) >= millimeters * millimeters
+  prove length.whole >= millimeters * millimeters
+  prove not length.is_less_than(reach)
 }
 
 // Whether a ray that runs from `start` toward +x crosses the gap's link an odd number of times.
@@ -36,6 +150,10 @@ pub fn narrower_than(reach: Distance, shapes: [Shape]) -> List<Gap> {
 // link is within half the gap's width of them, where the middle of a wider footprint can never be.
 // `start` has to be a place where such a footprint fits, which keeps it off the link.
 pub fn Gap.is_crossed_by_ray(self, start: Point, shapes: [Shape]) -> Bool {
+  claim if @is_true(shapes) {
+    result == is_crossed(shapes, @link.first, @link.second, start)
+  }
+
   ray_crosses(start, shapes[@link.first].corners[0], @middle)
     != ray_crosses(start, shapes[@link.second].corners[0], @middle)
 }
@@ -49,4 +167,23 @@ fn ray_crosses(start: Point, corner: Point, middle: ExactPoint) -> Bool {
   middle_x = middle.x - i128(start.x) * middle.scale
   turn = (corner.x - start.x) * middle_y - (corner.y - start.y) * middle_x
   (turn > 0) == (middle_y > 0)
+}
+
+// The same, for any two of the shapes.
+pub spec fn is_crossed(shapes: [Shape], a: Int, b: Int, start: Point) -> Bool {
+  require 0 <= a < shapes.size and 0 <= b < shapes.size
+
+  span = span_between(shapes, a, b)
+  is_leg_crossed(shapes[a].corners[0], span, start)
+    != is_leg_crossed(shapes[b].corners[0], span, start)
+}
+
+// The leg runs from the corner to the middle of the span. With `start` as the origin, it meets the
+// x axis on the right if its moment has the sign of its rise.
+spec fn is_leg_crossed(corner: Point, span: Span, start: Point) -> Bool {
+  (corner_x, corner_y) = (corner.x - start.x, corner.y - start.y)
+  middle_x = span.from.x + span.to.x - start.x * 2 * span.from.scale
+  middle_y = span.from.y + span.to.y - start.y * 2 * span.from.scale
+  moment = corner_x * middle_y - corner_y * middle_x
+  (corner_y <= 0 < middle_y and moment > 0) or (middle_y <= 0 < corner_y and moment <= 0)
 }
