@@ -28,6 +28,11 @@ pub spec fn Ratio.is_under(self, other: Ratio) -> Bool {
   @numerator * other.denominator < other.numerator * @denominator
 }
 
+// The square of twice the distance.
+pub spec fn Ratio.doubled(self) -> Ratio {
+  Ratio { numerator: 4 * @numerator, denominator: @denominator }
+}
+
 pub proof fn order_is_strict(a: Ratio, b: Ratio) {
   about a.is_under(b)
   claim not (a.is_under(b) and b.is_under(a))
@@ -36,6 +41,11 @@ pub proof fn order_is_strict(a: Ratio, b: Ratio) {
 pub proof fn order_is_transitive(a: Ratio, b: Ratio, c: Ratio) {
   about a.is_under(c), b.is_under(c)
   claim if a.is_under(c) { a.is_under(b) or b.is_under(c) }
+}
+
+pub proof fn doubling_keeps_order(a: Ratio, b: Ratio) {
+  about a.doubled(), b.doubled()
+  claim a.doubled().is_under(b.doubled()) == a.is_under(b)
 }
 
 pub fn Distance.zero() -> Distance { Distance { whole: 0, remainder: 0, denominator: 1 } }
@@ -77,6 +87,7 @@ pub fn Distance.is_at_least(self, millimeters: Size) -> Bool {
 
 pub fn Distance.doubled(self) -> Distance {
   claim result.numerator() == 4 * @numerator() and result.denominator == @denominator
+  claim result.square() == @square().doubled()
 
   Distance.from_square(4 * (i128(@whole) * @denominator + @remainder), @denominator)
 }

@@ -51,6 +51,12 @@ pub type Shape { pub readonly corners: List<Point>, pub readonly bounds: Bounds 
   where corners.size > 0
   claim every corner in @corners { @bounds.has(corner) }
 
+pub fn Shape.at(point: Point) -> Shape {
+  claim result.corners == [point]
+
+  Shape { corners: [point], bounds: Bounds { low: point, high: point } }
+}
+
 // The convex hull of the points.
 pub fn Shape.around(points: [Point]) -> Shape {
   require points.size > 0

@@ -3,7 +3,7 @@
 // A footprint is stopped either by a ring of obstacles whose gaps are all too narrow for it, or by
 // not fitting at one of the two ends. So the limit is the narrowest of three things: the room at
 // the entrance, the room at the destination, and the first ring to separate them.
-import ./distance { Distance }
+import ./distance { Distance, Ratio }
 import ./gaps { Gap }
 import ./geometry { Point, Span }
 import ./plan { Plan }
@@ -105,11 +105,41 @@ pub fn Survey.new(plan: Plan) -> Survey {
   survey
 }
 
+// The square of the distance from a point to a shape.
+spec fn distance_to(point: Point, shape: Shape) -> Ratio {
+  opaque
+  Shape.at(point).span_to(shape).length.square()
+}
+
+// No shape is nearer than the clearance, and `nearest` has just those that are that near.
+spec fn Room.is_true(self, point: Point, shapes: [Shape]) -> Bool {
+  @nearest.size > 0
+    and (every index in @nearest { index < shapes.size })
+    and every index, shape in shapes {
+      not distance_to(point, shape).is_under(@clearance.square())
+        and @nearest.has(index) == (not @clearance.square().is_under(distance_to(point, shape)))
+    }
+}
+
 fn room_at(point: Point, shapes: [Shape]) -> Room {
-  spot = Shape.around([point])
+  require shapes.size > 0
+  claim result.is_true(point, shapes)
+
+  spot = Shape.at(point)
   var clearance = spot.span_to(shapes[0]).length, nearest = List<Size>()
   for index, shape in shapes {
-    if spot.bounds.squared_distance(shape.bounds) > clearance.whole { continue }
+    invariant if index == 0 {
+      nearest.is_empty() and clearance == spot.span_to(shapes[0]).length
+    }
+
+    invariant if index > 0 { Room { clearance, nearest }.is_true(point, shapes[..index]) }
+
+    prove distance_to(point, shape) == spot.span_to(shape).length.square()
+    if spot.bounds.squared_distance(shape.bounds) > clearance.whole {
+      prove clearance.is_less_than(spot.span_to(shape).length)
+      continue
+    }
+
     length = spot.span_to(shape).length
     if length.is_less_than(clearance) {
       clearance = length
