@@ -9,6 +9,9 @@ import ./geometry { Point, Span }
 import ./plan { Plan }
 import ./rings { Forest, Link, Step }
 import ./shape { Shape }
+import ./trip { Trip, distance_to, next_in }
+
+part survey_proofs
 
 // How far a point is from the obstacles that are nearest to it.
 pub data Room { clearance: Distance, nearest: List<Size> }
@@ -105,12 +108,6 @@ pub fn Survey.new(plan: Plan) -> Survey {
   survey
 }
 
-// The square of the distance from a point to a shape.
-spec fn distance_to(point: Point, shape: Shape) -> Ratio {
-  opaque
-  Shape.at(point).span_to(shape).length.square()
-}
-
 // No shape is nearer than the clearance, and `nearest` has just those that are that near.
 spec fn Room.is_true(self, point: Point, shapes: [Shape]) -> Bool {
   @nearest.size > 0
@@ -155,19 +152,36 @@ fn room_at(point: Point, shapes: [Shape]) -> Room {
 // What the searches for all destinations share. The last three lists match, from the narrowest up.
 type Search {
   shapes: [Shape],
+  entrance: ProofOnly<Point>,
+  reach: ProofOnly<Distance>,
   forest: Forest,
   gaps: List<Gap>,
   links: List<Link>,
   is_crossed_from_entrance: List<Bool>,
 }
+  claim @links.size == @gaps.size and @is_crossed_from_entrance.size == @gaps.size
+  claim every index, gap in @gaps {
+    gap.is_true(@shapes)
+      and @links[index] == gap.link
+      and @is_crossed_from_entrance[index]
+        == gaps.is_crossed(@shapes, gap.link.first, gap.link.second, @entrance)
+  }
+  claim gaps.are_in_order(@gaps)
+  claim every b in 0..@shapes.size {
+    every a in 0..b { gaps.accounts_for(@gaps, @reach, @shapes, a, b) }
+  }
 
 // A footprint as wide as `reach` has to fit at the entrance.
 fn Search.new(shapes: [Shape], entrance: Point, reach: Distance) -> Search {
+  claim result.shapes == shapes and result.entrance == entrance and result.reach == reach
+
   found = gaps.narrower_than(reach, shapes)
   links = found.map(gap => gap.link)
   is_crossed_from_entrance = found.map(gap => gap.is_crossed_by_ray(entrance, shapes))
   Search {
     shapes,
+    entrance: proof_only(entrance),
+    reach: proof_only(reach),
     forest: Forest(shapes.size, links),
     gaps: found,
     links,
@@ -175,15 +189,52 @@ fn Search.new(shapes: [Shape], entrance: Point, reach: Distance) -> Search {
   }
 }
 
+spec fn Search.trip_to(self, destination: Point) -> Trip {
+  Trip { shapes: @shapes, entrance: @entrance, destination }
+}
+
 // Looks among the gaps that are narrower than `end_width`, which has to fit at both ends. The line
 // between the ends goes out along one's ray, and comes back along the other's.
 fn Search.first_ring(self, destination: Point, end_width: Distance) -> List<Step>? {
+  spec route = @trip_to(destination)
+
+  proved require not @reach.square().is_under(end_width.square())
+
+  claim if result is none { route.passes_every_fence(end_width.square()) }
+  claim if result is some(ring) {
+    ring.size > 0
+      and ring[0].link < @gaps.size
+      and @gaps[ring[0].link].width.square().is_under(end_width.square())
+      and route.is_held_to(ring.map(step => step.from), @gaps[ring[0].link].width.square())
+      and route.passes_every_fence(@gaps[ring[0].link].width.square())
+  }
+
   count = @gaps.partition_point(gap => gap.width.is_less_than(end_width))
   is_crossed = List.filled_by(count, index => {
     @is_crossed_from_entrance[index] != @gaps[index].is_crossed_by_ray(destination, @shapes)
   })
 
-  @forest.first_ring(@links, is_crossed)
+  prove @gaps.is_partitioned(gap => gap.width.is_less_than(end_width))
+  prove every index, gap in @gaps {
+    (index < count) == gap.width.square().is_under(end_width.square())
+  }
+
+  prove @has_crossings(destination, is_crossed)
+  found = @forest.first_ring(@links, is_crossed)
+  if found is some(ring) {
+    proof ring_is_a_fence(self, destination, is_crossed, ring)
+    proof no_narrower_fence(
+      self,
+      destination,
+      is_crossed,
+      ring[0].link,
+      @gaps[ring[0].link].width.square(),
+    )
+  } else {
+    proof no_narrower_fence(self, destination, is_crossed, count, end_width.square())
+  }
+
+  found
 }
 
 fn Search.barrier(self, ring: [Step]) -> Barrier {

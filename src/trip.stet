@@ -1,0 +1,70 @@
+// What can stop a footprint on its way from the entrance to a destination, for claims to use. It
+// says nothing of how the survey searches.
+//
+// That a footprint can get through unless one of these stops it is a fact about the plane. It isn't
+// proved here, and footprint.tests tries it.
+import ./distance { Ratio }
+import ./gaps { gap_between, is_crossed }
+import ./geometry { Point }
+import ./shape { Shape }
+
+pub spec data Trip { shapes: List<Shape>, entrance: Point, destination: Point }
+
+// The square of the distance from a point to a shape.
+pub spec fn distance_to(point: Point, shape: Shape) -> Ratio {
+  opaque
+  Shape.at(point).span_to(shape).length.square()
+}
+
+// A fence is a closed chain of obstacles, given by their indexes. This is the one after `at`.
+pub spec fn next_in(fence: [Size], at: Int) -> Size {
+  require 0 <= at < fence.size
+
+  fence[if at + 1 == fence.size { 0 } else { at + 1 }]
+}
+
+pub spec fn Trip.is_link(self, a: Int, b: Int) -> Bool {
+  a != b and 0 <= a < @shapes.size and 0 <= b < @shapes.size
+}
+
+// Whether the link between two obstacles lies across the line from the entrance to the destination.
+pub spec fn Trip.is_across(self, a: Int, b: Int) -> Bool {
+  opaque
+  @is_link(a, b) and is_crossed(@shapes, a, b, @entrance) != is_crossed(@shapes, a, b, @destination)
+}
+
+pub spec fn Trip.gap(self, a: Int, b: Int) -> Ratio {
+  opaque
+  if @is_link(a, b) { gap_between(@shapes, a, b) } else { Ratio { numerator: 0, denominator: 1 } }
+}
+
+// How many of the fence's first `count` links lie across that line.
+pub spec fn Trip.crossings(self, fence: [Size], count: Int) -> Int {
+  if not (0 < count <= fence.size) { return 0 }
+  @crossings(fence, count - 1)
+    + if @is_across(fence[count - 1], next_in(fence, count - 1)) { 1 } else { 0 }
+}
+
+// The fence has the entrance on one side, and the destination on the other.
+pub spec fn Trip.is_cut_by(self, fence: [Size]) -> Bool {
+  (every at in 0..fence.size { @is_link(fence[at], next_in(fence, at)) })
+    and @crossings(fence, fence.size) % 2 == 1
+}
+
+// Some gap of the fence is at least that wide.
+pub spec fn Trip.lets_through(self, fence: [Size], width: Ratio) -> Bool {
+  any at in 0..fence.size { not @gap(fence[at], next_in(fence, at)).is_under(width) }
+}
+
+// The fence cuts the trip, and has no wider gap.
+pub spec fn Trip.is_held_to(self, fence: [Size], width: Ratio) -> Bool {
+  @is_cut_by(fence)
+    and every at in 0..fence.size { not width.is_under(@gap(fence[at], next_in(fence, at))) }
+}
+
+pub spec fn Trip.passes_every_fence(self, width: Ratio) -> Bool {
+  opaque
+  every fence: [Size] {
+    if @is_cut_by(fence) { @lets_through(fence, width) }
+  }
+}
