@@ -71,7 +71,42 @@ pub fn Survey.behind(self, barrier: Size) -> List<Size> {
     .filter(index => @limits[index] == :barrier(barrier))
 }
 
+spec fn trip_in(plan: Plan, destination: Point) -> Trip {
+  Trip {
+    shapes: plan.obstacles.map(obstacle => obstacle.shape),
+    entrance: plan.entrance,
+    destination,
+  }
+}
+
+// Nothing stops a footprint of the limit's width, and what it names stops any wider one. The
+// entrance wins any tie, and the destination wins one with a barrier.
+spec fn is_limit(limit: Limit, barriers: [Barrier], route: Trip) -> Bool {
+  opaque
+  match limit {
+    :nothing => route.shapes.is_empty()
+    :barrier(index) => barriers.get(index) is some(barrier) and barrier.is_limit(route)
+    :entrance_room(room) => room.is_true(route.entrance, route.shapes)
+      and route.is_open_to(room.clearance.square().doubled())
+    :destination_room(room) => room.is_true(route.destination, route.shapes)
+      and route.is_open_to(room.clearance.square().doubled())
+      and route.has_room_to_spare(route.entrance, room.clearance.square().doubled())
+  }
+}
+
+spec fn Barrier.is_limit(self, route: Trip) -> Bool {
+  route.is_held_to(@obstacles, @width.square())
+    and route.is_open_to(@width.square())
+    and route.has_room_to_spare(route.entrance, @width.square())
+    and route.has_room_to_spare(route.destination, @width.square())
+}
+
 pub fn Survey.new(plan: Plan) -> Survey {
+  claim result.limits.size == plan.destinations.size
+  claim every index, destination in plan.destinations {
+    is_limit(result.limits[index], result.barriers, trip_in(plan, destination.point))
+  }
+
   shapes = plan.obstacles.map(obstacle => obstacle.shape)
   if shapes.is_empty() {
     return Survey { limits: List.filled(plan.destinations.size, Limit.nothing), barriers: [] }
@@ -82,27 +117,75 @@ pub fn Survey.new(plan: Plan) -> Survey {
   var survey = Survey { limits: [], barriers: [] }
   var end_widths = List<Distance>()
   var reach = Distance.zero()
-  for destination in plan.destinations {
+  for done, destination in plan.destinations {
+    invariant survey.barriers.is_empty() and survey.limits.size == done and end_widths.size == done
+    invariant every i in 0..done {
+      is_tighter_end(survey.limits[i], end_widths[i], trip_in(plan, plan.destinations[i].point))
+        and not reach.square().is_under(end_widths[i].square())
+    }
+
     room = room_at(destination.point, shapes)
+    spec end_room = room
     is_tighter = room.width().is_less_than(entrance_room.width())
     width = if is_tighter { room.width() } else { entrance_room.width() }
     survey.limits.push(
       if is_tighter { :destination_room(room) } else { :entrance_room(entrance_room) }
     )
     end_widths.push(width)
+    proof tighter_end(
+      entrance_room,
+      end_room,
+      survey.limits[done],
+      width,
+      trip_in(plan, destination.point),
+    )
     if reach.is_less_than(width) { reach = width }
   }
 
   search = Search(shapes, plan.entrance, reach)
-  var barrier_closed_by = Map<Size, Size>()
+  var barrier_numbers = Map<List<Step>, Size>()
   for index, destination in plan.destinations {
-    ring = search.first_ring(destination.point, end_widths[index]) else continue
-    if not barrier_closed_by.has(ring[0].link) {
-      barrier_closed_by[ring[0].link] = survey.barriers.size
-      survey.barriers.push(search.barrier(ring))
+    invariant survey.limits.size == plan.destinations.size
+    invariant every i in 0..index {
+      is_limit(survey.limits[i], survey.barriers, trip_in(plan, plan.destinations[i].point))
     }
 
-    survey.limits[index] = :barrier(barrier_closed_by[ring[0].link])
+    invariant every i in index..plan.destinations.size {
+      is_tighter_end(survey.limits[i], end_widths[i], trip_in(plan, plan.destinations[i].point))
+    }
+
+    invariant every ring, number in barrier_numbers {
+      number < survey.barriers.size and search.describes(ring, survey.barriers[number])
+    }
+
+    spec route = trip_in(plan, destination.point)
+    spec end = survey.limits[index]
+    prove search.trip_to(destination.point) == route
+    ring = search.first_ring(destination.point, end_widths[index]) else {
+      proof end_is_the_limit(end, end_widths[index], survey.barriers, route)
+      continue
+    }
+
+    if not barrier_numbers.has(ring) {
+      spec earlier = survey.barriers
+      barrier_numbers[ring] = survey.barriers.size
+      survey.barriers.push(search.barrier(ring))
+      prove every i in 0..index {
+        is_limit(survey.limits[i], survey.barriers, trip_in(plan, plan.destinations[i].point))
+      } by {
+        still_the_limit(
+          survey.limits[i],
+          earlier,
+          survey.barriers,
+          trip_in(plan, plan.destinations[i].point),
+        )
+      }
+    }
+
+    number = barrier_numbers[ring]
+    prove search.describes(ring, survey.barriers[number])
+    proof barrier_is_the_limit(end, end_widths[index], survey.barriers, number, route)
+    survey.limits[index] = :barrier(number)
   }
 
   survey
@@ -114,7 +197,8 @@ spec fn Room.is_true(self, point: Point, shapes: [Shape]) -> Bool {
     and (every index in @nearest { index < shapes.size })
     and every index, shape in shapes {
       not distance_to(point, shape).is_under(@clearance.square())
-        and @nearest.has(index) == (not @clearance.square().is_under(distance_to(point, shape)))
+        and (any listed in @nearest { listed == index })
+          == (not @clearance.square().is_under(distance_to(point, shape)))
     }
 }
 
@@ -238,6 +322,8 @@ fn Search.first_ring(self, destination: Point, end_width: Distance) -> List<Step
 }
 
 fn Search.barrier(self, ring: [Step]) -> Barrier {
+  claim @describes(ring, result)
+
   openings = ring.filter(step => not @gaps[step.link].width.is_zero()).map(step => {
     link = Link { first: step.from, second: step.to }
     Opening { link, span: @shapes[link.first].span_to(@shapes[link.second]) }

@@ -154,3 +154,65 @@ proof fn fence_is_a_ring(
 
   same_crossings(search, destination, is_crossed, steps, fence, steps.size)
 }
+
+spec fn Search.describes(self, ring: [Step], barrier: Barrier) -> Bool {
+  ring.size > 0
+    and ring[0].link < @gaps.size
+    and barrier.width == @gaps[ring[0].link].width
+    and barrier.obstacles == ring.map(step => step.from)
+}
+
+// The limit would be this one, and this wide, if there were no fences.
+spec fn is_tighter_end(limit: Limit, width: Distance, route: Trip) -> Bool {
+  opaque
+  route.fits_at(route.entrance, width.square())
+    and route.fits_at(route.destination, width.square())
+    and match limit {
+      :entrance_room(room) => room.is_true(route.entrance, route.shapes)
+        and width.square() == room.clearance.square().doubled()
+      :destination_room(room) => room.is_true(route.destination, route.shapes)
+        and width.square() == room.clearance.square().doubled()
+        and route.has_room_to_spare(route.entrance, width.square())
+      :nothing | :barrier(_) => false
+    }
+}
+
+proof fn tighter_end(start: Room, end: Room, limit: Limit, width: Distance, route: Trip) {
+  spec (at_start, at_end) = (start.clearance.square().doubled(), end.clearance.square().doubled())
+
+  require start.is_true(route.entrance, route.shapes)
+    and end.is_true(route.destination, route.shapes)
+  require if at_end.is_under(at_start) {
+    limit == :destination_room(end) and width.square() == at_end
+  } else {
+    limit == :entrance_room(start) and width.square() == at_start
+  }
+
+  claim is_tighter_end(limit, width, route)
+
+  prove route.fits_at(route.entrance, at_start) and route.fits_at(route.destination, at_end)
+}
+
+proof fn end_is_the_limit(limit: Limit, width: Distance, barriers: [Barrier], route: Trip) {
+  require is_tighter_end(limit, width, route) and route.passes_every_fence(width.square())
+  claim is_limit(limit, barriers, route)
+}
+
+proof fn barrier_is_the_limit(
+  end: Limit,
+  end_width: Distance,
+  barriers: [Barrier],
+  number: Size,
+  route: Trip,
+) {
+  require is_tighter_end(end, end_width, route) and number < barriers.size
+  require barriers[number].width.square().is_under(end_width.square())
+  require route.is_held_to(barriers[number].obstacles, barriers[number].width.square())
+  require route.passes_every_fence(barriers[number].width.square())
+  claim is_limit(:barrier(number), barriers, route)
+}
+
+proof fn still_the_limit(limit: Limit, earlier: [Barrier], barriers: [Barrier], route: Trip) {
+  require is_limit(limit, earlier, route) and earlier.is_prefix_of(barriers)
+  claim is_limit(limit, barriers, route)
+}

@@ -68,3 +68,18 @@ pub spec fn Trip.passes_every_fence(self, width: Ratio) -> Bool {
     if @is_cut_by(fence) { @lets_through(fence, width) }
   }
 }
+
+// A footprint of this width has room to stand on the point.
+pub spec fn Trip.fits_at(self, point: Point, width: Ratio) -> Bool {
+  every shape in @shapes { not distance_to(point, shape).doubled().is_under(width) }
+}
+
+// So has a wider one.
+pub spec fn Trip.has_room_to_spare(self, point: Point, width: Ratio) -> Bool {
+  every shape in @shapes { width.is_under(distance_to(point, shape).doubled()) }
+}
+
+// Nothing stops a footprint of this width.
+pub spec fn Trip.is_open_to(self, width: Ratio) -> Bool {
+  @fits_at(@entrance, width) and @fits_at(@destination, width) and @passes_every_fence(width)
+}
