@@ -187,3 +187,28 @@ spec fn is_leg_crossed(corner: Point, span: Span, start: Point) -> Bool {
   moment = corner_x * middle_y - corner_y * middle_x
   (corner_y <= 0 < middle_y and moment > 0) or (middle_y <= 0 < corner_y and moment <= 0)
 }
+
+pub proof fn other_shapes_are_ignored(
+  shapes: [Shape],
+  a: Int,
+  b: Int,
+  others: [Shape],
+  c: Int,
+  d: Int,
+  start: Point,
+) {
+  require 0 <= a < shapes.size
+    and 0 <= b < shapes.size
+    and 0 <= c < others.size
+    and 0 <= d < others.size
+  require shapes[a] == others[c]
+    and shapes[b] == others[d]
+    and (a < b) == (c < d)
+    and a != b
+    and c != d
+
+  claim gap_between(shapes, a, b) == gap_between(others, c, d)
+  claim is_crossed(shapes, a, b, start) == is_crossed(others, c, d, start)
+
+  prove span_between(shapes, a, b) == span_between(others, c, d)
+}

@@ -101,11 +101,14 @@ spec fn Barrier.is_limit(self, route: Trip) -> Bool {
     and route.has_room_to_spare(route.destination, @width.square())
 }
 
-pub fn Survey.new(plan: Plan) -> Survey {
-  claim result.limits.size == plan.destinations.size
-  claim every index, destination in plan.destinations {
-    is_limit(result.limits[index], result.barriers, trip_in(plan, destination.point))
+spec fn Survey.is_true(self, plan: Plan) -> Bool {
+  @limits.size == plan.destinations.size and every index, destination in plan.destinations {
+    is_limit(@limits[index], @barriers, trip_in(plan, destination.point))
   }
+}
+
+pub fn Survey.new(plan: Plan) -> Survey {
+  claim result.is_true(plan)
 
   shapes = plan.obstacles.map(obstacle => obstacle.shape)
   if shapes.is_empty() {
@@ -189,6 +192,63 @@ pub fn Survey.new(plan: Plan) -> Survey {
   }
 
   survey
+}
+
+// Nothing stops a footprint of the reported width, and something stops any wider one.
+pub proof fn width_is_the_widest(plan: Plan, found: Survey, destination: Size) {
+  require found.is_true(plan) and destination < plan.destinations.size
+
+  spec route = trip_in(plan, plan.destinations[destination].point)
+  claim if found.width(destination) returns reported {
+    match reported {
+      some(width) => route.is_open_to(width.square()) and route.is_shut_above(width.square())
+      none => plan.obstacles.is_empty()
+    }
+  }
+
+  prove is_limit(found.limits[destination], found.barriers, route)
+  prove route.shapes.size == plan.obstacles.size
+  match found.limits[destination] {
+    :nothing => { prove route.shapes.is_empty() }
+    :barrier(index) => {
+      prove found.barriers[index].is_limit(route)
+      trip.shut_by_fence(
+        route,
+        found.barriers[index].obstacles,
+        found.barriers[index].width.square(),
+      )
+    }
+    :entrance_room(room) => no_room_to_spare(room, route.entrance, route)
+    :destination_room(room) => no_room_to_spare(room, route.destination, route)
+  }
+}
+
+// Removing a table, or any other obstacle, never reduces a width.
+pub proof fn removing_never_narrows(full: Plan, cleared: Plan, removed: Size, destination: Size) {
+  require removed < full.obstacles.size and cleared.obstacles == full.obstacles.without(removed)
+  require cleared.entrance == full.entrance and cleared.destinations == full.destinations
+  require destination < full.destinations.size
+
+  claim if Survey(full) returns before and Survey(cleared) returns after {
+    if before.width(destination) returns earlier and after.width(destination) returns later {
+      later is not some(now) or (earlier is some(was) and not now.is_less_than(was))
+    }
+  }
+
+  if Survey(full) returns before and Survey(cleared) returns after {
+    width_is_the_widest(full, before, destination)
+    width_is_the_widest(cleared, after, destination)
+    spec point = full.destinations[destination].point
+    if before.width(destination) is some(was) and after.width(destination) is some(now) {
+      trip.fewer_obstacles(
+        trip_in(full, point),
+        trip_in(cleared, point),
+        removed,
+        was.square(),
+        now.square(),
+      )
+    }
+  }
 }
 
 // No shape is nearer than the clearance, and `nearest` has just those that are that near.

@@ -216,3 +216,10 @@ proof fn still_the_limit(limit: Limit, earlier: [Barrier], barriers: [Barrier], 
   require is_limit(limit, earlier, route) and earlier.is_prefix_of(barriers)
   claim is_limit(limit, barriers, route)
 }
+
+proof fn no_room_to_spare(room: Room, point: Point, route: Trip) {
+  require room.is_true(point, route.shapes)
+  claim not route.has_room_to_spare(point, room.clearance.square().doubled())
+
+  prove not room.clearance.square().is_under(distance_to(point, route.shapes[room.nearest[0]]))
+}

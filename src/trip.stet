@@ -83,3 +83,84 @@ pub spec fn Trip.has_room_to_spare(self, point: Point, width: Ratio) -> Bool {
 pub spec fn Trip.is_open_to(self, width: Ratio) -> Bool {
   @fits_at(@entrance, width) and @fits_at(@destination, width) and @passes_every_fence(width)
 }
+
+// An end or a fence stops every footprint that's wider than this.
+pub spec fn Trip.is_shut_above(self, width: Ratio) -> Bool {
+  not @has_room_to_spare(@entrance, width)
+    or not @has_room_to_spare(@destination, width)
+    or any fence: [Size] { @is_held_to(fence, width) }
+}
+
+pub proof fn shut_by_fence(route: Trip, fence: [Size], width: Ratio) {
+  require route.is_held_to(fence, width) and fence.size <= 1 << 48
+  claim route.is_shut_above(width)
+}
+
+// Whatever stops a footprint without one of the obstacles still stops it with that one.
+pub proof fn fewer_obstacles(full: Trip, cleared: Trip, removed: Size, was: Ratio, now: Ratio) {
+  require cleared.is_without(removed, full)
+  require full.is_open_to(was) and cleared.is_shut_above(now)
+  claim not now.is_under(was)
+
+  prove every shape in cleared.shapes { full.shapes.has(shape) }
+  prove every fence: [Size] {
+    if cleared.is_held_to(fence, now) { not now.is_under(was) }
+  } by {
+    spec same = fence.map(index => index_before(index, removed))
+    same_fence(full, cleared, removed, fence, same, fence.size)
+    prove full.is_cut_by(same)
+    prove full.lets_through(same, was)
+  }
+}
+
+pub spec fn Trip.is_without(self, removed: Size, full: Trip) -> Bool {
+  removed < full.shapes.size <= 1 << 48
+    and @shapes == full.shapes.without(removed)
+    and @entrance == full.entrance
+    and @destination == full.destination
+}
+
+// The index that an obstacle had before another was removed.
+spec fn index_before(index: Size, removed: Size) -> Size {
+  if removed <= index < 1 << 48 { index + 1 } else { index }
+}
+
+spec fn is_same_link(full: Trip, a: Int, b: Int, cleared: Trip, c: Int, d: Int) -> Bool {
+  full.is_link(a, b)
+    and full.gap(a, b) == cleared.gap(c, d)
+    and full.is_across(a, b) == cleared.is_across(c, d)
+}
+
+proof fn same_link(full: Trip, cleared: Trip, removed: Size, c: Size, d: Size) {
+  spec (a, b) = (index_before(c, removed), index_before(d, removed))
+
+  require cleared.is_without(removed, full) and cleared.is_link(c, d)
+
+  claim is_same_link(full, a, b, cleared, c, d)
+
+  prove full.shapes[a] == cleared.shapes[c] and full.shapes[b] == cleared.shapes[d]
+  gaps.other_shapes_are_ignored(full.shapes, a, b, cleared.shapes, c, d, full.entrance)
+  gaps.other_shapes_are_ignored(full.shapes, a, b, cleared.shapes, c, d, full.destination)
+}
+
+proof fn same_fence(
+  full: Trip,
+  cleared: Trip,
+  removed: Size,
+  fence: [Size],
+  same: [Size],
+  count: Int,
+) {
+  require cleared.is_without(removed, full) and cleared.is_cut_by(fence)
+  require same == fence.map(index => index_before(index, removed)) and 0 <= count <= fence.size
+
+  claim full.crossings(same, count) == cleared.crossings(fence, count)
+  claim every at in 0..count {
+    is_same_link(full, same[at], next_in(same, at), cleared, fence[at], next_in(fence, at))
+  }
+
+  if count > 0 {
+    same_fence(full, cleared, removed, fence, same, count - 1)
+    same_link(full, cleared, removed, fence[count - 1], next_in(fence, count - 1))
+  }
+}
