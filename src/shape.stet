@@ -2,7 +2,7 @@
 import ./distance { Distance }
 import ./geometry { ExactPoint, Point, Segment, Span, turn }
 
-part shape_proofs
+part hull_proofs, shape_proofs
 
 // An upright rectangle, including its edges.
 pub data Bounds { low: Point, high: Point }
@@ -57,30 +57,72 @@ pub fn Shape.at(point: Point) -> Shape {
   Shape { corners: [point], bounds: Bounds { low: point, high: point } }
 }
 
+// The point isn't beyond any side, or outside the bounds.
+pub spec fn Shape.takes_in(self, point: Point) -> Bool {
+  opaque
+  @bounds.has(point)
+    and every index in 0..@corners.size { turn(@side(index).from, @side(index).to, point) >= 0 }
+}
+
 // The convex hull of the points.
 pub fn Shape.around(points: [Point]) -> Shape {
   require points.size > 0
+  claim every point in points { result.takes_in(point) }
+  claim every corner in result.corners { points.has(corner) }
 
   var sorted = points.sorted_by(point => (point.x, point.y))
   sorted.dedup()
-  corners = if sorted.size == 1 { sorted } else { half_hull(sorted) + half_hull(sorted.reversed()) }
-  Shape { corners, bounds: Bounds.around(points) }
+  prove is_lined_up(sorted, true) and is_lined_up(sorted.reversed(), false)
+  prove every point in points { sorted.has(point) }
+  prove every point in sorted { points.has(point) }
+  bounds = Bounds.around(points)
+  if sorted.size == 1 { return Shape { corners: sorted, bounds } }
+
+  backward = sorted.reversed()
+  (lower, upper) = (half_hull(sorted), half_hull(backward))
+  spec halves = (lower, upper)
+  hull = Shape { corners: lower + upper, bounds }
+  prove every point in points { hull.takes_in(point) } by {
+    prove backward.has(point)
+    halves_join(hull, halves.0, halves.1, point)
+  }
+
+  hull
 }
 
 // One half of Andrew's monotone chain. It leaves out the last point, where the other half begins.
 fn half_hull(sorted: [Point]) -> List<Point> {
-  claim every corner in result { sorted.has(corner) }
+  proved require sorted.size >= 2 and (is_lined_up(sorted, true) or is_lined_up(sorted, false))
 
+  claim result.size > 0 and result[0] == sorted[0]
+  claim every corner in result { sorted.has(corner) }
+  claim every point in sorted { passes_outside(result + [sorted[sorted.size - 1]], point) }
+
+  spec is_forward = is_lined_up(sorted, true)
   var chain = List<Point>()
-  for point in sorted {
+  for done, point in sorted {
+    invariant is_hull_so_far(chain, sorted[..done], is_forward)
+    invariant chain.size >= min(done, 2)
+      and (done == 0 or chain[chain.size - 1] == sorted[done - 1])
+
+    spec seen = sorted[..done]
+    prove every earlier in seen { precedes(earlier, point, is_forward) }
     while chain.size >= 2 and turn(chain[chain.size - 2], chain[chain.size - 1], point) <= 0 {
+      invariant is_hull_so_far(chain, seen, is_forward)
+      invariant done == 0 or can_skip_from(chain[chain.size - 1], point, seen, is_forward)
+
+      proof drop_last(chain, seen, point, is_forward)
       _ = chain.pop()
     }
 
+    proof add_last(chain, seen, point, is_forward)
+    prove seen + [point] == sorted[..done + 1]
     chain.push(point)
   }
 
+  spec whole = chain
   _ = chain.pop()
+  prove chain + [sorted[sorted.size - 1]] == whole
   chain
 }
 
