@@ -25,6 +25,7 @@ pub data Mistake { line_number: Int?, problem: Problem }
 
 pub table Problem    | message: Str {
   not_utf8           | "the line isn't UTF-8"
+  carriage_return    | "a carriage return alone can't end a line"
   unknown_line       | "expected a line like 'table NAME: …', 'wall NAME: …', 'entrance: …' or 'destination NAME: …'"
   no_name            | "expected a name before the colon"
   unsafe_name        | "a name can't have control characters"
@@ -63,6 +64,9 @@ pub fn parse(input: [u8]) -> Plan {
 
 fn Draft.add_line(edit self, bytes: [u8]) {
   line = unicode.trim(bytes.utf8() else fail Problem.not_utf8)
+
+  // An editor may show what follows one as a line of its own, which a comment would swallow.
+  if line.has('\r') { fail Problem.carriage_return }
   if line.is_empty() or line.starts_with("#") { return }
 
   // A comment can only begin after the colon, so that a table can be called #4.

@@ -59,6 +59,11 @@ fn expect_refused(line: [u8], problem: Problem) {
 
 test "refuses a line that isn't UTF-8" { expect_refused([0xff], :not_utf8) }
 
+test "a comment can't swallow the line after a carriage return" {
+  expect_refused("# the booth\rwall w: 0,0 1,0", :carriage_return)
+  expect_refused("destination a: 1,2  # far\rwall w: 0,0 1,0", :carriage_return)
+}
+
 test "refuses a line that it doesn't know" {
   expect_refused(
     each("tabel a: 0,0 1,0 0,1", "wall a 0,0 1,0", ": 0,0", "entrance a: 0,0"),
@@ -97,6 +102,26 @@ test "needs one entrance and a destination" {
   expect_refused("entrance: 0,0", :second_entrance)
   expect parse("destination a: 0,0") fails Mistake { line_number: none, problem: :no_entrance }
   expect parse("entrance: 0,0") fails Mistake { line_number: none, problem: :no_destination }
+}
+
+fn refused_line(text: Str) -> Int? {
+  _ = parse(text) catch mistake { return mistake.line_number }
+  none
+}
+
+test "a stray word after any colon is refused, with its line" (seed: u64, position: u16) {
+  text = draw_hall(seed).text
+  var lines = text.lines().map(line => "{line}")
+  lines.insert(0, "# Comments and blank lines are counted.")
+  lines.insert(1, "")
+  at = 2 + Int(position) % (lines.size - 2)
+  (heading, some(rest)) = lines[at].cut(':') else panic("no colon")
+  values = rest.words().list()
+  for place in 0..=values.size {
+    line = "{heading}: {values[..place].join(" ")} stray {values[place..].join(" ")}"
+    mistaken = lines[..at].join("\n") + "\n{line}\n" + lines[at + 1..].join("\n")
+    expect refused_line(mistaken) == at + 1
+  }
 }
 
 test "a damaged plan is read or refused, and never panics" (position: u16, new_byte: u8?) {
