@@ -101,6 +101,8 @@ pub fn pulled_out(corners: [Point], allowances: [Size]) -> Shape {
   require allowances.size == corners.size
 
   claim every corner in corners { result.takes_in(corner) }
+
+  // It takes in the far corners of every strip too, whichever way the table's corners go around.
   claim any points: List<Point> {
     (every point in points { result.takes_in(point) })
       and (not keeps_to(corners, 1) or strips_are_in(points, corners, 1, allowances))
@@ -110,20 +112,12 @@ pub fn pulled_out(corners: [Point], allowances: [Size]) -> Shape {
   direction = winding(corners)
   var points = copy corners
   for index, allowance in allowances {
-    invariant every corner in corners { points.has(corner) }
     invariant strips_are_in(points, corners, direction, allowances[..index])
 
     side = side_of(corners, index)
-    prove side == side_at(corners, index)
     across = scaled_both_ways(direction * (side.to.y - side.from.y), allowance, side)
     down = scaled_both_ways(direction * (side.from.x - side.to.x), allowance, side)
-    spec before = points
     add_far_corners(edit points, side, across, down)
-    prove every i in 0..index {
-      strip_is_in(points, side_at(corners, i), direction, allowances[i])
-    } by {
-      strip_stays(before, points, side_at(corners, i), direction, allowances[i])
-    }
 
     prove strip_is_in(points, side, direction, allowance)
   }
@@ -142,11 +136,6 @@ fn add_far_corners(edit points: List<Point>, side: Segment, across: [Int; 2], do
       for end in [side.from, side.to] { points.push(Point { x: end.x + dx, y: end.y + dy }) }
     }
   }
-}
-
-proof fn strip_stays(before: [Point], points: [Point], side: Segment, hand: Int, allowance: Int) {
-  require strip_is_in(before, side, hand, allowance) and every point in before { points.has(point) }
-  claim strip_is_in(points, side, hand, allowance)
 }
 
 // `component * allowance / the side's length`, rounded toward zero and away from it.

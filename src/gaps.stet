@@ -59,14 +59,6 @@ pub fn narrower_than(reach: Distance, shapes: [Shape]) -> List<Gap> {
   millimeters = reach.rounded_up()
   var gaps = List<Gap>()
   for position, left in order {
-    invariant every gap in gaps {
-      gap.is_true(shapes) and gap.width.square().is_under(reach.square())
-    }
-
-    invariant every i in 0..position {
-      every j in i + 1..order.size { accounts_for(gaps, reach, shapes, order[i], order[j]) }
-    }
-
     bounds = shapes[left].bounds
     for next in position + 1..order.size {
       invariant every gap in gaps {
@@ -102,8 +94,6 @@ pub fn narrower_than(reach: Distance, shapes: [Shape]) -> List<Gap> {
 
   prove every b in 0..shapes.size {
     every a in 0..b { accounts_for(gaps, reach, shapes, a, b) }
-  } by {
-    prove order.has(a) and order.has(b)
   }
 
   gaps.sort_with((a, b) => a.width.is_less_than(b.width))
@@ -138,7 +128,6 @@ proof fn too_far_right(shapes: [Shape], a: Int, b: Int, reach: Distance, millime
   claim not gap_between(shapes, a, b).is_under(reach.square())
 
   spec length = span_between(shapes, a, b).length
-  prove shapes[a].bounds.squared_distance(shapes[b].bounds) >= millimeters * millimeters
   prove length.whole >= millimeters * millimeters
   prove not length.is_less_than(reach)
 }
@@ -186,29 +175,4 @@ spec fn is_leg_crossed(corner: Point, span: Span, start: Point) -> Bool {
   middle_y = span.from.y + span.to.y - start.y * 2 * span.from.scale
   moment = corner_x * middle_y - corner_y * middle_x
   (corner_y <= 0 < middle_y and moment > 0) or (middle_y <= 0 < corner_y and moment <= 0)
-}
-
-pub proof fn other_shapes_are_ignored(
-  shapes: [Shape],
-  a: Int,
-  b: Int,
-  others: [Shape],
-  c: Int,
-  d: Int,
-  start: Point,
-) {
-  require 0 <= a < shapes.size
-    and 0 <= b < shapes.size
-    and 0 <= c < others.size
-    and 0 <= d < others.size
-  require shapes[a] == others[c]
-    and shapes[b] == others[d]
-    and (a < b) == (c < d)
-    and a != b
-    and c != d
-
-  claim gap_between(shapes, a, b) == gap_between(others, c, d)
-  claim is_crossed(shapes, a, b, start) == is_crossed(others, c, d, start)
-
-  prove span_between(shapes, a, b) == span_between(others, c, d)
 }

@@ -130,7 +130,6 @@ pub fn Segment.span_from(self, point: Point) -> Span {
   if along <= 0 {
     span = Span.between(point, @from)
     proof start_is_nearest(self, point, span.length)
-    prove @has_at(span.to, 0)
     return span
   }
 

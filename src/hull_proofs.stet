@@ -69,23 +69,14 @@ proof fn add_last(chain: [Point], seen: [Point], next: Point, is_forward: Bool) 
   if chain.size > 0 {
     spec last = chain[chain.size - 1]
     ends_are_left(last, next)
-    prove every point in seen { is_left(last, next, point) } by {
-      if precedes(point, last, is_forward) {
-        prove chain.size >= 2 and is_left(chain[chain.size - 2], last, point)
-        earlier_point_is_left(chain[chain.size - 2], last, next, point, is_forward)
-      }
-    }
+    prove every point in seen { is_left(last, next, point) }
 
     prove every i in 1..chain.size { is_left(chain[i - 1], chain[i], next) } by {
       if i < chain.size - 1 {
         prove is_left(chain[i - 1], chain[i], last) and is_left(last, next, chain[i])
         next_is_left(chain[i - 1], chain[i], last, next, is_forward)
-      } else {
-        unfold is_left(chain[i - 1], chain[i], next)
       }
     }
-
-    prove every point in seen + [next] { passes_outside(chain + [next], point) }
   }
 }
 
@@ -97,11 +88,6 @@ proof fn halves_join(hull: Shape, lower: [Point], upper: [Point], point: Point) 
 
   prove every index in 0..hull.corners.size {
     is_left(hull.side(index).from, hull.side(index).to, point)
-  } by {
-    spec half = if index < lower.size { lower + [upper[0]] } else { upper + [lower[0]] }
-    spec at = if index < lower.size { index + 1 } else { index + 1 - lower.size }
-    prove hull.side(index).from == half[at - 1] and hull.side(index).to == half[at]
-    prove is_left(half[at - 1], half[at], point)
   }
 }
 
@@ -115,20 +101,6 @@ proof fn cuts_the_corner(a: Point, b: Point, next: Point, point: Point, is_forwa
   turns_add_up(step(a, next, is_forward), step(a, b, is_forward), step(a, point, is_forward))
 }
 
-proof fn earlier_point_is_left(a: Point, last: Point, next: Point, point: Point, is_forward: Bool) {
-  require precedes(a, last, is_forward),
-    precedes(last, next, is_forward),
-    precedes(point, last, is_forward)
-  require turn(a, last, next) > 0 and is_left(a, last, point)
-  claim is_left(last, next, point)
-
-  turns_add_up(
-    step(point, last, is_forward),
-    step(a, last, is_forward),
-    step(last, next, is_forward),
-  )
-}
-
 proof fn next_is_left(a: Point, b: Point, last: Point, next: Point, is_forward: Bool) {
   require precedes(a, b, is_forward),
     precedes(b, last, is_forward),
@@ -136,6 +108,7 @@ proof fn next_is_left(a: Point, b: Point, last: Point, next: Point, is_forward: 
   require is_left(a, b, last) and is_left(last, next, b)
   claim is_left(a, b, next)
 
+  // The way from a to b, on to `last` and on to `next` only ever turns left.
   turns_add_up(step(a, b, is_forward), step(b, last, is_forward), step(last, next, is_forward))
 }
 
@@ -159,8 +132,4 @@ proof fn turns_add_up(u: Vector, v: Vector, w: Vector) {
   claim u.cross(w) >= 0
 
   prove u.cross(w) * v.x == u.cross(v) * w.x + v.cross(w) * u.x
-
-  mul_nonnegative(u.cross(v), w.x)
-  mul_nonnegative(v.cross(w), u.x)
-  if v.x == 0 { prove w.x == 0 }
 }

@@ -101,7 +101,6 @@ proof fn slide_to_an_end(a: Segment, b: Segment, length: Distance, start: Places
     spec (dx, dy) = start.offset(a, b)
     apart_at_an_end(a, b, length, stop)
     offsets_mix(a, b, start, weight, goal, goal_weight)
-    prove stop.offset(a, b) == (weight * dx, weight * dy)
     unscaled(length.numerator(), length.denominator, dx, dy, start.whole, weight, stop.whole)
   }
 }
@@ -133,7 +132,6 @@ proof fn unscaled(
     <= ((weight * dx) * (weight * dx) + (weight * dy) * (weight * dy)) * denominator
   claim numerator * whole * whole <= (dx * dx + dy * dy) * denominator
 
-  product_grows(weight * whole, weight * whole, larger, larger)
   mul_monotonic(weight * whole * weight * whole, larger * larger, numerator)
 }
 

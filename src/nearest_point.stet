@@ -105,8 +105,6 @@ proof fn foot_is_in_range(segment: Segment, point: Point) {
 
   spec (dx, dy) = (segment.to.x - segment.from.x, segment.to.y - segment.from.y)
   spec (x, y) = (point.x - segment.from.x, point.y - segment.from.y)
-  two_squares(x, y, dx, dy, -across, segment.along(point))
-  prove x * x + y * y <= 1 << 57
   within_product(x * x + y * y, dx * dx + dy * dy, across, segment.along(point))
 }
 
@@ -160,7 +158,6 @@ pub proof fn keeps_away_less(segment: Segment, point: Point, length: Distance, s
           <= scaled_square(segment, point, at.part, at.whole) * shorter.denominator
       }
     } by {
-      kept_away_at(segment, point, length, at)
       still_under(
         shorter.square(),
         length.square(),
@@ -175,37 +172,4 @@ proof fn still_under(small: Ratio, large: Ratio, whole: Int, square: Int) {
   require not large.is_under(small)
   require large.numerator * whole * whole <= square * large.denominator
   claim small.numerator * whole * whole <= square * small.denominator
-
-  mul_monotonic(
-    small.numerator * large.denominator,
-    large.numerator * small.denominator,
-    whole * whole,
-  )
-  mul_monotonic(large.numerator * whole * whole, square * large.denominator, small.denominator)
-}
-
-pub proof fn has_start(segment: Segment, point: ExactPoint) {
-  require point.is_at(segment.from)
-  claim segment.has(point)
-
-  prove segment.has_at(point, 0)
-}
-
-// A segment lies within any upright rectangle that its ends do.
-pub proof fn stays_between_ends(segment: Segment, point: ExactPoint, low: Point, high: Point) {
-  require segment.has(point)
-  require segment.from.is_between(low, high) and segment.to.is_between(low, high)
-  claim point.is_between(low, high)
-
-  prove every part: Int {
-    if segment.has_at(point, part) { point.is_between(low, high) }
-  } by {
-    average_is_between(segment.from.x, segment.to.x, part, point.scale, low.x, high.x)
-    average_is_between(segment.from.y, segment.to.y, part, point.scale, low.y, high.y)
-  }
-}
-
-proof fn average_is_between(from: Int, to: Int, part: Int, whole: Int, low: Int, high: Int) {
-  require low <= from <= high, low <= to <= high, 0 <= part <= whole
-  claim low * whole <= from * whole + (to - from) * part <= high * whole
 }

@@ -101,14 +101,14 @@ fn half_hull(sorted: [Point]) -> List<Point> {
   spec is_forward = is_lined_up(sorted, true)
   var chain = List<Point>()
   for done, point in sorted {
+    // No point so far is beyond any link of the chain.
     invariant is_hull_so_far(chain, sorted[..done], is_forward)
     invariant chain.size >= min(done, 2)
       and (done == 0 or chain[chain.size - 1] == sorted[done - 1])
 
     spec seen = sorted[..done]
-    prove every earlier in seen { precedes(earlier, point, is_forward) }
     while chain.size >= 2 and turn(chain[chain.size - 2], chain[chain.size - 1], point) <= 0 {
-      invariant is_hull_so_far(chain, seen, is_forward)
+      // Nor would a link to this point leave out the corners that have been dropped.
       invariant done == 0 or can_skip_from(chain[chain.size - 1], point, seen, is_forward)
 
       proof drop_last(chain, seen, point, is_forward)
@@ -116,13 +116,10 @@ fn half_hull(sorted: [Point]) -> List<Point> {
     }
 
     proof add_last(chain, seen, point, is_forward)
-    prove seen + [point] == sorted[..done + 1]
     chain.push(point)
   }
 
-  spec whole = chain
   _ = chain.pop()
-  prove chain + [sorted[sorted.size - 1]] == whole
   chain
 }
 
@@ -230,13 +227,7 @@ fn Shape.overlap(self, other: Shape) -> Span? {
   if @encloses(other.corners[0]) { return Span.touching_at(other.corners[0].exact()) }
   if other.encloses(@corners[0]) { return Span.touching_at(@corners[0].exact()) }
   for index in 0..@corners.size {
-    invariant every i in 0..index {
-      every j in 0..other.corners.size { not @side(i).crosses(other.side(j)) }
-    }
-
     for other_index in 0..other.corners.size {
-      invariant every j in 0..other_index { not @side(index).crosses(other.side(j)) }
-
       prove @side(index) == side_of(@corners, index)
       prove other.side(other_index) == side_of(other.corners, other_index)
       crossing = side_of(@corners, index).crossing(side_of(other.corners, other_index))
@@ -254,17 +245,13 @@ fn Shape.span_from_corners(self, other: Shape) -> Span {
 
   var shortest = Span.between(@corners[0], other.corners[0])
   proof has_corner(self, 0, shortest.from)
-  proof has_corner(other, 0, shortest.to)
   for done, corner in @corners {
-    invariant @reaches(other, shortest) and @corners_keep_away(done, other, shortest.length)
-
     for index in 0..other.corners.size {
       invariant @reaches(other, shortest) and @corners_keep_away(done, other, shortest.length)
       invariant every j in 0..index { other.side(j).keeps_away(corner, shortest.length) }
 
       prove other.side(index) == side_of(other.corners, index)
       span = side_of(other.corners, index).span_from(corner)
-      proof has_corner(self, done, span.from)
       proof has_side(other, index, span.to)
       if span.length.is_less_than(shortest.length) { shortest = span }
     }

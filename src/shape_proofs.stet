@@ -32,16 +32,11 @@ spec fn Shape.reaches(self, other: Shape, span: Span) -> Bool {
 proof fn has_side(shape: Shape, index: Int, point: ExactPoint) {
   require 0 <= index < shape.corners.size and shape.side(index).has(point)
   claim shape.has(point) and shape.is_in_bounds(point)
-
-  geometry.stays_between_ends(shape.side(index), point, shape.bounds.low, shape.bounds.high)
 }
 
 proof fn has_corner(shape: Shape, index: Int, point: ExactPoint) {
   require 0 <= index < shape.corners.size and point.is_at(shape.corners[index])
   claim shape.has(point) and shape.is_in_bounds(point)
-
-  geometry.has_start(shape.side(index), point)
-  has_side(shape, index, point)
 }
 
 proof fn corners_are_nearest(
@@ -75,7 +70,6 @@ proof fn ends_keep_away(a: Shape, i: Int, b: Shape, j: Int, found: Distance, len
   claim b.side(j).keeps_away(a.side(i).from, length) and b.side(j).keeps_away(a.side(i).to, length)
 
   prove a.side(i) == side_of(a.corners, i)
-  prove b.side(j).keeps_away(a.side(i).from, found) and b.side(j).keeps_away(a.side(i).to, found)
 }
 
 proof fn crossing_is_in_bounds(a: Shape, i: Int, b: Shape, j: Int) {
@@ -85,7 +79,6 @@ proof fn crossing_is_in_bounds(a: Shape, i: Int, b: Shape, j: Int) {
   if a.side(i).crossing(b.side(j)) is some(point) {
     has_side(a, i, point)
     has_side(b, j, point)
-    no_nearer_than_bounds(a, b, Span.touching_at(point))
   }
 }
 
@@ -93,6 +86,7 @@ proof fn no_nearer_than_bounds(a: Shape, b: Shape, span: Span) {
   require a.reaches(b, span) or b.reaches(a, span)
   claim a.bounds.squared_distance(b.bounds) <= span.length.whole
 
+  // The span may run either way.
   if a.reaches(b, span) {
     spans_bounds(a.bounds, b.bounds, span)
   } else {
@@ -110,8 +104,6 @@ proof fn spans_bounds(a: Bounds, b: Bounds, span: Span) {
   spec across = max(0, max(b.low.x - a.high.x, a.low.x - b.high.x))
   spec down = max(0, max(b.low.y - a.high.y, a.low.y - b.high.y))
   spec (dx, dy) = (span.from.x - span.to.x, span.from.y - span.to.y)
-  prove across * scale <= dx or across * scale <= -dx
-  prove down * scale <= dy or down * scale <= -dy
   square_grows(across * scale, dx)
   square_grows(down * scale, dy)
   whole_part_grows(across * across + down * down, scale, dx * dx + dy * dy, span.length)
@@ -126,7 +118,4 @@ proof fn whole_part_grows(least: Int, scale: Int, square: Int, length: Distance)
   require scale > 0 and least * scale * scale <= square
   require length.numerator() * scale * scale == square * length.denominator
   claim least <= length.whole
-
-  mul_monotonic(least * scale * scale, square, length.denominator)
-  prove least * length.denominator <= length.numerator()
 }

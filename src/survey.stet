@@ -206,21 +206,9 @@ pub proof fn width_is_the_widest(plan: Plan, found: Survey, destination: Size) {
     }
   }
 
-  prove is_limit(found.limits[destination], found.barriers, route)
-  prove route.shapes.size == plan.obstacles.size
-  match found.limits[destination] {
-    :nothing => { prove route.shapes.is_empty() }
-    :barrier(index) => {
-      prove found.barriers[index].is_limit(route)
-      trip.shut_by_fence(
-        route,
-        found.barriers[index].obstacles,
-        found.barriers[index].width.square(),
-      )
-    }
-    :entrance_room(room) => no_room_to_spare(room, route.entrance, route)
-    :destination_room(room) => no_room_to_spare(room, route.destination, route)
-  }
+  spec limit = found.limits[destination]
+  if limit is :entrance_room(room) { no_room_to_spare(room, route.entrance, route) }
+  if limit is :destination_room(room) { no_room_to_spare(room, route.destination, route) }
 }
 
 // Removing a table, or any other obstacle, never reduces a width.
@@ -236,7 +224,10 @@ pub proof fn removing_never_narrows(full: Plan, cleared: Plan, removed: Size, de
   }
 
   if Survey(full) returns before and Survey(cleared) returns after {
+    // Nothing stops the old width on the full floor.
     width_is_the_widest(full, before, destination)
+
+    // Something stops any more than the new width, and it's on the full floor too.
     width_is_the_widest(cleared, after, destination)
     spec point = full.destinations[destination].point
     if before.width(destination) is some(was) and after.width(destination) is some(now) {

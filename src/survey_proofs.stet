@@ -103,7 +103,6 @@ proof fn no_narrower_fence(
         narrow_gap_is_listed(search, destination, limit, width, fence[at], next_in(fence, at))
       }
 
-      prove search.retraces(steps, fence, limit)
       fence_is_a_ring(search, destination, is_crossed, steps, fence)
     }
   }
@@ -135,9 +134,6 @@ proof fn narrow_gap_is_listed(
   claim search.lists(a, b, limit)
 
   prove gaps.accounts_for(search.gaps, search.reach, search.shapes, min(a, b), max(a, b))
-  prove route.gap(a, b) == gaps.gap_between(search.shapes, min(a, b), max(a, b))
-  prove search.links.any(link => link.first == min(a, b) and link.second == max(a, b))
-  prove search.gaps[search.index_of(a, b)].width.square() == route.gap(a, b)
 }
 
 proof fn fence_is_a_ring(
@@ -189,8 +185,6 @@ proof fn tighter_end(start: Room, end: Room, limit: Limit, width: Distance, rout
   }
 
   claim is_tighter_end(limit, width, route)
-
-  prove route.fits_at(route.entrance, at_start) and route.fits_at(route.destination, at_end)
 }
 
 proof fn end_is_the_limit(limit: Limit, width: Distance, barriers: [Barrier], route: Trip) {

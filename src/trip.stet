@@ -91,25 +91,17 @@ pub spec fn Trip.is_shut_above(self, width: Ratio) -> Bool {
     or any fence: [Size] { @is_held_to(fence, width) }
 }
 
-pub proof fn shut_by_fence(route: Trip, fence: [Size], width: Ratio) {
-  require route.is_held_to(fence, width) and fence.size <= 1 << 48
-  claim route.is_shut_above(width)
-}
-
 // Whatever stops a footprint without one of the obstacles still stops it with that one.
 pub proof fn fewer_obstacles(full: Trip, cleared: Trip, removed: Size, was: Ratio, now: Ratio) {
   require cleared.is_without(removed, full)
   require full.is_open_to(was) and cleared.is_shut_above(now)
   claim not now.is_under(was)
 
-  prove every shape in cleared.shapes { full.shapes.has(shape) }
   prove every fence: [Size] {
     if cleared.is_held_to(fence, now) { not now.is_under(was) }
   } by {
     spec same = fence.map(index => index_before(index, removed))
     same_fence(full, cleared, removed, fence, same, fence.size)
-    prove full.is_cut_by(same)
-    prove full.lets_through(same, was)
   }
 }
 
@@ -137,10 +129,6 @@ proof fn same_link(full: Trip, cleared: Trip, removed: Size, c: Size, d: Size) {
   require cleared.is_without(removed, full) and cleared.is_link(c, d)
 
   claim is_same_link(full, a, b, cleared, c, d)
-
-  prove full.shapes[a] == cleared.shapes[c] and full.shapes[b] == cleared.shapes[d]
-  gaps.other_shapes_are_ignored(full.shapes, a, b, cleared.shapes, c, d, full.entrance)
-  gaps.other_shapes_are_ignored(full.shapes, a, b, cleared.shapes, c, d, full.destination)
 }
 
 proof fn same_fence(
