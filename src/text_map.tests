@@ -16,6 +16,38 @@ test "a large floor is cropped to the gaps and the destination" {
   expect picture.lines()[0].size == 2 + 1000 / 14 + 1  // 10 m, at 14 cm for each column
 }
 
+// The last line of the first barrier's map, in a hall that's `length` long and has a door of 8 m.
+fn legend_for(length: Str) -> Text {
+  floor = plan.parse("""
+    wall hall: 0,0 {length},0 {length},1500 0,1500 0,0
+    wall screen: 1200,800 1200,1500
+    entrance: 500,500
+    destination a: 1700,500
+    """)
+
+  draw(floor, Survey(floor), 0).lines().last() else ""
+}
+
+test "a floor is cropped only past 30 cm a column, and then around both ends of a gap" {
+  expect legend_for("2250") == "  The top left is 0,0. A character is 30.0 cm by 60.0 cm."
+  expect legend_for("2250.1") == "  The top left is 900,0. A character is 15.0 cm by 30.0 cm."
+}
+
+fn booth_at(x: Int, y: Int) -> Text {
+  """
+    wall hall: {x},{y} {x + 800},{y} {x + 800},{y + 400} {x},{y + 400} {x},{y}
+    table Dice: {x + 350},{y + 70} {x + 450},{y + 70} {x + 400},{y + 310} chairs 0 50 20
+    entrance: {x + 150},{y + 200}
+    destination Stage: {x + 650},{y + 200}
+    """
+}
+
+type Offset = Int where -999_000 <= it <= 999_000
+
+test "a floor is drawn the same wherever it lies" (x: Offset, y: Offset) {
+  expect picture_of(booth_at(x, y)) == picture_of(booth_at(0, 0))
+}
+
 test "a barrier with no gap is drawn whole" {
   picture = picture_of("""
     wall booth: 0,0 400,0 400,400 0,400 0,0
@@ -32,6 +64,13 @@ test "numbers don't run together" {
   canvas.label(Point { x: 200, y: 0 }, "2")
   canvas.label(Point { x: 600, y: 0 }, "13")
   expect canvas.text() == "   1   13\n"
+}
+
+test "a number doesn't cover a mark" {
+  var canvas = Canvas(Bounds { low: Point { x: 0, y: 0 }, high: Point { x: 600, y: 0 } })
+  canvas.label(Point { x: 200, y: 0 }, "X")
+  canvas.label(Point { x: 100, y: 0 }, "12")
+  expect canvas.text() == "    X\n"
 }
 
 type Anywhere = Int where -1_000_000 <= it <= 1_000_000
