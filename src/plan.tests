@@ -43,6 +43,11 @@ test "every obstacle of a drawn hall takes up exactly the floor that it should" 
   expect plan.destinations.map(destination => spot_of(destination.point)) == hall.destinations
 }
 
+test "keeps all the words of a name" {
+  expect parse("entrance: 0,0\ndestination The way to the stage: 1,1").destinations[0].name
+    == "The way to the stage"
+}
+
 test "reads a file from Windows" {
   expect parse("\u{feff}" + sample.replace("\n", "\r\n")) == parse(sample)
 }
@@ -93,6 +98,7 @@ test "refuses bad tables and walls" {
   expect_refused("table a: 0,0 4,0 1,1 0,4", :not_convex)
   expect_refused("table a: 0,0 1,0 0,1 chairs", :allowance_count)
   expect_refused("table a: 0,0 1,0 0,1 chairs 45 45", :allowance_count)
+  expect_refused("table a: 0,0 1,0 0,1 chairs 45 45 45 45", :allowance_count)
   expect_refused("table a: 0,0 1,0 0,1 chairs -1", :negative_allowance)
   expect_refused("wall a: 0,0", :short_wall)
   expect_refused("wall a: 0,0 1,1 1,1", :short_wall)

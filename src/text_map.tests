@@ -16,21 +16,27 @@ test "a large floor is cropped to the gaps and the destination" {
   expect picture.lines()[0].size == 2 + 1000 / 14 + 1  // 10 m, at 14 cm for each column
 }
 
-// The last line of the first barrier's map, in a hall that's `length` long and has a door of 8 m.
-fn legend_for(length: Str) -> Text {
+// The first barrier's map, in a hall of this size that has a door of 8 m.
+fn map_of_hall(width: Str, depth: Str) -> Text {
   floor = plan.parse("""
-    wall hall: 0,0 {length},0 {length},1500 0,1500 0,0
-    wall screen: 1200,800 1200,1500
+    wall hall: 0,0 {width},0 {width},{depth} 0,{depth} 0,0
+    wall screen: 1200,800 1200,{depth}
     entrance: 500,500
     destination a: 1700,500
     """)
 
-  draw(floor, Survey(floor), 0).lines().last() else ""
+  draw(floor, Survey(floor), 0)
 }
 
 test "a floor is cropped only past 30 cm a column, and then around both ends of a gap" {
-  expect legend_for("2250") == "  The top left is 0,0. A character is 30.0 cm by 60.0 cm."
-  expect legend_for("2250.1") == "  The top left is 900,0. A character is 15.0 cm by 30.0 cm."
+  whole = map_of_hall("2250", "2220")
+  expect whole.ends_with("The top left is 0,0. A character is 30.0 cm by 60.0 cm.\n")
+
+  // 11 m each way: the door, the destination and a margin.
+  for cropped in [map_of_hall("2250.1", "2220"), map_of_hall("2250", "2220.1")] {
+    expect cropped.ends_with("The top left is 900,0. A character is 15.0 cm by 30.0 cm.\n")
+    expect cropped.lines().size == max_rows + 3
+  }
 }
 
 fn booth_at(x: Int, y: Int) -> Text {
