@@ -78,21 +78,38 @@ about 8 seconds and 1 GB.
 
 ## What's proved, and what isn't
 
+A *fence* is a closed chain of obstacles that crosses a line from the entrance to the destination an
+odd number of times. src/trip.stet defines it.
+
 **Proved**, for every call that returns:
-- Two distances are compared exactly, and rounding one down gives the last whole millimeter that it
-  reaches.
-- A destination passes exactly if its width, rounded down like that, is at least the required width.
-- The distance from a corner to a side is the true shortest one.
-- Given the gaps in order, and which of them lie across the line from the entrance to a destination,
-  the search misses no chain that separates the two, and none is complete sooner than the one it finds.
+- A destination's width is exactly the least of three things: the room at the entrance, the room at the
+  destination, and the widest gap of the tightest fence. No obstacle, gap or fence is overlooked.
+- What's named as the limit is that end, with all its nearest obstacles, or such a fence. The entrance
+  wins any tie, and the destination wins one with a fence.
+- Removing a table, or a part of a wall, never reduces a width.
+- A gap is the true length of a line from one obstacle to the other, and no two points of their outlines
+  are nearer. It's 0 if one has the other's first corner inside it. Measuring it never overflows.
+- Two distances are compared exactly. A destination passes exactly if its width is at least the required
+  width, and the failures are counted exactly.
+- A width is written as the last whole millimeter that it reaches, and the remark "sets the limit" is
+  given by comparing exact widths.
+- No corner of a table, or of a strip that its chairs sweep, lies beyond any side of its obstacle.
 
-**Checked on every run:** each barrier is a closed chain that crosses that line an odd number of times,
-and has no gap that comes later in the order than the one that sets the limit.
+**Checked on every run:** the chain that the search comes up with is a fence, and has no gap wider than
+the one that sets the limit. The first three points above rely on that check. If it ever failed, the
+tool would stop with a panic and print no report. That it doesn't is only tested.
 
-**Only tested:**
-- Measuring between whole tables, finding and sorting the gaps, and working out which lie across the
-  line. On hundreds of generated floors, the widths agree with a footprint that's pushed over a fine
-  grid, and closing a barrier's gaps seals its destinations off.
-- Removing a table never reduces a width, and mirroring or reordering a plan changes none.
-- Chairs get their whole allowance.
-- Reading the plan, the report's wording, the maps and the exit codes.
+**Where the proofs stop.** These are only tested:
+- That a real footprint gets through unless an end or a fence stops it, and that a fence does stop it.
+  This is a fact about the plane. On 700 generated floors, 200 of them with chairs and up to 14 km
+  across, the widths agree with a footprint that's pushed over a grid, to within 1.5 of its steps. On
+  400 more, closing a barrier's gaps seals its destinations off.
+- Everything between the plan's text and its obstacles, and between the survey and the printed report.
+  That includes the list of a barrier's gaps, which numbers go in which row, and the exit code. Hundreds
+  of generated plans, from 12 mm to 14 km across, are run through the command and held word for word to
+  an exact model that shares no code with it. The model leaves open which of two tied barriers is named,
+  and it checks a gap's position to within its rounding.
+- That chairs take up no more than their allowance, rounded outward.
+- That mirroring, reordering or moving a plan changes no width, and enlarging it scales each exactly.
+- That a mistake in a plan is refused with its line, and that no plan causes a panic.
+- The maps.
