@@ -69,6 +69,10 @@ test "a comment can't swallow the line after a carriage return" {
   expect_refused("destination a: 1,2  # far\rwall w: 0,0 1,0", :carriage_return)
 }
 
+test "a comment can't swallow a wall after a word processor's line break" {
+  expect refused_line(sample + "\n# the booth\u{2028}wall w: 0,0 1,0") == 10
+}
+
 test "refuses a line that it doesn't know" {
   expect_refused(
     each("tabel a: 0,0 1,0 0,1", "wall a 0,0 1,0", ": 0,0", "entrance a: 0,0"),
