@@ -1,3 +1,4 @@
+import extra/ucd/breaks
 import ./drawn_hall { Item, Spot, draw_hall }
 
 const sample = """
@@ -71,6 +72,27 @@ test "a comment can't swallow the line after a carriage return" {
 
 test "a comment can't swallow a wall after a word processor's line break" {
   expect refused_line(sample + "\n# the booth\u{2028}wall w: 0,0 1,0") == 10
+}
+
+// Whether Unicode says that what follows the character is shown on a new line.
+fn starts_new_line(char: Char) -> Bool {
+  // The last segment always ends its line.
+  breaks.line_segments("a{char}b").filter(part => part.break_kind is :mandatory).size > 1
+}
+
+test "a comment hides only what's shown on its own line" {
+  chars = List
+    .filled_by(0x10000, code => Char.of(u32(code)))
+    .filter_map(char => char)
+    .filter(char => char != '\n')
+  expect chars.count(starts_new_line) == 6
+  for char in chars {
+    comment = "# the booth{char}wall w: 0,0 1,0"
+    for line in [comment, "destination b: 1,2  {comment}"] {
+      refused = refused_line("entrance: 0,0\ndestination a: 1,1\n{line}")
+      expect refused == if starts_new_line(char) { 3 } else { none }
+    }
+  }
 }
 
 test "refuses a line that it doesn't know" {
