@@ -32,6 +32,7 @@
 - A plan has exactly one entrance, and at least one destination.
 - Names may have spaces, but no colon. Two tables, two walls or two destinations can't share one.
 - `#` begins a comment at the start of a line or anywhere after the colon, so a table can be called #4.
-- A line ends with LF or CR LF. One with a carriage return in the middle is refused, even in a comment.
+- A line ends with LF or CR LF. One with any other line break in the middle, such as a lone carriage
+  return, a form feed or U+2028, is refused, even in a comment.
 - A floor that's too large to draw at 30 cm a column is cropped to the barrier's gaps and destinations.
   A gap's number or a destination's mark is left off a map where it would run into another.

@@ -25,7 +25,7 @@ pub data Mistake { line_number: Int?, problem: Problem }
 
 pub table Problem    | message: Str {
   not_utf8           | "the line isn't UTF-8"
-  carriage_return    | "a carriage return alone can't end a line"
+  stray_line_break   | "the line has a break in it that isn't LF or CR LF"
   unknown_line       | "expected a line like 'table NAME: …', 'wall NAME: …', 'entrance: …' or 'destination NAME: …'"
   no_name            | "expected a name before the colon"
   unsafe_name        | "a name can't have control characters"
@@ -66,7 +66,7 @@ fn Draft.add_line(edit self, bytes: [u8]) {
   line = unicode.trim(bytes.utf8() else fail Problem.not_utf8)
 
   // An editor may show what follows one as a line of its own, which a comment would swallow.
-  if line.has('\r') { fail Problem.carriage_return }
+  if line.char_list().any(is_line_break) { fail Problem.stray_line_break }
   if line.is_empty() or line.starts_with("#") { return }
 
   // A comment can only begin after the colon, so that a table can be called #4.
@@ -89,6 +89,9 @@ fn Draft.add_line(edit self, bytes: [u8]) {
 
   @reserve_name(keyword, name)
 }
+
+// LF, the vertical tab, the form feed, CR, and Unicode's next line, line and paragraph separators.
+fn is_line_break(char: Char) -> Bool { char is '\n'..='\r' | '\u{85}' | '\u{2028}' | '\u{2029}' }
 
 fn Draft.reserve_name(edit self, keyword: Str, name: Str) {
   if name.is_empty() { fail Problem.no_name }

@@ -66,12 +66,12 @@ fn expect_refused(line: [u8], problem: Problem) {
 test "refuses a line that isn't UTF-8" { expect_refused([0xff], :not_utf8) }
 
 test "a comment can't swallow the line after a carriage return" {
-  expect_refused("# the booth\rwall w: 0,0 1,0", :carriage_return)
-  expect_refused("destination a: 1,2  # far\rwall w: 0,0 1,0", :carriage_return)
+  expect_refused("# the booth\rwall w: 0,0 1,0", :stray_line_break)
+  expect_refused("destination a: 1,2  # far\rwall w: 0,0 1,0", :stray_line_break)
 }
 
 test "a comment can't swallow a wall after a word processor's line break" {
-  expect refused_line(sample + "\n# the booth\u{2028}wall w: 0,0 1,0") == 10
+  expect_refused("# the booth\u{2028}wall w: 0,0 1,0", :stray_line_break)
 }
 
 // Whether Unicode says that what follows the character is shown on a new line.
