@@ -109,6 +109,15 @@ test "refuses bad names" {
   expect_refused("destination First aid: 0,0", :repeated_name)
 }
 
+test "refuses a name that would be printed like an earlier one" {
+  expect_refused("wall hall (part 2): 0,0 1,0", :repeated_name)
+  expect_refused("destination First\u{a0}aid: 0,0", :repeated_name)
+  expect parse("destination Caf\u{e9}: 0,0\ndestination Cafe\u{301}: 1,1") fails Mistake {
+    line_number: 2,
+    problem: :repeated_name,
+  }
+}
+
 test "refuses bad points" {
   expect_refused("destination a: 1, 2", :bad_point)
   expect_refused("destination a: 1,2,3", :bad_point)
