@@ -118,6 +118,42 @@ test "refuses a name that would be printed like an earlier one" {
   }
 }
 
+// The spellings in each group look alike.
+const spellings: List<List<Text>> = [
+  ["Caf\u{e9}", "Cafe\u{301}"],
+  ["caf\u{e9}"],
+  ["\u{ac00}", "\u{1100}\u{1161}"],
+  ["a", "a\u{a0}", "\u{2003}a"],
+  ["a (part 1)", "a\t(part  1)", "a\u{a0}(part\u{202f}1)"],
+  ["a (part 3)"],
+]
+
+// Each line that can be written with those spellings, and the names that it takes up.
+fn named_lines() -> List<(Text, List<Text>)> {
+  var lines = List<(Text, List<Text>)>()
+  for group in spellings {
+    wall = "wall {group[0]}"
+    for name in group {
+      lines.push(("destination {name}: 0,0", ["destination {group[0]}"]))
+      lines.push(("table {name}: 0,0 1,0 0,1", ["table {group[0]}"]))
+      lines.push(("wall {name}: 0,0 1,0", [wall]))
+      lines.push(("wall {name}: 0,0 1,0 1,1", [wall, "{wall} (part 1)", "{wall} (part 2)"]))
+    }
+  }
+
+  lines
+}
+
+test "two lines are refused exactly if a reader couldn't tell their names apart" {
+  lines = named_lines()
+  for (first, taken) in lines {
+    for (second, wanted) in lines {
+      refused = refused_line("entrance: 0,0\ndestination z: 1,1\n{first}\n{second}")
+      expect refused == if wanted.any(name => taken.has(name)) { 4 } else { none }
+    }
+  }
+}
+
 test "refuses bad points" {
   expect_refused("destination a: 1, 2", :bad_point)
   expect_refused("destination a: 1,2,3", :bad_point)
