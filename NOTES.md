@@ -31,6 +31,8 @@
 - A plan with no tables or walls has no limit. Its widths are printed as "any", and pass.
 - A plan has exactly one entrance, and at least one destination.
 - Names may have spaces, but no colon. Two tables, two walls or two destinations can't share one.
+  Capitals count, but the kind of space and how an accent is encoded don't. A wall with several parts
+  also takes up the names that a report gives them, such as "hall (part 2)".
 - `#` begins a comment at the start of a line or anywhere after the colon, so a table can be called #4.
 - A line ends with LF or CR LF. One with any other line break in the middle, such as a lone carriage
   return, a form feed or U+2028, is refused, even in a comment.

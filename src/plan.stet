@@ -47,7 +47,7 @@ type Draft {
   obstacles: List<Obstacle> = [],
   entrance: Point? = none,
   destinations: List<Destination> = [],
-  names: Set<(Text, Text)> = Set(),  // each with its line's keyword
+  labels: Set<Text> = Set(),  // such as "table Dice", in one Unicode form
 }
 
 pub fn parse(input: [u8]) -> Plan {
@@ -72,12 +72,19 @@ fn Draft.add_line(edit self, bytes: [u8]) {
   // A comment can only begin after the colon, so that a table can be called #4.
   (heading, some(rest)) = line.cut(':') else fail Problem.unknown_line
   values = rest.cut('#').0.words().list()
-  words = heading.words().list()
+  words = unicode.words(heading)
   keyword = words.first() else fail Problem.unknown_line
   name = words[1..].join(" ")
   match keyword {
     "table" => @obstacles.push(parse_table(name, values))
-    "wall" => @obstacles.append(parse_wall(name, values))
+    "wall" => {
+      parts = parse_wall(name, values)
+      if parts.size > 1 {
+        for part in parts { @reserve(part.label) }
+      }
+
+      @obstacles.append(parts)
+    }
     "destination" => @destinations.push(Destination { name, point: parse_only_point(values) })
     "entrance" if name.is_empty() => {
       if @entrance is not none { fail Problem.second_entrance }
@@ -96,7 +103,12 @@ fn is_line_break(char: Char) -> Bool { char is '\n'..='\r' | '\u{85}' | '\u{2028
 fn Draft.reserve_name(edit self, keyword: Str, name: Str) {
   if name.is_empty() { fail Problem.no_name }
   if name.char_list().any(char => char.is_unsafe_to_print()) { fail Problem.unsafe_name }
-  if not @names.add((keyword, name)) { fail Problem.repeated_name }
+  @reserve("{keyword} {name}")
+}
+
+// An accented letter looks the same whether it's written as one character or as two.
+fn Draft.reserve(edit self, label: Str) {
+  if not @labels.add(unicode.nfc(label)) { fail Problem.repeated_name }
 }
 
 fn parse_table(name: Str, values: [Str]) -> Obstacle {
