@@ -1,3 +1,5 @@
+import math { tau }
+import random
 import ./distance { Distance }
 
 // So few places that shapes often touch, overlap or line up.
@@ -23,7 +25,7 @@ fn widest_strip(first: [Point], second: [Point]) -> Distance {
         start = first.map(point => point.x * dx + point.y * dy).max() else panic("no points")
         end = second.map(point => point.x * dx + point.y * dy).min() else panic("no points")
         if end <= start { continue }
-        strip = Distance.from_square((end - start) * (end - start), dx * dx + dy * dy)
+        strip = Distance.from_square(i128(end - start) * (end - start), dx * dx + dy * dy)
         if widest.is_less_than(strip) { widest = strip }
       }
     }
@@ -38,6 +40,43 @@ test "a gap is exactly the widest empty strip" (first: Cloud, second: Cloud, shi
   measured = Shape.around(near).span_to(Shape.around(far)).length
   expected = widest_strip(near, far)
   expect not measured.is_less_than(expected) and not expected.is_less_than(measured)
+}
+
+// The points of a circle, an oval or a part of one, at any tilt, in a cell of a grid of 1 km.
+fn curved_outline(edit rng: random.Rng, count: Size, column: Int, row: Int) -> List<Point> {
+  (long, tilt) = (F64(rng.between(50_000, 400_000)), tau * rng.float())
+  short = long / F64(rng.between(1, 3))
+  sweep = tau / F64(rng.between(1, 3))
+  List.filled_by(count, index => {
+    angle = sweep * F64(index) / F64(count)
+    (x, y) = (long * angle.cos(), short * angle.sin())
+    Point {
+      x: column * 1_000_000 + ((x * tilt.cos() - y * tilt.sin()).to_int() else panic("too far")),
+      y: row * 1_000_000 + ((x * tilt.sin() + y * tilt.cos()).to_int() else panic("too far")),
+    }
+  })
+}
+
+test "a gap between curved shapes is exactly the widest empty strip" (seed: u64) {
+  var rng = random.new(seed)
+  near = curved_outline(edit rng, 24, 0, 0)
+  (column, row) = (rng.between(-1, 1), rng.between(-1, 1))
+  far = curved_outline(edit rng, 24, column, row)
+  measured = Shape.around(near).span_to(Shape.around(far)).length
+  expected = widest_strip(near, far)
+  expect not measured.is_less_than(expected) and not expected.is_less_than(measured)
+}
+
+test "gaps between shapes of many corners are quick to measure" {
+  set_time_limit(40s)  // Trying every corner against every side takes twice this.
+  var rng = random.new(each(1, 2))
+  shapes = List.filled_by(49, index => {
+    Shape.around(curved_outline(edit rng, 1000, index % 7 * 5, index / 7 * 5))
+  })
+
+  for index, shape in shapes {
+    for other in shapes[..index] { expect not shape.span_to(other).length.is_zero() }
+  }
 }
 
 test "measures diagonally between corners" {
