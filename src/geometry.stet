@@ -115,8 +115,16 @@ pub spec fn Segment.comes_as_near(self, point: Point, length: Distance) -> Bool 
 }
 
 // How far along the segment's line `point` lies, times the segment's length.
-fn Segment.along(self, point: Point) -> Int {
+pub fn Segment.along(self, point: Point) -> Int {
   (point.x - @from.x) * (@to.x - @from.x) + (point.y - @from.y) * (@to.y - @from.y)
+}
+
+// It's only true if `leader` is at least `length` farther along the segment's line than `point`.
+pub fn Segment.is_ahead_by(self, leader: Point, point: Point, length: Distance) -> Bool {
+  claim never panics
+
+  lead: i128 = @along(leader) - @along(point)
+  lead > 0 and lead * lead >= i128(length.whole + 1) * @from.squared_distance(@to)
 }
 
 pub fn Segment.span_from(self, point: Point) -> Span {

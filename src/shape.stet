@@ -24,6 +24,10 @@ pub fn Bounds.around(points: [Point]) -> Bounds {
 pub fn Bounds.width(self) -> Int { @high.x - @low.x }
 pub fn Bounds.height(self) -> Int { @high.y - @low.y }
 
+fn Bounds.middle(self) -> Point {
+  Point { x: (@low.x + @high.x) / 2, y: (@low.y + @high.y) / 2 }
+}
+
 pub fn Bounds.padded(self, margin: Size) -> Bounds {
   Bounds {
     low: Point { x: @low.x - margin, y: @low.y - margin },
@@ -243,9 +247,20 @@ fn Shape.span_from_corners(self, other: Shape) -> Span {
   claim @corners_keep_away(@corners.size, other, result.length)
   claim never panics
 
-  var shortest = Span.between(@corners[0], other.corners[0])
-  proof has_corner(self, 0, shortest.from)
+  // Start from the two corners that face each other. Most others are then too far back to be tried
+  // against every side, which matters for a round table.
+  axis = Segment { from: @bounds.middle(), to: other.bounds.middle() }
+  front = @corners.find_max_by(corner => axis.along(corner)) else panic("no corners")
+  facing = other.corners.find_min_by(corner => axis.along(corner)) else panic("no corners")
+  var shortest = Span.between(@corners[front], other.corners[facing])
+  proof has_corner(self, front, shortest.from)
+  proof has_corner(other, facing, shortest.to)
   for done, corner in @corners {
+    if axis.is_ahead_by(other.corners[facing], corner, shortest.length) {
+      proof too_far_back(axis, other, other.corners[facing], corner, shortest.length)
+      continue
+    }
+
     for index in 0..other.corners.size {
       invariant @reaches(other, shortest) and @corners_keep_away(done, other, shortest.length)
       invariant every j in 0..index { other.side(j).keeps_away(corner, shortest.length) }

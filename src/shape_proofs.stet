@@ -39,6 +39,17 @@ proof fn has_corner(shape: Shape, index: Int, point: ExactPoint) {
   claim shape.has(point) and shape.is_in_bounds(point)
 }
 
+proof fn too_far_back(axis: Segment, shape: Shape, facing: Point, point: Point, length: Distance) {
+  require every corner in shape.corners { axis.along(facing) <= axis.along(corner) }
+  require axis.is_ahead_by(facing, point, length)
+  claim every index in 0..shape.corners.size { shape.side(index).keeps_away(point, length) }
+
+  prove every index in 0..shape.corners.size { shape.side(index).keeps_away(point, length) } by {
+    prove shape.side(index) == side_of(shape.corners, index)
+    geometry.ahead_keeps_away(axis, shape.side(index), facing, point, length)
+  }
+}
+
 proof fn corners_are_nearest(
   a: Shape,
   b: Shape,
