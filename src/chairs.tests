@@ -34,6 +34,7 @@ test "chairs on two sides that meet leave a diagonal corner" {
 
 // Whether the point is inside the shape, give or take the error of floats.
 fn covers(outline: Shape, x: F64, y: F64) -> Bool {
+  if outline.corners.size < 3 { return false }
   for index in 0..outline.corners.size {
     side = side_of(outline.corners, index)
     across = F64(side.to.x - side.from.x) * (y - F64(side.from.y))
@@ -44,16 +45,9 @@ fn covers(outline: Shape, x: F64, y: F64) -> Bool {
   true
 }
 
-test "chairs get their whole allowance, and under 1.5 mm more" (
-  pairs: [(Near, Near); 4],
-  drawn: [Allowance; 4],
-  is_reversed: Bool,
-) {
-  hull = Shape.around(pairs.map(((x, y)) => Point { x, y })).corners
-  if hull.size < 3 { return }
-  corners = if is_reversed { hull.reversed() } else { hull }
+// `is_reversed` says that the corners make negative turns.
+fn expect_whole_allowance(corners: [Point], allowances: [Size], is_reversed: Bool) {
   expect is_convex_outline(corners)
-  allowances = List.filled_by(corners.size, index => Size(drawn[index]))
   outline = pulled_out(corners, allowances)
 
   var exact = List<(F64, F64)>()
@@ -72,4 +66,29 @@ test "chairs get their whole allowance, and under 1.5 mm more" (
   expect outline.corners.all(corner => {
     exact.any(((x, y)) => (F64(corner.x) - x).hypot(F64(corner.y) - y) < 1.5)
   })
+}
+
+test "chairs get their whole allowance, and under 1.5 mm more" (
+  pairs: [(Near, Near); 4],
+  drawn: [Allowance; 4],
+  is_reversed: Bool,
+) {
+  hull = Shape.around(pairs.map(((x, y)) => Point { x, y })).corners
+  if hull.size < 3 { return }
+  corners = if is_reversed { hull.reversed() } else { hull }
+  allowances = List.filled_by(corners.size, index => Size(drawn[index]))
+  expect_whole_allowance(corners, allowances, is_reversed)
+}
+
+test "chairs at a round table get their whole allowance" {
+  count = each(8, 16, 36, 72)
+  corners = List.filled_by(count, index => {
+    angle = (360.0 * F64(index) / F64(count)).to_radians()
+    Point {
+      x: (900.0 * angle.cos()).round().to_int() else panic("too far"),
+      y: (900.0 * angle.sin()).round().to_int() else panic("too far"),
+    }
+  })
+
+  expect_whole_allowance(corners, List.filled(count, Size(500)), false)
 }

@@ -84,8 +84,10 @@ proof fn halves_join(hull: Shape, lower: [Point], upper: [Point], point: Point) 
   require lower.size > 0 and upper.size > 0 and hull.corners == lower + upper
   require passes_outside(lower + [upper[0]], point) and passes_outside(upper + [lower[0]], point)
   require hull.bounds.has(point)
+  require not precedes(point, lower[0], true) and not precedes(upper[0], point, true)
   claim hull.takes_in(point)
 
+  prove hull.corners[0] == lower[0] and hull.corners[lower.size] == upper[0]
   prove every index in 0..hull.corners.size {
     is_left(hull.side(index).from, hull.side(index).to, point)
   }

@@ -61,10 +61,13 @@ pub fn Shape.at(point: Point) -> Shape {
   Shape { corners: [point], bounds: Bounds { low: point, high: point } }
 }
 
-// The point isn't beyond any side, or outside the bounds.
+// The point isn't beyond any side, or before the first corner from left to right, or after the
+// last. Sides alone would let a single corner take in every point, since its side has no direction.
 pub spec fn Shape.takes_in(self, point: Point) -> Bool {
   opaque
   @bounds.has(point)
+    and (any corner in @corners { not precedes(point, corner, true) })
+    and (any corner in @corners { not precedes(corner, point, true) })
     and every index in 0..@corners.size { turn(@side(index).from, @side(index).to, point) >= 0 }
 }
 
@@ -85,6 +88,8 @@ pub fn Shape.around(points: [Point]) -> Shape {
   backward = sorted.reversed()
   (lower, upper) = (half_hull(sorted), half_hull(backward))
   spec halves = (lower, upper)
+  prove every point in sorted { bounds.has(point) }
+  prove every point in backward { bounds.has(point) }
   hull = Shape { corners: lower + upper, bounds }
   prove every point in points { hull.takes_in(point) } by {
     prove backward.has(point)
