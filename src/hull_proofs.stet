@@ -53,6 +53,7 @@ proof fn drop_last(chain: [Point], seen: [Point], next: Point, is_forward: Bool)
   prove every point in seen {
     if precedes(a, point, is_forward) { is_left(a, next, point) }
   } by {
+    // The new link passes outside the corner that's dropped, and so outside all that it did.
     prove is_left(a, b, point)
     cuts_the_corner(a, b, next, point, is_forward)
   }
@@ -87,7 +88,6 @@ proof fn halves_join(hull: Shape, lower: [Point], upper: [Point], point: Point) 
   require not precedes(point, lower[0], true) and not precedes(upper[0], point, true)
   claim hull.takes_in(point)
 
-  prove hull.corners[0] == lower[0] and hull.corners[lower.size] == upper[0]
   prove every index in 0..hull.corners.size {
     is_left(hull.side(index).from, hull.side(index).to, point)
   }

@@ -196,18 +196,8 @@ pub proof fn ahead_keeps_away(
   } by {
     spec x = (side.from.x - point.x) * at.whole + (side.to.x - side.from.x) * at.part
     spec y = (side.from.y - point.y) * at.whole + (side.to.y - side.from.y) * at.part
-    spec (start, end) =
-      (axis.along(side.from) - axis.along(point), axis.along(side.to) - axis.along(point))
-    prove x * dx + y * dy == start * (at.whole - at.part) + end * at.part
-    between_ends(lead, start, end, at.part, at.whole)
     outruns_shadow(x, y, dx, dy, lead, at.whole, length.whole + 1)
-    under_next_whole(length, at.whole, scaled_square(side, point, at.part, at.whole))
   }
-}
-
-proof fn between_ends(least: Int, start: Int, end: Int, part: Int, whole: Int) {
-  require least <= start, least <= end, 0 <= part <= whole
-  claim least * whole <= start * (whole - part) + end * part
 }
 
 // A step (x, y) is no shorter than its shadow on the line through (dx, dy).
@@ -216,9 +206,9 @@ proof fn outruns_shadow(x: Int, y: Int, dx: Int, dy: Int, lead: Int, whole: Int,
   require square * (dx * dx + dy * dy) <= lead * lead
   claim square * whole * whole <= x * x + y * y
 
+  // Its square splits into a part across the line and a part along it.
   spec (across, along) = (x * dy - y * dx, x * dx + y * dy)
   two_squares(x, y, dx, dy, across, along)
-  prove dx * dx + dy * dy > 0 or whole == 0
   scales_down(square, dx * dx + dy * dy, lead, whole, along, x * x + y * y)
 }
 
@@ -228,10 +218,4 @@ proof fn scales_down(square: Int, unit: Int, lead: Int, whole: Int, along: Int, 
   claim square * whole * whole <= total
 
   prove lead * lead * whole * whole <= along * along
-  prove square * unit * whole * whole <= lead * lead * whole * whole
-}
-
-proof fn under_next_whole(length: Distance, whole: Int, square: Int) {
-  require (length.whole + 1) * whole * whole <= square
-  claim length.numerator() * whole * whole <= square * length.denominator
 }

@@ -89,7 +89,6 @@ pub fn Shape.around(points: [Point]) -> Shape {
   (lower, upper) = (half_hull(sorted), half_hull(backward))
   spec halves = (lower, upper)
   prove every point in sorted { bounds.has(point) }
-  prove every point in backward { bounds.has(point) }
   hull = Shape { corners: lower + upper, bounds }
   prove every point in points { hull.takes_in(point) } by {
     prove backward.has(point)
@@ -259,7 +258,6 @@ fn Shape.span_from_corners(self, other: Shape) -> Span {
   facing = other.corners.find_min_by(corner => axis.along(corner)) else panic("no corners")
   var shortest = Span.between(@corners[front], other.corners[facing])
   proof has_corner(self, front, shortest.from)
-  proof has_corner(other, facing, shortest.to)
   for done, corner in @corners {
     if axis.is_ahead_by(other.corners[facing], corner, shortest.length) {
       proof too_far_back(axis, other, other.corners[facing], corner, shortest.length)

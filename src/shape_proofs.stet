@@ -45,7 +45,6 @@ proof fn too_far_back(axis: Segment, shape: Shape, facing: Point, point: Point, 
   claim every index in 0..shape.corners.size { shape.side(index).keeps_away(point, length) }
 
   prove every index in 0..shape.corners.size { shape.side(index).keeps_away(point, length) } by {
-    prove shape.side(index) == side_of(shape.corners, index)
     geometry.ahead_keeps_away(axis, shape.side(index), facing, point, length)
   }
 }

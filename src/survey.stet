@@ -206,6 +206,7 @@ pub proof fn width_is_the_widest(plan: Plan, found: Survey, destination: Size) {
     }
   }
 
+  // Whichever end sets the limit has no room for a wider footprint.
   spec limit = found.limits[destination]
   if limit is :entrance_room(room) { no_room_to_spare(room, route.entrance, route) }
   if limit is :destination_room(room) { no_room_to_spare(room, route.destination, route) }
