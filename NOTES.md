@@ -8,6 +8,10 @@
 - **What shape is a chair allowance?** We pull the chairs straight out from each side, and the
   obstacle is the convex outline around the table and those strips. A corner between two sides with
   chairs is therefore cut diagonally, and is less than the allowance away from the table's corner.
+  That can decide a verdict: two square tables with 60 cm of chairs all around, whose corners are 125 cm
+  apart each way, pass at 91.9 cm. With the allowance carried around each corner, they'd leave 56.7 cm.
+  The outline can also take in free floor: chairs along just one end of a long side block a wedge
+  along the rest of it.
 - **What is the required width?** The spec gives none. It's 91.5 cm (36 inches, rounded up) unless
   the user gives another.
 

@@ -9,7 +9,8 @@ destination once the chairs are pulled out. It names the gaps that set each limi
 
 `--width` is the required width in centimeters, which is 91.5 by default. With no file, it reads
 standard input. It exits with 0 if every destination passes, 1 if any fails, 2 for a bad plan or
-option, and 3 if output was lost. The first run above prints this, among more:
+option, and 3 if output was lost, or 141 if its reader went away. The first run above prints this,
+among more:
 
     A footprint of 91.5 cm reaches 3 of 4 destinations.
 
@@ -68,18 +69,20 @@ opens that barrier. Run it again afterward, since there may be another behind it
   leave a gap for a door. The floor goes on outside the walls, so a route may use any opening.
 - A **table** is its corners, in order around a convex outline. So is a pillar or a stage. `chairs` is
   optional, and says how far they're pulled out: one number for all sides, or one for each side,
-  beginning with the side from the first corner to the second.
+  beginning with the side from the first corner to the second. The table then takes up the convex
+  outline around itself and its chairs, so a corner between two rows of chairs is cut diagonally.
 - The **entrance** and each **destination** are where the middle of the footprint stands, so put them in
   open floor. One that's 30 cm from a table limits the width to 60 cm, and the report says so.
 
-A hall of 4,900 tables with a destination at each takes under a second. If the entrance and a
-destination are both very far from everything, every pair of tables is measured, and that hall takes
-about 8 seconds and 1 GB.
+A hall of 4,900 tables with a destination at each takes under a second, or about 6 seconds if they're
+round, with 72 corners each. If the entrance and a destination are both very far from everything, every
+pair of tables is measured. That hall then takes 1 GB and about 5 seconds, or 40 with round tables, and
+each further destination that's as far away adds a quarter of a second.
 
 ## What's proved, and what isn't
 
-A *fence* is a closed chain of obstacles that crosses a line from the entrance to the destination an
-odd number of times. src/trip.stet defines it.
+An *obstacle* is a table with its chairs, or one straight part of a wall. A *fence* is a closed chain
+of obstacles with the entrance on one side and the destination on the other. src/trip.stet defines it.
 
 **Proved**, for every call that returns:
 - A destination's width is exactly the least of three things: the room at the entrance, the room at the
@@ -91,9 +94,9 @@ odd number of times. src/trip.stet defines it.
   are nearer. It's 0 if one has the other's first corner inside it. Measuring it never overflows.
 - Two distances are compared exactly. A destination passes exactly if its width is at least the required
   width, and the failures are counted exactly.
-- A width is written as the last whole millimeter that it reaches, and the remark "sets the limit" is
-  given by comparing exact widths.
-- No corner of a table, or of a strip that its chairs sweep, lies beyond any side of its obstacle.
+- A width is rounded down to a whole millimeter for printing, and the remark "sets the limit" is given
+  by comparing exact widths.
+- A table's obstacle takes in every corner of the table, and of the strips that its chairs sweep.
 
 **Checked on every run:** the chain that the search comes up with is a fence, and has no gap wider than
 the one that sets the limit. The first three points above rely on that check. If it ever failed, the
@@ -105,11 +108,11 @@ tool would stop with a panic and print no report. That it doesn't is only tested
   across, the widths agree with a footprint that's pushed over a grid, to within 1.5 of its steps. On
   400 more, closing a barrier's gaps seals its destinations off.
 - Everything between the plan's text and its obstacles, and between the survey and the printed report.
-  That includes the list of a barrier's gaps, which numbers go in which row, and the exit code. Hundreds
-  of generated plans, from 12 mm to 14 km across, are run through the command and held word for word to
-  an exact model that shares no code with it. The model leaves open which of two tied barriers is named,
-  and it checks a gap's position to within its rounding.
-- That chairs take up no more than their allowance, rounded outward.
+  That includes the list of a barrier's gaps, how numbers are written and which go in which row, and
+  the exit code. Hundreds of generated plans, from 12 mm to 14 km across, are run through the command
+  and held word for word to an exact model that shares no code with it. The model leaves open which of
+  two tied barriers is named, and it checks a gap's position to within its rounding.
+- That a table's obstacle is no larger than the convex outline around it and its chairs, rounded outward.
 - That mirroring, reordering or moving a plan changes no width, and enlarging it scales each exactly.
 - That a mistake in a plan is refused with its line, and that no plan causes a panic.
 - The maps.
