@@ -1,4 +1,3 @@
-import extra/ucd/breaks
 import ./drawn_hall { Item, Spot, draw_hall }
 
 const sample = """
@@ -74,23 +73,17 @@ test "a comment can't swallow a wall after a word processor's line break" {
   expect_refused("# the booth\u{2028}wall w: 0,0 1,0", :stray_line_break)
 }
 
-// Whether Unicode says that what follows the character is shown on a new line.
-fn starts_new_line(char: Char) -> Bool {
-  // The last segment always ends its line.
-  breaks.line_segments("a{char}b").filter(part => part.break_kind is :mandatory).size > 1
-}
+// Unicode's line breaking rules (UAX #14) begin a new line after each of these, and after LF.
+const mandatory_breaks = [0x0b, 0x0c, 0x0d, 0x85, 0x2028, 0x2029]
 
 test "a comment hides only what's shown on its own line" {
-  chars = List
-    .filled_by(0x10000, code => Char.of(u32(code)))
-    .filter_map(char => char)
-    .filter(char => char != '\n')
-  expect chars.count(starts_new_line) == 6
-  for char in chars {
+  for code in 0..=0xffff {
+    char = Char.of(u32(code)) else continue
+    if char == '\n' { continue }
     comment = "# the booth{char}wall w: 0,0 1,0"
     for line in [comment, "destination b: 1,2  {comment}"] {
       refused = refused_line("entrance: 0,0\ndestination a: 1,1\n{line}")
-      expect refused == if starts_new_line(char) { 3 } else { none }
+      expect refused == if mandatory_breaks.has(code) { 3 } else { none }
     }
   }
 }
