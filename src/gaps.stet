@@ -1,6 +1,6 @@
 // The gaps between obstacles, from the narrowest up.
 import ./distance { Distance, Ratio }
-import ./geometry { ExactPoint, Point, Span }
+import ./geometry { ExactPoint, Point, Span, is_product_less }
 import ./rings { Link }
 import ./shape { Shape }
 
@@ -138,7 +138,7 @@ proof fn too_far_right(shapes: [Shape], a: Int, b: Int, reach: Distance, millime
 // first corner. So links join up into closed curves. And since the shapes are convex, the whole
 // link is within half the gap's width of them, where the middle of a wider footprint can never be.
 // `start` has to be a place where such a footprint fits, which keeps it off the link.
-pub fn Gap.is_crossed_by_ray(self, start: Point, shapes: [Shape]) -> Bool {
+pub fn Gap.is_crossed_by_ray(self, start: ExactPoint, shapes: [Shape]) -> Bool {
   claim if @is_true(shapes) {
     result == is_crossed(shapes, @link.first, @link.second, start)
   }
@@ -147,19 +147,42 @@ pub fn Gap.is_crossed_by_ray(self, start: Point, shapes: [Shape]) -> Bool {
     != ray_crosses(start, shapes[@link.second].corners[0], @middle)
 }
 
+// The levels from which a ray might cross a link. Most rays are at none of them, and comparing
+// levels is much quicker than the exact test.
+pub data Levels { low: i32, high: i32 }
+
+pub fn Levels.has(self, level: Int) -> Bool { @low <= level <= @high }
+
+pub spec fn Levels.cover(self, gap: Gap, shapes: [Shape]) -> Bool {
+  gap.is_true(shapes)
+    and @has(shapes[gap.link.first].corners[0].y)
+    and @has(shapes[gap.link.second].corners[0].y)
+    and @low * gap.middle.scale <= gap.middle.y < (@high + 1) * gap.middle.scale
+}
+
+pub fn Gap.levels(self, shapes: [Shape]) -> Levels {
+  claim if @is_true(shapes) { result.cover(self, shapes) }
+
+  (first, second) = (shapes[@link.first].corners[0].y, shapes[@link.second].corners[0].y)
+  middle = @middle.level()
+  Levels { low: i32(min(middle, min(first, second))), high: i32(max(middle, max(first, second))) }
+}
+
 // An end that's level with the ray counts as being on its low side, so that a curve which passes
 // through the ray at a corner is counted once.
-fn ray_crosses(start: Point, corner: Point, middle: ExactPoint) -> Bool {
-  middle_y = middle.y - i128(start.y) * middle.scale
-  if (corner.y > start.y) == (middle_y > 0) { return false }
+fn ray_crosses(start: ExactPoint, corner: Point, middle: ExactPoint) -> Bool {
+  corner_y = i128(corner.y) * start.scale - start.y
+  ends_high = is_product_less(start.y, middle.scale, middle.y, start.scale)
+  if (corner_y > 0) == ends_high { return false }
 
-  middle_x = middle.x - i128(start.x) * middle.scale
-  turn = (corner.x - start.x) * middle_y - (corner.y - start.y) * middle_x
-  (turn > 0) == (middle_y > 0)
+  corner_x = i128(corner.x) * start.scale - start.x
+  run = middle.x - i128(corner.x) * middle.scale
+  rise = middle.y - i128(corner.y) * middle.scale
+  is_product_less(corner_y, run, corner_x, rise) == ends_high
 }
 
 // The same, for any two of the shapes.
-pub spec fn is_crossed(shapes: [Shape], a: Int, b: Int, start: Point) -> Bool {
+pub spec fn is_crossed(shapes: [Shape], a: Int, b: Int, start: ExactPoint) -> Bool {
   require 0 <= a < shapes.size and 0 <= b < shapes.size
 
   span = span_between(shapes, a, b)
@@ -169,10 +192,10 @@ pub spec fn is_crossed(shapes: [Shape], a: Int, b: Int, start: Point) -> Bool {
 
 // The leg runs from the corner to the middle of the span. With `start` as the origin, it meets the
 // x axis on the right if its moment has the sign of its rise.
-spec fn is_leg_crossed(corner: Point, span: Span, start: Point) -> Bool {
-  (corner_x, corner_y) = (corner.x - start.x, corner.y - start.y)
-  middle_x = span.from.x + span.to.x - start.x * 2 * span.from.scale
-  middle_y = span.from.y + span.to.y - start.y * 2 * span.from.scale
+spec fn is_leg_crossed(corner: Point, span: Span, start: ExactPoint) -> Bool {
+  (corner_x, corner_y) = (corner.x * start.scale - start.x, corner.y * start.scale - start.y)
+  middle_x = (span.from.x + span.to.x) * start.scale - start.x * 2 * span.from.scale
+  middle_y = (span.from.y + span.to.y) * start.scale - start.y * 2 * span.from.scale
   moment = corner_x * middle_y - corner_y * middle_x
   (corner_y <= 0 < middle_y and moment > 0) or (middle_y <= 0 < corner_y and moment <= 0)
 }

@@ -24,7 +24,23 @@ test "a ray through a link's corner or middle counts once" {
   // The link runs straight down from (0, 0), through (0, 15), to (0, 20).
   shapes = [shape_of([(0, 0), (0, 10)]), shape_of([(0, 20), (0, 30)])]
   [gap] = narrower_than(Distance.from_square(400), shapes) else panic("expected one gap")
-  expect gap.is_crossed_by_ray(Point { x: -50, y: each(0, 14, 15, 16, 19) }, shapes)
-  expect not gap.is_crossed_by_ray(Point { x: -50, y: each(-1, 20) }, shapes)
-  expect not gap.is_crossed_by_ray(Point { x: 50, y: 15 }, shapes)
+  expect gap.is_crossed_by_ray(Point { x: -50, y: each(0, 14, 15, 16, 19) }.exact(), shapes)
+  expect not gap.is_crossed_by_ray(Point { x: -50, y: each(-1, 20) }.exact(), shapes)
+  expect not gap.is_crossed_by_ray(Point { x: 50, y: 15 }.exact(), shapes)
+}
+
+type Scale = Int where 2 <= it <= 1 << 56
+
+test "a ray may start a hair to either side of a link, however long its shapes are" (scale: Scale) {
+  // The gap is from (0, 0) to (-10, 10), on a slanted wall of 28 km.
+  far = 10_000_000
+  shapes = [shape_of([(0, 0), (far, 0)]), shape_of([(-far, 20 - far), (far - 20, far)])]
+  [gap] = narrower_than(Distance.from_square(400), shapes) else panic("expected one gap")
+  on_link = Point { x: -2, y: 2 }.exact(scale)
+  expect gap.is_crossed_by_ray(ExactPoint { ..on_link, x: on_link.x - 1 }, shapes)
+  expect not gap.is_crossed_by_ray(ExactPoint { ..on_link, x: on_link.x + 1 }, shapes)
+
+  // The link is highest at the gap's middle, so a ray from the far left crosses it twice or never.
+  level = Point { x: -far, y: 5 }.exact(scale)
+  expect not gap.is_crossed_by_ray(ExactPoint { ..level, y: level.y + each(-1, 0, 1) }, shapes)
 }

@@ -1,4 +1,5 @@
 // Points and segments, in millimeters. Everything here is exact.
+import big { Integer }
 import ./distance { Distance, Ratio }
 
 part nearest_point, nearest_pair
@@ -29,6 +30,16 @@ pub fn turn(a: Point, b: Point, c: Point) -> Int {
   (b.x - a.x) * (c.y - a.y) - (b.y - a.y) * (c.x - a.x)
 }
 
+// Whether `a * b < c * d`, even if a product doesn't fit in 128 bits.
+pub fn is_product_less(a: i128, b: i128, c: i128, d: i128) -> Bool {
+  claim result == (a * b < c * d)
+
+  if a.checked_mul(b) is some(left) and c.checked_mul(d) is some(right) { return left < right }
+  wide_product(a, b).compare(wide_product(c, d)) < 0
+}
+
+fn wide_product(a: i128, b: i128) -> Integer { Integer.from_i128(a).mul(Integer.from_i128(b)) }
+
 pub fn Point.exact(self, scale: Int = 1) -> ExactPoint {
   ExactPoint { x: i128(@x) * scale, y: i128(@y) * scale, scale }
 }
@@ -40,6 +51,13 @@ pub fn Point.squared_distance(self, other: Point) -> Int {
 // The nearest point on whole millimeters, which is only for showing.
 pub fn ExactPoint.rounded(self) -> Point {
   Point { x: nearest_whole(@x, @scale), y: nearest_whole(@y, @scale) }
+}
+
+// Its y, rounded down to whole millimeters.
+pub fn ExactPoint.level(self) -> Coordinate {
+  claim result * @scale <= @y < (result + 1) * @scale
+
+  Int(@y.floor_div(@scale))
 }
 
 fn nearest_whole(numerator: i128, denominator: Int) -> Int {

@@ -31,3 +31,10 @@ test "segments cross only if each passes through the other" {
   expect segment(0, 0, 30, 30).crossing(segment(0, 20, 5, 15)) is none
   expect segment(0, 0, 30, 0).crossing(segment(10, 0, 40, 0)) is none
 }
+
+test "compares products that differ by one, of any size" {
+  n = each(i128(3), i128(Int.max_value()), i128.max_value() - 1)
+  expect is_product_less(n - 1, n + 1, n, n) and not is_product_less(n, n, n - 1, n + 1)
+  expect is_product_less(-n, n, 1 - n, n + 1) and not is_product_less(n, n, -n, -n)
+  expect is_product_less(1, 1, n, n) and is_product_less(-n, n, 1, 1)
+}

@@ -4,7 +4,7 @@
 // not fitting at one of the two ends. So the limit is the narrowest of three things: the room at
 // the entrance, the room at the destination, and the first ring to separate them.
 import ./distance { Distance, Ratio }
-import ./gaps { Gap }
+import ./gaps { Gap, Levels }
 import ./geometry { Point, Span }
 import ./plan { Plan }
 import ./rings { Forest, Link, Step }
@@ -285,7 +285,7 @@ fn room_at(point: Point, shapes: [Shape]) -> Room {
   Room { clearance, nearest }
 }
 
-// What the searches for all destinations share. The last three lists match, from the narrowest up.
+// What the searches for all destinations share. The last four lists match, from the narrowest up.
 type Search {
   shapes: [Shape],
   entrance: ProofOnly<Point>,
@@ -293,14 +293,17 @@ type Search {
   forest: Forest,
   gaps: List<Gap>,
   links: List<Link>,
+  levels: List<Levels>,
   is_crossed_from_entrance: List<Bool>,
 }
   claim @links.size == @gaps.size and @is_crossed_from_entrance.size == @gaps.size
+  claim @levels.size == @gaps.size
+  claim every index, gap in @gaps { @levels[index].cover(gap, @shapes) }
   claim every index, gap in @gaps {
     gap.is_true(@shapes)
       and @links[index] == gap.link
       and @is_crossed_from_entrance[index]
-        == gaps.is_crossed(@shapes, gap.link.first, gap.link.second, @entrance)
+        == gaps.is_crossed(@shapes, gap.link.first, gap.link.second, @entrance.exact())
   }
   claim gaps.are_in_order(@gaps)
   claim every b in 0..@shapes.size {
@@ -313,7 +316,8 @@ fn Search.new(shapes: [Shape], entrance: Point, reach: Distance) -> Search {
 
   found = gaps.narrower_than(reach, shapes)
   links = found.map(gap => gap.link)
-  is_crossed_from_entrance = found.map(gap => gap.is_crossed_by_ray(entrance, shapes))
+  levels = found.map(gap => gap.levels(shapes))
+  is_crossed_from_entrance = found.map(gap => gap.is_crossed_by_ray(entrance.exact(), shapes))
   Search {
     shapes,
     entrance: proof_only(entrance),
@@ -321,6 +325,7 @@ fn Search.new(shapes: [Shape], entrance: Point, reach: Distance) -> Search {
     forest: Forest(shapes.size, links),
     gaps: found,
     links,
+    levels,
     is_crossed_from_entrance,
   }
 }
@@ -346,8 +351,11 @@ fn Search.first_ring(self, destination: Point, end_width: Distance) -> List<Step
   }
 
   count = @gaps.partition_point(gap => gap.width.is_less_than(end_width))
+  start = destination.exact()
+  level = start.level()
   is_crossed = List.filled_by(count, index => {
-    @is_crossed_from_entrance[index] != @gaps[index].is_crossed_by_ray(destination, @shapes)
+    @is_crossed_from_entrance[index]
+      != (@levels[index].has(level) and @gaps[index].is_crossed_by_ray(start, @shapes))
   })
 
   prove @gaps.is_partitioned(gap => gap.width.is_less_than(end_width))

@@ -30,7 +30,9 @@ pub spec fn Trip.is_link(self, a: Int, b: Int) -> Bool {
 // Whether the link between two obstacles lies across the line from the entrance to the destination.
 pub spec fn Trip.is_across(self, a: Int, b: Int) -> Bool {
   opaque
-  @is_link(a, b) and is_crossed(@shapes, a, b, @entrance) != is_crossed(@shapes, a, b, @destination)
+  @is_link(a, b)
+    and is_crossed(@shapes, a, b, @entrance.exact())
+      != is_crossed(@shapes, a, b, @destination.exact())
 }
 
 pub spec fn Trip.gap(self, a: Int, b: Int) -> Ratio {
