@@ -172,6 +172,19 @@ pub fn Shape.encloses(self, point: Point) -> Bool {
   true
 }
 
+// Whether the segment's middle is in the shape or on its edge.
+pub fn Shape.has_middle_of(self, segment: Segment) -> Bool {
+  (from, to) = (segment.from, segment.to)
+  if not (2 * @bounds.low.x <= from.x + to.x <= 2 * @bounds.high.x) { return false }
+  if not (2 * @bounds.low.y <= from.y + to.y <= 2 * @bounds.high.y) { return false }
+  for index in 0..@corners.size {
+    side = side_of(@corners, index)
+    if turn(side.from, side.to, from) + turn(side.from, side.to, to) < 0 { return false }
+  }
+
+  true
+}
+
 // The point is on the outline, or is on whole millimeters and inside it.
 spec fn Shape.has(self, point: ExactPoint) -> Bool {
   opaque

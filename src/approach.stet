@@ -1,0 +1,153 @@
+// How a footprint pulls up to one side of a table.
+//
+// The side's line runs straight out from its middle to its spot, which is level with the farthest
+// that the table and its chairs extend. A footprint stands beyond the spot and touches it, so it
+// covers all the floor that a narrower one would.
+import ./geometry { ExactPoint, Point, Segment, is_product_less, turn }
+import ./shape { Bounds, Shape, side_of }
+
+// In whole millimeters. It leaves room for any width that the coordinates of a plan can give.
+pub type Width = Int where 0 <= it <= 1 << 31
+
+// The table is on the hand of `edge` that turns are positive on. An approach has its own unit of
+// length, which is a millimeter divided by twice the edge's length, so that every corner is on
+// whole units. `depth` is the length of the line.
+pub type Approach { edge: Segment, depth: Depth } where edge.from != edge.to
+
+type Depth = Int where 0 <= it <= 1 << 58
+type Radius = Int where 0 <= it <= 1 << 60
+
+// Where something is from the spot.
+data Offset { aside: Int, ahead: Int }
+
+// `taken` is the floor that the table takes up with its chairs.
+pub fn Approach.new(edge: Segment, taken: Shape) -> Approach {
+  var depth: Depth = 0
+  for corner in taken.corners { depth = max(depth, -2 * turn(edge.from, edge.to, corner)) }
+  Approach { edge, depth }
+}
+
+fn Approach.squared_length(self) -> Int { @edge.from.squared_distance(@edge.to) }
+
+fn Approach.offset_of(self, point: Point) -> Offset {
+  Offset {
+    aside: 2 * @edge.along(point) - @squared_length(),
+    ahead: -2 * turn(@edge.from, @edge.to, point) - @depth,
+  }
+}
+
+// It's rounded up to a whole unit, which only a slanted edge needs.
+fn Approach.radius_of(self, width: Width) -> Radius {
+  square = i128(width) * width * @squared_length()
+  most = width * ((@edge.to.x - @edge.from.x).abs() + (@edge.to.y - @edge.from.y).abs())
+  most.partition_point(radius => i128(radius) * radius < square)
+}
+
+// Where the middle of a footprint is as it stands at the spot.
+pub fn Approach.middle_of(self, width: Width) -> ExactPoint {
+  (from, to) = (@edge.from, @edge.to)
+  out = i128(@depth) + @radius_of(width)
+  ExactPoint {
+    x: i128(from.x + to.x) * @squared_length() + (to.y - from.y) * out,
+    y: i128(from.y + to.y) * @squared_length() + (from.x - to.x) * out,
+    scale: 2 * @squared_length(),
+  }
+}
+
+// It's rounded, and only for showing.
+pub fn Approach.spot(self) -> Point { @middle_of(0).rounded() }
+
+// The shapes that touch the line, apart from the table's own.
+pub fn Approach.blockers(self, shapes: [Shape], own: Size) -> List<Size> {
+  @nearby(0, shapes).filter(index => index != own and @touches(shapes[index]))
+}
+
+fn Approach.touches(self, shape: Shape) -> Bool {
+  for index in 0..shape.corners.size {
+    side = side_of(shape.corners, index)
+    if meets_line(@offset_of(side.from), @offset_of(side.to), @depth) { return true }
+  }
+
+  // Otherwise the line is all inside the shape, or all outside it.
+  shape.has_middle_of(@edge)
+}
+
+// Whether a segment has a point that's straight behind the spot, by no more than `depth`.
+fn meets_line(from: Offset, to: Offset, depth: Depth) -> Bool {
+  if from.aside == 0 and to.aside == 0 {
+    return min(from.ahead, to.ahead) <= 0 and max(from.ahead, to.ahead) >= -depth
+  }
+
+  (left, right) = if from.aside < to.aside { (from, to) } else { (to, from) }
+  if left.aside > 0 or right.aside < 0 { return false }
+
+  // How far ahead it crosses, times `run`.
+  run = i128(right.aside) - left.aside
+  ahead = i128(left.ahead) * right.aside - i128(right.ahead) * left.aside
+  -depth * run <= ahead <= 0
+}
+
+// The widest footprint that can stand at the spot, and what one that's 1 mm wider would overlap.
+// The search stops at `enough`, and then lists nothing. The line mustn't be blocked.
+pub fn Approach.room(self, shapes: [Shape], enough: Width) -> (Width, List<Size>) {
+  // Most footprints meet something within a few meters, so few shapes are ever looked at closely.
+  var too_wide: Width = min(enough, 2000)
+  var suspects = @overlapped(too_wide, shapes)
+  while suspects.is_empty() {
+    if too_wide == enough { return (enough, []) }
+    too_wide = min(enough, 2 * too_wide)
+    suspects = @overlapped(too_wide, shapes)
+  }
+
+  room = too_wide.partition_point(width => {
+    radius = @radius_of(width + 1)
+    not suspects.any(index => @overlaps(radius, shapes[index]))
+  })
+
+  radius = @radius_of(room + 1)
+  (room, suspects.filter(index => @overlaps(radius, shapes[index])))
+}
+
+fn Approach.overlapped(self, width: Width, shapes: [Shape]) -> List<Size> {
+  radius = @radius_of(width)
+  @nearby(radius, shapes).filter(index => @overlaps(radius, shapes[index]))
+}
+
+// Whether the shape's outline passes through a footprint. One that's all around the footprint would
+// block the line.
+fn Approach.overlaps(self, radius: Radius, shape: Shape) -> Bool {
+  for index in 0..shape.corners.size {
+    side = side_of(shape.corners, index)
+    if enters_circle(@offset_of(side.from), @offset_of(side.to), radius) { return true }
+  }
+
+  false
+}
+
+// Whether a segment has a point that's strictly inside the circle that stands on the spot.
+fn enters_circle(from: Offset, to: Offset, radius: Radius) -> Bool {
+  (x, y) = (i128(from.aside), i128(from.ahead) - radius)
+  (dx, dy) = (i128(to.aside) - from.aside, i128(to.ahead) - from.ahead)
+  (along, squared_length) = (-(x * dx + y * dy), dx * dx + dy * dy)
+  square = i128(radius) * radius
+  if along <= 0 { return x * x + y * y < square }
+  if along >= squared_length { return (x + dx) * (x + dx) + (y + dy) * (y + dy) < square }
+
+  across = x * dy - y * dx
+  is_product_less(across, across, square, squared_length)
+}
+
+// The shapes that may be near enough to meet the line, or a footprint of this radius.
+fn Approach.nearby(self, radius: Radius, shapes: [Shape]) -> List<Size> {
+  // Neither is ever farther than this from the start of the edge.
+  (aside, ahead) = (i128(radius) + @squared_length(), 2 * i128(radius) + @depth)
+  square = (aside * aside + ahead * ahead) / (4 * @squared_length())
+
+  start = Bounds { low: @edge.from, high: @edge.from }
+  var found = List<Size>()
+  for index, shape in shapes {
+    if start.squared_distance(shape.bounds) <= square { found.push(index) }
+  }
+
+  found
+}
