@@ -4,15 +4,44 @@
 // that the table and its chairs extend. A footprint stands beyond the spot and touches it, so it
 // covers all the floor that a narrower one would.
 import ./geometry { ExactPoint, Point, Segment, is_product_less, turn }
+import ./plan { Side }
 import ./shape { Bounds, Shape, side_of }
 
 // In whole millimeters. It leaves room for any width that the coordinates of a plan can give.
 pub type Width = Int where 0 <= it <= 1 << 31
 
+// Where a footprint pulls up to a side. `room` is the widest that can, and `middle` is where that
+// one stands. `in_the_way` has the obstacles that block the line, or else those that limit the
+// room.
+pub data Berth {
+  side: Size,
+  spot: Point,  // rounded, and only for showing
+  middle: ExactPoint,
+  room: Width,
+  is_blocked: Bool,
+  in_the_way: List<Size>,
+}
+
+// `own` is the index of the side's table. A room of `enough` or more is given as `enough`.
+pub fn Berth.new(side: Side, own: Size, shapes: [Shape], enough: Width) -> Berth {
+  approach = Approach(side.edge, shapes[own])
+  blockers = approach.blockers(shapes, own)
+  is_blocked = not blockers.is_empty()
+  (room, in_the_way) = if is_blocked { (0, blockers) } else { approach.room(shapes, enough) }
+  Berth {
+    side: side.number,
+    spot: approach.middle_of(0).rounded(),
+    middle: approach.middle_of(room),
+    room,
+    is_blocked,
+    in_the_way,
+  }
+}
+
 // The table is on the hand of `edge` that turns are positive on. An approach has its own unit of
 // length, which is a millimeter divided by twice the edge's length, so that every corner is on
 // whole units. `depth` is the length of the line.
-pub type Approach { edge: Segment, depth: Depth } where edge.from != edge.to
+type Approach { edge: Segment, depth: Depth } where edge.from != edge.to
 
 type Depth = Int where 0 <= it <= 1 << 58
 type Radius = Int where 0 <= it <= 1 << 60
@@ -21,7 +50,7 @@ type Radius = Int where 0 <= it <= 1 << 60
 data Offset { aside: Int, ahead: Int }
 
 // `taken` is the floor that the table takes up with its chairs.
-pub fn Approach.new(edge: Segment, taken: Shape) -> Approach {
+fn Approach.new(edge: Segment, taken: Shape) -> Approach {
   var depth: Depth = 0
   for corner in taken.corners { depth = max(depth, -2 * turn(edge.from, edge.to, corner)) }
   Approach { edge, depth }
@@ -44,7 +73,7 @@ fn Approach.radius_of(self, width: Width) -> Radius {
 }
 
 // Where the middle of a footprint is as it stands at the spot.
-pub fn Approach.middle_of(self, width: Width) -> ExactPoint {
+fn Approach.middle_of(self, width: Width) -> ExactPoint {
   (from, to) = (@edge.from, @edge.to)
   out = i128(@depth) + @radius_of(width)
   ExactPoint {
@@ -54,11 +83,8 @@ pub fn Approach.middle_of(self, width: Width) -> ExactPoint {
   }
 }
 
-// It's rounded, and only for showing.
-pub fn Approach.spot(self) -> Point { @middle_of(0).rounded() }
-
 // The shapes that touch the line, apart from the table's own.
-pub fn Approach.blockers(self, shapes: [Shape], own: Size) -> List<Size> {
+fn Approach.blockers(self, shapes: [Shape], own: Size) -> List<Size> {
   @nearby(0, shapes).filter(index => index != own and @touches(shapes[index]))
 }
 
@@ -89,7 +115,7 @@ fn meets_line(from: Offset, to: Offset, depth: Depth) -> Bool {
 
 // The widest footprint that can stand at the spot, and what one that's 1 mm wider would overlap.
 // The search stops at `enough`, and then lists nothing. The line mustn't be blocked.
-pub fn Approach.room(self, shapes: [Shape], enough: Width) -> (Width, List<Size>) {
+fn Approach.room(self, shapes: [Shape], enough: Width) -> (Width, List<Size>) {
   // Most footprints meet something within a few meters, so few shapes are ever looked at closely.
   var too_wide: Width = min(enough, 2000)
   var suspects = @overlapped(too_wide, shapes)

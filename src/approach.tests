@@ -25,11 +25,11 @@ fn room_beside(pairs: [(Int, Int)]) -> Int {
 }
 
 test "the spot is level with the farthest chairs, even another side's" {
-  expect dice().0.spot() == Point { x: 1000, y: -600 }
+  expect dice().0.middle_of(0).rounded() == Point { x: 1000, y: -600 }
 
   // The second side's chairs swing out past the first side, by 3/5 of their allowance.
   (approach, _) = first_side([(0, 0), (2000, 0), (2300, 400), (0, 400)], [0, 500, 0, 0])
-  expect approach.spot() == Point { x: 1000, y: -300 }
+  expect approach.middle_of(0).rounded() == Point { x: 1000, y: -300 }
 }
 
 test "anything that touches the line blocks it, ends included" {

@@ -54,6 +54,15 @@ fn winding(corners: [Point]) -> Int {
   0
 }
 
+// The sides of a convex outline, each of which runs so that the inside is on its positive hand.
+pub fn edges_of(corners: [Point]) -> List<Segment> {
+  is_backward = winding(corners) < 0
+  List.filled_by(corners.size, index => {
+    side = side_of(corners, index)
+    if is_backward { Segment { from: side.to, to: side.from } } else { side }
+  })
+}
+
 // `component * allowance / the side's length` is between the two steps.
 spec fn brackets(steps: [Int; 2], component: Int, allowance: Int, side: Segment) -> Bool {
   opaque

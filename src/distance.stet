@@ -23,6 +23,10 @@ pub spec fn Distance.square(self) -> Ratio {
   Ratio { numerator: @numerator(), denominator: @denominator }
 }
 
+pub spec fn Ratio.of(millimeters: Int) -> Ratio {
+  Ratio { numerator: millimeters * millimeters, denominator: 1 }
+}
+
 pub spec fn Ratio.is_under(self, other: Ratio) -> Bool {
   opaque
   @numerator * other.denominator < other.numerator * @denominator
@@ -60,6 +64,12 @@ pub fn Distance.from_square(numerator: i128, denominator: Denominator = 1) -> Di
     remainder: Int(numerator % denominator),
     denominator,
   }
+}
+
+pub fn Distance.of(millimeters: Size) -> Distance {
+  claim result.square() == Ratio.of(millimeters)
+
+  Distance.from_square(i128(millimeters) * millimeters)
 }
 
 pub fn Distance.is_zero(self) -> Bool {

@@ -17,6 +17,13 @@ fn obstacle(points: [Point]) -> Obstacle {
   Obstacle { label: "", kind: :wall, shape: Shape.around(points) }
 }
 
+fn destination_at(point: Point) -> Destination { Destination { name: "", goal: :point(point) } }
+
+fn point_of(destination: Destination) -> Point {
+  :point(point) = destination.goal else panic("expected a point")
+  point
+}
+
 fn lattice_point(edit rng: random.Rng, around: Point, spread: Size) -> Point {
   Point {
     x: (around.x + (rng.below(2 * spread + 1) - spread) * lattice_step).clamp(0, floor_size),
@@ -52,8 +59,7 @@ fn generated_floor(seed: u64) -> Plan {
   }
 
   entrance = roomy_point(edit rng, obstacles)
-  destinations =
-    List.filled_by(4, _ => Destination { name: "", point: roomy_point(edit rng, obstacles) })
+  destinations = List.filled_by(4, _ => destination_at(roomy_point(edit rng, obstacles)))
   Plan { obstacles, entrance, destinations }
 }
 
@@ -132,7 +138,7 @@ fn widths_by_flooding(floor: Plan, grid: Grid = lattice_grid) -> List<F64> {
   }
 
   floor.destinations.map(
-    destination => widths[grid.cell_at(destination.point)] else panic("not reached")
+    destination => widths[grid.cell_at(point_of(destination))] else panic("not reached")
   )
 }
 
@@ -180,7 +186,7 @@ test "a footprint can manage the same among chairs, off the lattice and at any s
       ..floor,
       entrance: grid.point_of(grid.cell_at(floor.entrance)),
       destinations: floor.destinations.map(destination => {
-        Destination { ..destination, point: grid.point_of(grid.cell_at(destination.point)) }
+        destination_at(grid.point_of(grid.cell_at(point_of(destination))))
       }),
     }
 
@@ -242,8 +248,8 @@ test "a width is exactly the same mirrored, in another order, and on the way bac
   for index, destination in floor.destinations {
     back = Survey(Plan {
       obstacles: floor.obstacles.reversed().map(item => obstacle(item.shape.corners.map(mirrored))),
-      entrance: mirrored(destination.point),
-      destinations: [Destination { name: "", point: mirrored(floor.entrance) }],
+      entrance: mirrored(point_of(destination)),
+      destinations: [destination_at(mirrored(floor.entrance))],
     })
 
     expect is_same(exact_width(back, 0), exact_width(found, index))
@@ -271,7 +277,7 @@ test "a floor that's enlarged and moved has exactly the enlarged widths" (
     }),
     entrance: enlarged(floor.entrance, factor, shift),
     destinations: floor.destinations.map(destination => {
-      Destination { ..destination, point: enlarged(destination.point, factor, shift) }
+      destination_at(enlarged(point_of(destination), factor, shift))
     }),
   })
 

@@ -2,7 +2,7 @@
 import unicode
 import ./centimeters
 import ./chairs
-import ./geometry { Point }
+import ./geometry { Point, Segment }
 import ./shape { Bounds, Shape }
 
 pub type ObstacleKind = table(top: Shape) | wall
@@ -10,11 +10,23 @@ pub type ObstacleKind = table(top: Shape) | wall
 // A table with its chairs pulled out, or one straight part of a wall. `label` names it in a report.
 pub data Obstacle { label: Text, kind: ObstacleKind, shape: Shape }
 
-pub data Destination { name: Text, point: Point }
+// A side of a table. They're numbered from 1, as for chairs, and `edge` is as `chairs.edges_of` has
+// it.
+pub data Side { number: Size, edge: Segment }
+
+// A table is given by its index among the obstacles, and its allowed sides from the lowest up.
+pub type Goal = point(Point) | table(obstacle: Size, sides: List<Side>)
+
+// A row of the report.
+pub data Destination { name: Text, goal: Goal }
+
 pub data Plan { obstacles: List<Obstacle>, entrance: Point, destinations: List<Destination> }
 
 pub fn Plan.bounds(self) -> Bounds {
-  var points = @destinations.map(destination => destination.point)
+  var points = @destinations.filter_map(destination => {
+    if destination.goal is :point(point) { point } else { none }
+  })
+
   points.push(@entrance)
   for obstacle in @obstacles { points.extend(obstacle.shape.corners) }
   Bounds.around(points)
@@ -26,7 +38,7 @@ pub data Mistake { line_number: Int?, problem: Problem }
 pub table Problem    | message: Str {
   not_utf8           | "the line isn't UTF-8"
   stray_line_break   | "the line has a break in it that isn't LF or CR LF"
-  unknown_line       | "expected a line like 'table NAME: …', 'wall NAME: …', 'entrance: …' or 'destination NAME: …'"
+  unknown_line       | "expected a line like 'table NAME: …', 'wall NAME: …', 'entrance: …', 'destination NAME: …' or 'reach NAME: …'"
   no_name            | "expected a name before the colon"
   unsafe_name        | "a name can't have control characters"
   repeated_name      | "that name is already taken"
@@ -38,31 +50,52 @@ pub table Problem    | message: Str {
   negative_allowance | "a chair allowance can't be negative"
   short_wall         | "a wall needs two or more points, each different from the one before"
   second_entrance    | "there's already an entrance"
+  unknown_table      | "there's no table with that name"
+  second_reach       | "that table already has a reach line"
+  bad_side           | "expected side numbers, from 1 up to the number of the table's corners"
+  repeated_side      | "a side is listed twice"
+  named_like_table   | "that name is taken by a table's row"
   no_entrance        | "the plan has no entrance"
   no_destination     | "the plan has no destination"
 }
 
-// What has been read so far.
+// A line that asks for a row. A `reach` may come before its table, so it's settled at the end.
+data Request { line_number: Int, name: Text, target: Target }
+type Target = point(Point) | table(side_numbers: List<Size>)
+
+// What a row needs to know of a table. `obstacle` is its index.
+data Table { obstacle: Size, edges: List<Segment> }
+
+// What has been read so far. The keys are labels, such as "table Dice", in one Unicode form.
 type Draft {
   obstacles: List<Obstacle> = [],
   entrance: Point? = none,
-  destinations: List<Destination> = [],
-  labels: Set<Text> = Set(),  // such as "table Dice", in one Unicode form
+  requests: List<Request> = [],
+  labels: Set<Text> = Set(),
+  tables: Map<Text, Table> = Map(),
+  tables_with_rows: Set<Text> = Set(),
 }
 
 pub fn parse(input: [u8]) -> Plan {
   var draft = Draft {}, line_number = 0
   for line in (input.strip_prefix("\u{feff}") else input).split('\n') {
     line_number += 1
-    draft.add_line(line) catch problem { fail Mistake { line_number, problem } }
+    draft.add_line(line, line_number) catch problem { fail Mistake { line_number, problem } }
+  }
+
+  var destinations = List<Destination>()
+  for request in draft.requests {
+    destinations.push(draft.row_for(request) catch problem {
+      fail Mistake { line_number: request.line_number, problem }
+    })
   }
 
   entrance = draft.entrance else fail Mistake { line_number: none, problem: :no_entrance }
-  if draft.destinations.is_empty() { fail Mistake { line_number: none, problem: :no_destination } }
-  Plan { obstacles: draft.obstacles, entrance, destinations: draft.destinations }
+  if destinations.is_empty() { fail Mistake { line_number: none, problem: :no_destination } }
+  Plan { obstacles: draft.obstacles, entrance, destinations }
 }
 
-fn Draft.add_line(edit self, bytes: [u8]) {
+fn Draft.add_line(edit self, bytes: [u8], line_number: Int) {
   line = unicode.trim(bytes.utf8() else fail Problem.not_utf8)
 
   // An editor may show what follows one as a line of its own, which a comment would swallow.
@@ -76,7 +109,7 @@ fn Draft.add_line(edit self, bytes: [u8]) {
   keyword = words.first() else fail Problem.unknown_line
   name = words[1..].join(" ")
   match keyword {
-    "table" => @obstacles.push(parse_table(name, values))
+    "table" => @add_table(name, values)
     "wall" => {
       parts = parse_wall(name, values)
       if parts.size > 1 {
@@ -85,7 +118,15 @@ fn Draft.add_line(edit self, bytes: [u8]) {
 
       @obstacles.append(parts)
     }
-    "destination" => @destinations.push(Destination { name, point: parse_only_point(values) })
+    "destination" => {
+      @requests.push(Request { line_number, name, target: :point(parse_only_point(values)) })
+    }
+    "reach" => {
+      check_name(name)
+      if not @tables_with_rows.add(table_key(name)) { fail Problem.second_reach }
+      @requests.push(Request { line_number, name, target: :table(parse_side_numbers(values)) })
+      return
+    }
     "entrance" if name.is_empty() => {
       if @entrance is not none { fail Problem.second_entrance }
       @entrance = parse_only_point(values)
@@ -94,16 +135,40 @@ fn Draft.add_line(edit self, bytes: [u8]) {
     else => fail Problem.unknown_line
   }
 
-  @reserve_name(keyword, name)
+  check_name(name)
+  @reserve("{keyword} {name}")
 }
+
+fn Draft.row_for(self, request: Request) -> Destination {
+  match request.target {
+    :point(point) => {
+      if @tables_with_rows.has(unicode.nfc(request.name)) { fail Problem.named_like_table }
+      Destination { name: request.name, goal: :point(point) }
+    }
+    :table(side_numbers) => {
+      wanted = @tables.get(table_key(request.name)) else fail Problem.unknown_table
+      if side_numbers.any(number => number > wanted.edges.size) { fail Problem.bad_side }
+      @table_row(wanted, side_numbers)
+    }
+  }
+}
+
+// Listing no sides allows them all.
+fn Draft.table_row(self, wanted: Table, side_numbers: [Size]) -> Destination {
+  sides = List
+    .filled_by(wanted.edges.size, index => Side { number: index + 1, edge: wanted.edges[index] })
+    .filter(side => side_numbers.is_empty() or side_numbers.has(side.number))
+  Destination { name: @obstacles[wanted.obstacle].label, goal: :table(wanted.obstacle, sides) }
+}
+
+fn table_key(name: Str) -> Text { unicode.nfc("table {name}") }
 
 // LF, the vertical tab, the form feed, CR, and Unicode's next line, line and paragraph separators.
 fn is_line_break(char: Char) -> Bool { char is '\n'..='\r' | '\u{85}' | '\u{2028}' | '\u{2029}' }
 
-fn Draft.reserve_name(edit self, keyword: Str, name: Str) {
+fn check_name(name: Str) {
   if name.is_empty() { fail Problem.no_name }
   if name.char_list().any(char => char.is_unsafe_to_print()) { fail Problem.unsafe_name }
-  @reserve("{keyword} {name}")
 }
 
 // An accented letter looks the same whether it's written as one character or as two.
@@ -111,7 +176,7 @@ fn Draft.reserve(edit self, label: Str) {
   if not @labels.add(unicode.nfc(label)) { fail Problem.repeated_name }
 }
 
-fn parse_table(name: Str, values: [Str]) -> Obstacle {
+fn Draft.add_table(edit self, name: Str, values: [Str]) {
   chairs_at = values.find("chairs")
   corners = values[..chairs_at else values.size].map(value => parse_point(value))
   if not chairs.is_convex_outline(corners) { fail Problem.not_convex }
@@ -121,11 +186,21 @@ fn parse_table(name: Str, values: [Str]) -> Obstacle {
     none => List.filled(corners.size, Size(0))
   }
 
-  Obstacle {
+  @tables[table_key(name)] = Table { obstacle: @obstacles.size, edges: chairs.edges_of(corners) }
+  @obstacles.push(Obstacle {
     label: "table {name}",
     kind: :table(Shape.around(corners)),
     shape: chairs.pulled_out(corners, allowances),
-  }
+  })
+}
+
+fn parse_side_numbers(values: [Str]) -> List<Size> {
+  numbers = values
+    .map(value => value.parse_digits(10) else fail Problem.bad_side)
+    .map(number => Size.of(number) else fail Problem.bad_side)
+  if numbers.has(0) { fail Problem.bad_side }
+  if Set.of(numbers).size < numbers.size { fail Problem.repeated_side }
+  numbers
 }
 
 fn parse_allowances(values: [Str], side_count: Size) -> List<Size> {

@@ -27,7 +27,8 @@ test "reads every kind of line" {
     ("table bare", bounds(7000, 1000, 8000, 2000)),
   ]
   expect plan.entrance == Point { x: -500, y: 3000 }
-  expect plan.destinations == [Destination { name: "First aid", point: Point { x: 9000, y: 3000 } }]
+  expect plan.destinations
+    == [Destination { name: "First aid", goal: :point(Point { x: 9000, y: 3000 }) }]
 }
 
 fn spot_of(point: Point) -> Spot { Spot { x: point.x, y: point.y } }
@@ -40,7 +41,8 @@ test "every obstacle of a drawn hall takes up exactly the floor that it should" 
   }) == hall.items
 
   expect spot_of(plan.entrance) == hall.entrance
-  expect plan.destinations.map(destination => spot_of(destination.point)) == hall.destinations
+  expect plan.destinations.map(destination => destination.goal)
+    == hall.destinations.map(spot => Goal.point(Point { x: spot.x, y: spot.y }))
 }
 
 test "keeps all the words of a name" {
@@ -199,4 +201,49 @@ test "a damaged plan is read or refused, and never panics" (position: u16, new_b
   index = Int(position) % input.size
   if new_byte is some(byte) { input[index] = byte } else { input.truncate(index) }
   _ = parse(input) catch _ { return }
+}
+
+// Each row's name, and the numbers of its sides.
+fn rows_of(plan: Plan) -> List<(Text, List<Size>)> {
+  plan.destinations.map(destination => {
+    numbers: List<Size> = match destination.goal {
+      :point(_) => []
+      :table(_, sides) => sides.map(side => side.number)
+    }
+
+    (destination.name, numbers)
+  })
+}
+
+test "a reach line makes a row where it stands, before its table or after" {
+  plan = parse("reach #4: 3 1  # long sides\n" + sample + "\nreach  bare :")
+  expect rows_of(plan) == [("table #4", [1, 3]), ("First aid", []), ("table bare", [1, 2, 3])]
+  expect plan.destinations[2].goal is :table(5, _)
+}
+
+test "a reach line finds its table by any spelling, and its row has the table's" {
+  plan = parse("entrance: 0,0\ntable Le Caf\u{e9}: 0,0 1,0 0,1\nreach Le\u{a0}Cafe\u{301}: 2")
+  expect rows_of(plan) == [("table Le Caf\u{e9}", [2])]
+}
+
+test "refuses a bad reach line" {
+  expect_refused(each("reach Dice:", "reach hall: 1", "reach First aid:"), :unknown_table)
+  expect_refused("reach: 1", :no_name)
+  expect_refused("reach bare: 2 1 2", :repeated_side)
+  for side in ["0", "4", "-1", "+1", "1.0", "1,2", "one", "99999999999999999999"] {
+    expect_refused("reach bare: 1 {side}", :bad_side)
+  }
+
+  expect parse("reach Caf\u{e9}: 1\nreach Cafe\u{301}: 2") fails Mistake {
+    line_number: 2,
+    problem: :second_reach,
+  }
+}
+
+test "a destination can't be named like a table's row, whichever comes first" {
+  (start, reach) = ("entrance: 0,0\ntable Caf\u{e9}: 0,0 1,0 0,1", "reach Caf\u{e9}:")
+  destination = "destination table  {each("Caf\u{e9}", "Cafe\u{301}")}: 5,5"
+  expect refused_line("{start}\n{reach}\n{destination}") == 4
+  expect refused_line("{start}\n{destination}\n{reach}") == 3
+  expect refused_line("{start}\n{destination}") is none
 }

@@ -4,6 +4,7 @@ import ./centimeters { length_text, point_text }
 import ./distance { Distance }
 import ./plan { Plan }
 import ./survey { Barrier, Limit, Survey }
+import ./trip { Stop }
 
 pub fn summary(floor: Plan, found: Survey, required: Size) -> Text {
   var rows: List<List<Text>> = [["Destination", "Width", "Verdict", "Limited by"]]
@@ -12,7 +13,7 @@ pub fn summary(floor: Plan, found: Survey, required: Size) -> Text {
       destination.name,
       found.width(index).map(width => width_text(width)) else "any",
       if found.passes(index, required) { "pass" } else { "FAIL" },
-      limit_text(floor, found.limits[index]),
+      side_text(found.stops[index]) + limit_text(floor, found.limits[index]),
     ])
   }
 
@@ -73,12 +74,21 @@ pub fn width_text(width: Distance) -> Text {
   length_text(width.rounded_down())
 }
 
+fn side_text(stop: Stop) -> Text {
+  match stop {
+    :point(_) => ""
+    :berth(berth) => "side {berth.side}: "
+  }
+}
+
 fn limit_text(floor: Plan, limit: Limit) -> Text {
   match limit {
     :nothing => "nothing"
     :barrier(number) => "barrier {barrier_name(number)}"
     :entrance_room(room) => room_text(floor, "the entrance", room)
     :destination_room(room) => room_text(floor, "the destination", room)
+    :side_room(berth) if berth.is_blocked => "blocked by {labels(floor, berth.in_the_way)}"
+    :side_room(berth) => "room up to {labels(floor, berth.in_the_way)}"
   }
 }
 

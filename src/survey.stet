@@ -2,14 +2,16 @@
 //
 // A footprint is stopped either by a ring of obstacles whose gaps are all too narrow for it, or by
 // not fitting at one of the two ends. So the limit is the narrowest of three things: the room at
-// the entrance, the room at the destination, and the first ring to separate them.
+// the entrance, the room at the destination, and the first ring to separate them. A table has such
+// a trip to each allowed side, and the best one counts.
+import ./approach { Berth }
 import ./distance { Distance, Ratio }
 import ./gaps { Gap, Levels }
 import ./geometry { Point, Span }
-import ./plan { Plan }
+import ./plan { Goal, Plan }
 import ./rings { Forest, Link, Step }
 import ./shape { Shape }
-import ./trip { Trip, distance_to, next_in }
+import ./trip { Stop, Trip, distance_to, next_in }
 
 part survey_proofs
 
@@ -30,9 +32,11 @@ pub type Limit =
   | barrier(Size)  // an index into the survey's barriers
   | entrance_room(Room)
   | destination_room(Room)
+  | side_room(Berth)
 
-// `limits` has an item for each destination. Several may share a barrier.
-pub data Survey { limits: List<Limit>, barriers: List<Barrier> }
+// `limits` and `stops` have an item for each destination. Several may share a barrier. A table's
+// stop is at its best side.
+pub data Survey { limits: List<Limit>, stops: List<Stop>, barriers: List<Barrier> }
 
 // It's none if there's no limit.
 pub fn Survey.width(self, destination: Size) -> Distance? {
@@ -40,6 +44,7 @@ pub fn Survey.width(self, destination: Size) -> Distance? {
     :nothing => none
     :barrier(index) => @barriers[index].width
     :entrance_room(room) | :destination_room(room) => room.width()
+    :side_room(berth) => Distance.of(berth.room)
   }
 }
 
@@ -71,7 +76,7 @@ pub fn Survey.behind(self, barrier: Size) -> List<Size> {
     .filter(index => @limits[index] == :barrier(barrier))
 }
 
-spec fn trip_in(plan: Plan, destination: Point) -> Trip {
+spec fn trip_in(plan: Plan, destination: Stop) -> Trip {
   Trip {
     shapes: plan.obstacles.map(obstacle => obstacle.shape),
     entrance: plan.entrance,
@@ -88,7 +93,11 @@ spec fn is_limit(limit: Limit, barriers: [Barrier], route: Trip) -> Bool {
     :barrier(index) => barriers.get(index) is some(barrier) and barrier.is_limit(route)
     :entrance_room(room) => room.is_true(route.entrance, route.shapes)
       and route.is_open_to(room.clearance.square().doubled())
-    :destination_room(room) => room.is_true(route.destination, route.shapes)
+    :side_room(berth) => route.destination == :berth(berth)
+      and route.is_open_to(Ratio.of(berth.room))
+      and route.has_room_to_spare(route.entrance, Ratio.of(berth.room))
+    :destination_room(room) => route.destination is :point(point)
+      and room.is_true(point, route.shapes)
       and route.is_open_to(room.clearance.square().doubled())
       and route.has_room_to_spare(route.entrance, room.clearance.square().doubled())
   }
@@ -98,12 +107,12 @@ spec fn Barrier.is_limit(self, route: Trip) -> Bool {
   route.is_held_to(@obstacles, @width.square())
     and route.is_open_to(@width.square())
     and route.has_room_to_spare(route.entrance, @width.square())
-    and route.has_room_to_spare(route.destination, @width.square())
+    and route.has_room_at_end(@width.square())
 }
 
 spec fn Survey.is_true(self, plan: Plan) -> Bool {
-  @limits.size == plan.destinations.size and every index, destination in plan.destinations {
-    is_limit(@limits[index], @barriers, trip_in(plan, destination.point))
+  @limits.size == plan.destinations.size and every index in 0..plan.destinations.size {
+    is_limit(@limits[index], @barriers, trip_in(plan, @stops[index]))
   }
 }
 
@@ -111,94 +120,91 @@ pub fn Survey.new(plan: Plan) -> Survey {
   claim result.is_true(plan)
 
   shapes = plan.obstacles.map(obstacle => obstacle.shape)
-  if shapes.is_empty() {
-    return Survey { limits: List.filled(plan.destinations.size, Limit.nothing), barriers: [] }
-  }
+  if shapes.is_empty() { return Survey.of_empty_floor(plan) }
 
-  // Each limit starts as the tighter of the two ends, and only a narrower barrier replaces it.
   entrance_room = room_at(plan.entrance, shapes)
-  var survey = Survey { limits: [], barriers: [] }
-  var end_widths = List<Distance>()
-  var reach = Distance.zero()
-  for done, destination in plan.destinations {
-    invariant survey.barriers.is_empty() and survey.limits.size == done and end_widths.size == done
-    invariant every i in 0..done {
-      is_tighter_end(survey.limits[i], end_widths[i], trip_in(plan, plan.destinations[i].point))
-        and not reach.square().is_under(end_widths[i].square())
-    }
-
-    room = room_at(destination.point, shapes)
-    spec end_room = room
-    is_tighter = room.width().is_less_than(entrance_room.width())
-    width = if is_tighter { room.width() } else { entrance_room.width() }
-    survey.limits.push(
-      if is_tighter { :destination_room(room) } else { :entrance_room(entrance_room) }
-    )
-    end_widths.push(width)
-    proof tighter_end(
-      entrance_room,
-      end_room,
-      survey.limits[done],
-      width,
-      trip_in(plan, destination.point),
-    )
-    if reach.is_less_than(width) { reach = width }
-  }
-
-  search = Search(shapes, plan.entrance, reach)
+  options =
+    plan.destinations.map(destination => arrivals_at(destination.goal, entrance_room, shapes))
+  search = Search(shapes, plan.entrance, widest_of(options))
+  var survey = Survey { limits: [], stops: [], barriers: [] }
   var barrier_numbers = Map<List<Step>, Size>()
-  for index, destination in plan.destinations {
-    invariant survey.limits.size == plan.destinations.size
-    invariant every i in 0..index {
-      is_limit(survey.limits[i], survey.barriers, trip_in(plan, plan.destinations[i].point))
-    }
-
-    invariant every i in index..plan.destinations.size {
-      is_tighter_end(survey.limits[i], end_widths[i], trip_in(plan, plan.destinations[i].point))
-    }
-
-    invariant every ring, number in barrier_numbers {
-      number < survey.barriers.size and search.describes(ring, survey.barriers[number])
-    }
-
-    spec route = trip_in(plan, destination.point)
-    spec end = survey.limits[index]
-    prove search.trip_to(destination.point) == route
-    ring = search.first_ring(destination.point, end_widths[index]) else {
-      proof end_is_the_limit(end, end_widths[index], survey.barriers, route)
+  for arrivals in options {
+    (best, found) = search.best_of(arrivals)
+    survey.stops.push(arrivals[best].stop)
+    ring = found else {
+      survey.limits.push(arrivals[best].limit)
       continue
     }
 
     if not barrier_numbers.has(ring) {
-      spec earlier = survey.barriers
       barrier_numbers[ring] = survey.barriers.size
       survey.barriers.push(search.barrier(ring))
-      prove every i in 0..index {
-        is_limit(survey.limits[i], survey.barriers, trip_in(plan, plan.destinations[i].point))
-      } by {
-        still_the_limit(
-          survey.limits[i],
-          earlier,
-          survey.barriers,
-          trip_in(plan, plan.destinations[i].point),
-        )
-      }
     }
 
-    number = barrier_numbers[ring]
-    prove search.describes(ring, survey.barriers[number])
-    proof barrier_is_the_limit(end, end_widths[index], survey.barriers, number, route)
-    survey.limits[index] = :barrier(number)
+    survey.limits.push(:barrier(barrier_numbers[ring]))
   }
 
   survey
+}
+
+fn Survey.of_empty_floor(plan: Plan) -> Survey {
+  stops = plan.destinations.map(destination => {
+    :point(point) = destination.goal else panic("a table is an obstacle")
+    Stop.point(point)
+  })
+
+  Survey { limits: List.filled(stops.size, Limit.nothing), stops, barriers: [] }
+}
+
+// One way to get to a destination. Its limit is the tighter of the two ends, and only a barrier
+// that's narrower than `width` replaces that.
+data Arrival { stop: Stop, limit: Limit, width: Distance }
+
+fn arrivals_at(goal: Goal, entrance: Room, shapes: [Shape]) -> List<Arrival> {
+  match goal {
+    :point(point) => {
+      room = room_at(point, shapes)
+      [
+        tighter_end(entrance, Arrival {
+          stop: :point(point),
+          limit: :destination_room(room),
+          width: room.width(),
+        }),
+      ]
+    }
+    :table(obstacle, sides) => sides.map(side => {
+      // A side may have all the room in the world, but no more than the entrance's is of use.
+      berth = Berth(side, obstacle, shapes, enough: entrance.width().rounded_down() + 1)
+      tighter_end(entrance, Arrival {
+        stop: :berth(berth),
+        limit: :side_room(berth),
+        width: Distance.of(berth.room),
+      })
+    })
+  }
+}
+
+fn tighter_end(entrance: Room, take end: Arrival) -> Arrival {
+  if end.width.is_less_than(entrance.width()) { return end }
+  Arrival { stop: end.stop, limit: :entrance_room(entrance), width: entrance.width() }
+}
+
+fn widest_of(options: [List<Arrival>]) -> Distance {
+  var widest = Distance.zero()
+  for arrivals in options {
+    for arrival in arrivals {
+      if widest.is_less_than(arrival.width) { widest = arrival.width }
+    }
+  }
+
+  widest
 }
 
 // Nothing stops a footprint of the reported width, and something stops any wider one.
 pub proof fn width_is_the_widest(plan: Plan, found: Survey, destination: Size) {
   require found.is_true(plan) and destination < plan.destinations.size
 
-  spec route = trip_in(plan, plan.destinations[destination].point)
+  spec route = trip_in(plan, found.stops[destination])
   claim if found.width(destination) returns reported {
     match reported {
       some(width) => route.is_open_to(width.square()) and route.is_shut_above(width.square())
@@ -209,14 +215,16 @@ pub proof fn width_is_the_widest(plan: Plan, found: Survey, destination: Size) {
   // Whichever end sets the limit has no room for a wider footprint.
   spec limit = found.limits[destination]
   if limit is :entrance_room(room) { no_room_to_spare(room, route.entrance, route) }
-  if limit is :destination_room(room) { no_room_to_spare(room, route.destination, route) }
+  if limit is :destination_room(room) and route.destination is :point(point) {
+    no_room_to_spare(room, point, route)
+  }
 }
 
-// Removing a table, or any other obstacle, never reduces a width.
+// Removing a table, or any other obstacle, never reduces a point's width.
 pub proof fn removing_never_narrows(full: Plan, cleared: Plan, removed: Size, destination: Size) {
   require removed < full.obstacles.size and cleared.obstacles == full.obstacles.without(removed)
   require cleared.entrance == full.entrance and cleared.destinations == full.destinations
-  require destination < full.destinations.size
+  require destination < full.destinations.size and full.destinations[destination].goal is :point(_)
 
   claim if Survey(full) returns before and Survey(cleared) returns after {
     if before.width(destination) returns earlier and after.width(destination) returns later {
@@ -230,7 +238,7 @@ pub proof fn removing_never_narrows(full: Plan, cleared: Plan, removed: Size, de
 
     // Something stops any more than the new width, and it's on the full floor too.
     width_is_the_widest(cleared, after, destination)
-    spec point = full.destinations[destination].point
+    spec point = before.stops[destination]
     if before.width(destination) is some(was) and after.width(destination) is some(now) {
       trip.fewer_obstacles(
         trip_in(full, point),
@@ -330,13 +338,32 @@ fn Search.new(shapes: [Shape], entrance: Point, reach: Distance) -> Search {
   }
 }
 
-spec fn Search.trip_to(self, destination: Point) -> Trip {
+spec fn Search.trip_to(self, destination: Stop) -> Trip {
   Trip { shapes: @shapes, entrance: @entrance, destination }
+}
+
+// The index of the first arrival that's widest in whole millimeters, and any ring that limits it.
+fn Search.best_of(self, arrivals: [Arrival]) -> (Size, List<Step>?) {
+  var best: Size = 0, best_ring = @first_ring(arrivals[0].stop, arrivals[0].width)
+  for index in 1..arrivals.size {
+    to_beat = @width_of(arrivals[best], best_ring).rounded_down()
+    if arrivals[index].width.rounded_down() <= to_beat { continue }
+    ring = @first_ring(arrivals[index].stop, arrivals[index].width)
+    if @width_of(arrivals[index], ring).rounded_down() > to_beat {
+      (best, best_ring) = (index, ring)
+    }
+  }
+
+  (best, best_ring)
+}
+
+fn Search.width_of(self, arrival: Arrival, ring: List<Step>?) -> Distance {
+  if ring is some(steps) { @gaps[steps[0].link].width } else { arrival.width }
 }
 
 // Looks among the gaps that are narrower than `end_width`, which has to fit at both ends. The line
 // between the ends goes out along one's ray, and comes back along the other's.
-fn Search.first_ring(self, destination: Point, end_width: Distance) -> List<Step>? {
+fn Search.first_ring(self, destination: Stop, end_width: Distance) -> List<Step>? {
   spec route = @trip_to(destination)
 
   proved require not @reach.square().is_under(end_width.square())
@@ -351,7 +378,7 @@ fn Search.first_ring(self, destination: Point, end_width: Distance) -> List<Step
   }
 
   count = @gaps.partition_point(gap => gap.width.is_less_than(end_width))
-  start = destination.exact()
+  start = destination.middle()
   level = start.level()
   is_crossed = List.filled_by(count, index => {
     @is_crossed_from_entrance[index]

@@ -9,6 +9,7 @@ fn limit_in(text: Str) -> (Int?, Text) {
       "{survey.barriers[index].openings.map(gap => gap.span.length.rounded_down())}"
     :entrance_room(room) => "entrance {room.nearest}"
     :destination_room(room) => "destination {room.nearest}"
+    :side_room(berth) => "side {berth.in_the_way}"
   }
 
   (survey.width(0).map(width => Int(width.rounded_down())), cause)

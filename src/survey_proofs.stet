@@ -1,7 +1,7 @@
 // The lemmas that tie the rings which the search finds to the fences of trip.stet.
 part of survey
 
-spec fn Search.has_crossings(self, destination: Point, is_crossed: [Bool]) -> Bool {
+spec fn Search.has_crossings(self, destination: Stop, is_crossed: [Bool]) -> Bool {
   is_crossed.size <= @links.size and every index, crossed in is_crossed {
     crossed == @trip_to(destination).is_across(@links[index].first, @links[index].second)
   }
@@ -24,7 +24,7 @@ proof fn either_way(route: Trip, a: Int, b: Int) {
 
 proof fn same_crossings(
   search: Search,
-  destination: Point,
+  destination: Stop,
   is_crossed: [Bool],
   steps: [Step],
   fence: [Size],
@@ -41,7 +41,7 @@ proof fn same_crossings(
   }
 }
 
-proof fn ring_is_a_fence(search: Search, destination: Point, is_crossed: [Bool], ring: [Step]) {
+proof fn ring_is_a_fence(search: Search, destination: Stop, is_crossed: [Bool], ring: [Step]) {
   spec route = search.trip_to(destination)
   spec fence = ring.map(step => step.from)
 
@@ -75,7 +75,7 @@ spec fn Search.steps_around(self, fence: [Size]) -> [Step] {
 // doesn't.
 proof fn no_narrower_fence(
   search: Search,
-  destination: Point,
+  destination: Stop,
   is_crossed: [Bool],
   limit: Int,
   width: Ratio,
@@ -117,7 +117,7 @@ spec fn Search.lists(self, a: Int, b: Int, limit: Int) -> Bool {
 
 proof fn narrow_gap_is_listed(
   search: Search,
-  destination: Point,
+  destination: Stop,
   limit: Int,
   width: Ratio,
   a: Int,
@@ -138,7 +138,7 @@ proof fn narrow_gap_is_listed(
 
 proof fn fence_is_a_ring(
   search: Search,
-  destination: Point,
+  destination: Stop,
   is_crossed: [Bool],
   steps: [Step],
   fence: [Size],
@@ -162,29 +162,19 @@ spec fn Search.describes(self, ring: [Step], barrier: Barrier) -> Bool {
 spec fn is_tighter_end(limit: Limit, width: Distance, route: Trip) -> Bool {
   opaque
   route.fits_at(route.entrance, width.square())
-    and route.fits_at(route.destination, width.square())
+    and route.fits_at_end(width.square())
     and match limit {
       :entrance_room(room) => room.is_true(route.entrance, route.shapes)
         and width.square() == room.clearance.square().doubled()
-      :destination_room(room) => room.is_true(route.destination, route.shapes)
+      :side_room(berth) => route.destination == :berth(berth)
+        and width.square() == Ratio.of(berth.room)
+        and route.has_room_to_spare(route.entrance, width.square())
+      :destination_room(room) => route.destination is :point(point)
+        and room.is_true(point, route.shapes)
         and width.square() == room.clearance.square().doubled()
         and route.has_room_to_spare(route.entrance, width.square())
       :nothing | :barrier(_) => false
     }
-}
-
-proof fn tighter_end(start: Room, end: Room, limit: Limit, width: Distance, route: Trip) {
-  spec (at_start, at_end) = (start.clearance.square().doubled(), end.clearance.square().doubled())
-
-  require start.is_true(route.entrance, route.shapes)
-    and end.is_true(route.destination, route.shapes)
-  require if at_end.is_under(at_start) {
-    limit == :destination_room(end) and width.square() == at_end
-  } else {
-    limit == :entrance_room(start) and width.square() == at_start
-  }
-
-  claim is_tighter_end(limit, width, route)
 }
 
 proof fn end_is_the_limit(limit: Limit, width: Distance, barriers: [Barrier], route: Trip) {

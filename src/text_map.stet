@@ -4,6 +4,7 @@ import ./geometry { Point }
 import ./plan { Obstacle, Plan }
 import ./shape { Bounds, Shape, side_of }
 import ./survey { Barrier, Survey }
+import ./trip { Stop }
 
 const max_columns = 76
 const max_rows = 38
@@ -18,7 +19,7 @@ const legend = "E entrance   X destination   *1* gap   # barrier   : its chairs 
 
 pub fn draw(floor: Plan, found: Survey, number: Size) -> Text {
   barrier = found.barriers[number]
-  destinations = found.behind(number).map(index => floor.destinations[index].point)
+  destinations = found.behind(number).map(index => mark_of(found.stops[index]))
   var canvas = Canvas(view_of(floor, barrier, destinations))
   for obstacle in floor.obstacles { canvas.fill(obstacle.shape, '.') }
   for index in barrier.obstacles { canvas.fill(floor.obstacles[index].shape, ':') }
@@ -38,6 +39,13 @@ pub fn draw(floor: Plan, found: Survey, number: Size) -> Text {
   "{canvas.text()}\n  {legend}\n  The top left is {point_text(canvas.view.low)}. A character is {scale}.\n"
 }
 
+fn mark_of(stop: Stop) -> Point {
+  match stop {
+    :point(point) => point
+    :berth(berth) => berth.spot
+  }
+}
+
 fn solid_part(obstacle: Obstacle) -> Shape {
   match obstacle.kind {
     :table(top) => top
@@ -46,7 +54,9 @@ fn solid_part(obstacle: Obstacle) -> Shape {
 }
 
 fn view_of(floor: Plan, barrier: Barrier, destinations: [Point]) -> Bounds {
-  whole = floor.bounds()
+  // A slanted side's spot may lie beyond everything in the plan.
+  planned = floor.bounds()
+  whole = Bounds.around(destinations + [planned.low, planned.high])
   if scale_for(whole) <= readable_scale { return whole }
 
   outline = if barrier.openings.is_empty() {

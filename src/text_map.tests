@@ -98,3 +98,30 @@ test "a map of any floor fits a terminal" (points: [(Anywhere, Anywhere); 3], en
     expect lines.size <= max_rows + 3 and lines.all(line => line.size <= 80)
   }
 }
+
+test "a table's X is at its spot" {
+  hall = """
+    wall hall: 0,160 0,0 800,0 800,400 0,400 0,240
+    table Dice: 300,0 500,0 500,75 300,75 chairs 0 0 60 0
+    entrance: -150,200
+    """
+
+  floor = plan.parse(hall + "\nreach Dice: 3")
+  marked = Survey(floor)
+  expect draw(floor, marked, 0)
+    == draw(floor, Survey { ..marked, stops: [:point(Point { x: 4000, y: 1350 })] }, 0)
+  expect draw(floor, marked, 0).lines()[5].find('X') == 2 + 42  // 550 cm, at 13 cm a column
+}
+
+test "a spot that's beyond everything in the plan is on the map" {
+  // The second side's chairs come out to 100,-400, which is level with -150,-150 from the first.
+  floor = plan.parse("""
+    wall booth: 500,100 500,500 900,500 900,100 550,100
+    table Wedge: 0,100 100,0 200,0 200,100 chairs 0 400 0 0
+    entrance: 700,300
+    reach Wedge: 1
+    """)
+
+  map = draw(floor, Survey(floor), 0)
+  expect map.contains("\n  X") and map.contains("The top left is -150,-400.")
+}

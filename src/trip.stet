@@ -1,14 +1,26 @@
-// What can stop a footprint on its way from the entrance to a destination, for claims to use. It
-// says nothing of how the survey searches.
+// What can stop a footprint on its way from the entrance to a destination, mostly for claims to
+// use. It says nothing of how the survey searches.
 //
 // That a footprint can get through unless one of these stops it is a fact about the plane. It isn't
 // proved here, and footprint.tests tries it.
+import ./approach { Berth }
 import ./distance { Ratio }
 import ./gaps { gap_between, is_crossed }
-import ./geometry { Point }
+import ./geometry { ExactPoint, Point }
 import ./shape { Shape }
 
-pub spec data Trip { shapes: List<Shape>, entrance: Point, destination: Point }
+// Where a trip ends: on a point, or at one side of a table.
+pub type Stop = point(Point) | berth(Berth)
+
+// Where the middle of the footprint stands.
+pub fn Stop.middle(self) -> ExactPoint {
+  match self {
+    :point(point) => point.exact()
+    :berth(berth) => berth.middle
+  }
+}
+
+pub spec data Trip { shapes: List<Shape>, entrance: Point, destination: Stop }
 
 // The square of the distance from a point to a shape.
 pub spec fn distance_to(point: Point, shape: Shape) -> Ratio {
@@ -32,7 +44,7 @@ pub spec fn Trip.is_across(self, a: Int, b: Int) -> Bool {
   opaque
   @is_link(a, b)
     and is_crossed(@shapes, a, b, @entrance.exact())
-      != is_crossed(@shapes, a, b, @destination.exact())
+      != is_crossed(@shapes, a, b, @destination.middle())
 }
 
 pub spec fn Trip.gap(self, a: Int, b: Int) -> Ratio {
@@ -81,15 +93,30 @@ pub spec fn Trip.has_room_to_spare(self, point: Point, width: Ratio) -> Bool {
   every shape in @shapes { width.is_under(distance_to(point, shape).doubled()) }
 }
 
+// The same two, at the destination.
+pub spec fn Trip.fits_at_end(self, width: Ratio) -> Bool {
+  match @destination {
+    :point(point) => @fits_at(point, width)
+    :berth(berth) => not Ratio.of(berth.room).is_under(width)
+  }
+}
+
+pub spec fn Trip.has_room_at_end(self, width: Ratio) -> Bool {
+  match @destination {
+    :point(point) => @has_room_to_spare(point, width)
+    :berth(berth) => width.is_under(Ratio.of(berth.room))
+  }
+}
+
 // Nothing stops a footprint of this width.
 pub spec fn Trip.is_open_to(self, width: Ratio) -> Bool {
-  @fits_at(@entrance, width) and @fits_at(@destination, width) and @passes_every_fence(width)
+  @fits_at(@entrance, width) and @fits_at_end(width) and @passes_every_fence(width)
 }
 
 // An end or a fence stops every footprint that's wider than this.
 pub spec fn Trip.is_shut_above(self, width: Ratio) -> Bool {
   not @has_room_to_spare(@entrance, width)
-    or not @has_room_to_spare(@destination, width)
+    or not @has_room_at_end(width)
     or any fence: [Size] { @is_held_to(fence, width) }
 }
 

@@ -1,0 +1,105 @@
+// Tables as destinations, through the real main.
+import server/scenarios { CommandResult, run_command }
+import ./main
+
+fn expect_run(options: Str, plan: Str, expected: CommandResult) {
+  scenarios.run(main.main, autostart: false, () => {
+    expect run_command(options, input: plan) == expected
+  })
+}
+
+test "a side is limited by its room, or blocked" with scenarios {
+  plan = """
+    wall hall: 0,0 1600,0 1600,1000 0,1000 0,0
+    table Dice: 400,151.5 600,151.5 600,226.5 400,226.5 chairs 60 0 60 0
+    table Cards: 800,151.4 1000,151.4 1000,226.4 800,226.4 chairs 60 0 60 0
+    table Minis: 400,600 600,600 600,675 400,675
+    table Pillar: 535,735 575,735 575,775 535,775
+    table Snacks: 1000,900 1200,900 1200,960 1000,960 chairs 0 0 60 0
+    entrance: 150,450
+    reach Dice: 1
+    reach Cards: 1
+    reach Minis: 3
+    reach Snacks: 3
+    """
+
+  expected = """
+    A footprint of 91.5 cm reaches 1 of 4 destinations.
+
+    Destination     Width  Verdict  Limited by
+    table Dice    91.5 cm  pass     side 1: room up to wall hall (part 1)
+    table Cards   91.4 cm  FAIL     side 1: room up to wall hall (part 1)
+    table Minis   80.4 cm  FAIL     side 3: room up to table Pillar
+    table Snacks   0.0 cm  FAIL     side 3: blocked by wall hall (part 3)
+
+    """
+
+  expect_run("--no-maps", plan, CommandResult { exit_code: 1, stdout: expected })
+}
+
+test "a table takes its place among the destinations, and shares their barriers" with scenarios {
+  plan = """
+    reach #4:
+    wall hall: 0,160 0,0 800,0 800,400 0,400 0,240
+    table #4: 300,0 500,0 500,75 300,75
+    entrance: -150,200
+    destination Stage: 650,250
+    """
+
+  expected = """
+    A footprint of 91.5 cm reaches 0 of 2 destinations.
+
+    Destination    Width  Verdict  Limited by
+    table #4     80.0 cm  FAIL     side 3: barrier A
+    Stage        80.0 cm  FAIL     barrier A
+
+    Barrier A, on the way to table #4, Stage, has 1 gap:
+      1  80.0 cm  wall hall (part 1) to wall hall (part 5)  at 0,200  sets the limit
+
+    """
+
+  expect_run("--no-maps", plan, CommandResult { exit_code: 1, stdout: expected })
+}
+
+test "a table's best side counts, or the lowest of those that tie" with scenarios {
+  plan = """
+    wall hall: 0,0 1000,0 1000,600 0,600 0,0
+    table Dice: 100,70 300,70 300,145 100,145
+    table Cards: 300,70 500,70 500,145 300,145
+    table Corner booth: 800,500 800,600 1000,600 1000,500
+    entrance: 60,400
+    reach Dice: 4 2 1
+    reach Cards:
+    reach Corner booth: 3 2
+    """
+
+  expected = """
+    A footprint of 100.0 cm reaches 2 of 3 destinations.
+
+    Destination            Width  Verdict  Limited by
+    table Dice          100.0 cm  pass     side 4: room up to wall hall (part 4)
+    table Cards         120.0 cm  pass     side 2: the entrance being 60.0 cm from wall hall (part 4)
+    table Corner booth    0.0 cm  FAIL     side 2: blocked by wall hall (part 3)
+
+    """
+
+  expect_run("--no-maps --width 100", plan, CommandResult { exit_code: 1, stdout: expected })
+}
+
+test "refuses an unknown table, or a side that the table lacks, with the line" with scenarios {
+  (dice, entrance) = ("table Dice: 0,0 200,0 200,75 0,75\n", "entrance: -150,200\n")
+  expect_run(
+    "",
+    "reach Dice: 1\nreach Cards:\n" + dice + entrance,
+    refusal("line 2: there's no table with that name"),
+  )
+  expect_run(
+    "",
+    dice + entrance + "reach Dice: 1 5\n",
+    refusal("line 3: expected side numbers, from 1 up to the number of the table's corners"),
+  )
+}
+
+fn refusal(message: Str) -> CommandResult {
+  CommandResult { exit_code: 2, stderr: "aisles: {message}\n" }
+}
