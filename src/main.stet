@@ -1,4 +1,4 @@
-// aisles [PLAN] [--width CM] [--no-maps]
+// aisles [PLAN] [--width CM] [--no-maps] [--tables]
 //
 // Exits with 0 if every destination passes, 1 if any fails, 2 if the plan or the command line can't
 // be used, and 3 if output was lost.
@@ -20,6 +20,7 @@ data Options {
   file: cli.File?,
   width: RequiredWidth = 91.5,  // the width that every destination needs
   no_maps: Bool,                // list the barriers without drawing them
+  tables: Bool,                 // make every table that has chairs a destination
 }
 
 Options is cli.Cli { file as "PLAN", width as "-w --width CM" }
@@ -27,9 +28,9 @@ Options is cli.Cli { file as "PLAN", width as "-w --width CM" }
 // The ways that a run can fail. Each one holds the message for the user.
 type Failure = bad_input(Text) | write_failed(Text)
 
-fn read_plan(file: cli.File?) -> plan.Plan {
+fn read_plan(file: cli.File?, every_seated_table: Bool) -> plan.Plan {
   input = io.reader_or_stdin(file?.path()).read_all() catch e { fail Failure.bad_input("{e}") }
-  plan.parse(input) catch mistake {
+  plan.parse(input, every_seated_table) catch mistake {
     place = mistake.line_number.map(number => "line {number}: ") else ""
     fail Failure.bad_input("{place}{mistake.problem.message}")
   }
@@ -37,7 +38,7 @@ fn read_plan(file: cli.File?) -> plan.Plan {
 
 // Returns whether every destination passes.
 fn run(options: Options) -> Bool {
-  floor = read_plan(options.file)
+  floor = read_plan(options.file, options.tables)
   found = Survey(floor)
   required = options.width.units
   io.with_stdout(print => {

@@ -59,12 +59,12 @@ pub table Problem    | message: Str {
   no_destination     | "the plan has no destination"
 }
 
-// A line that asks for a row. A `reach` may come before its table, so it's settled at the end.
-data Request { line_number: Int, name: Text, target: Target }
-type Target = point(Point) | table(side_numbers: List<Size>)
+// A row that's been asked for. A `reach` may come before its table, so it's settled at the end.
+data Request { line_number: Int?, target: Target }
+type Target = point(name: Text, Point) | table(key: Text, side_numbers: List<Size>)
 
 // What a row needs to know of a table. `obstacle` is its index.
-data Table { obstacle: Size, edges: List<Segment> }
+data Table { obstacle: Size, edges: List<Segment>, has_chairs: Bool }
 
 // What has been read so far. The keys are labels, such as "table Dice", in one Unicode form.
 type Draft {
@@ -76,13 +76,16 @@ type Draft {
   tables_with_rows: Set<Text> = Set(),
 }
 
-pub fn parse(input: [u8]) -> Plan {
+// With `every_seated_table`, each table that has chairs is a destination, even with no `reach`
+// line.
+pub fn parse(input: [u8], every_seated_table: Bool = false) -> Plan {
   var draft = Draft {}, line_number = 0
   for line in (input.strip_prefix("\u{feff}") else input).split('\n') {
     line_number += 1
     draft.add_line(line, line_number) catch problem { fail Mistake { line_number, problem } }
   }
 
+  if every_seated_table { draft.request_seated_tables() }
   var destinations = List<Destination>()
   for request in draft.requests {
     destinations.push(draft.row_for(request) catch problem {
@@ -119,12 +122,13 @@ fn Draft.add_line(edit self, bytes: [u8], line_number: Int) {
       @obstacles.append(parts)
     }
     "destination" => {
-      @requests.push(Request { line_number, name, target: :point(parse_only_point(values)) })
+      @requests.push(Request { line_number, target: :point(name, parse_only_point(values)) })
     }
     "reach" => {
       check_name(name)
-      if not @tables_with_rows.add(table_key(name)) { fail Problem.second_reach }
-      @requests.push(Request { line_number, name, target: :table(parse_side_numbers(values)) })
+      key = table_key(name)
+      if not @tables_with_rows.add(key) { fail Problem.second_reach }
+      @requests.push(Request { line_number, target: :table(key, parse_side_numbers(values)) })
       return
     }
     "entrance" if name.is_empty() => {
@@ -139,14 +143,22 @@ fn Draft.add_line(edit self, bytes: [u8], line_number: Int) {
   @reserve("{keyword} {name}")
 }
 
+fn Draft.request_seated_tables(edit self) {
+  for key, listed in @tables {
+    if listed.has_chairs and @tables_with_rows.add(key) {
+      @requests.push(Request { line_number: none, target: :table(key, []) })
+    }
+  }
+}
+
 fn Draft.row_for(self, request: Request) -> Destination {
   match request.target {
-    :point(point) => {
-      if @tables_with_rows.has(unicode.nfc(request.name)) { fail Problem.named_like_table }
-      Destination { name: request.name, goal: :point(point) }
+    :point(name, point) => {
+      if @tables_with_rows.has(unicode.nfc(name)) { fail Problem.named_like_table }
+      Destination { name, goal: :point(point) }
     }
-    :table(side_numbers) => {
-      wanted = @tables.get(table_key(request.name)) else fail Problem.unknown_table
+    :table(key, side_numbers) => {
+      wanted = @tables.get(key) else fail Problem.unknown_table
       if side_numbers.any(number => number > wanted.edges.size) { fail Problem.bad_side }
       @table_row(wanted, side_numbers)
     }
@@ -186,7 +198,12 @@ fn Draft.add_table(edit self, name: Str, values: [Str]) {
     none => List.filled(corners.size, Size(0))
   }
 
-  @tables[table_key(name)] = Table { obstacle: @obstacles.size, edges: chairs.edges_of(corners) }
+  @tables[table_key(name)] = Table {
+    obstacle: @obstacles.size,
+    edges: chairs.edges_of(corners),
+    has_chairs: allowances.any(allowance => allowance > 0),
+  }
+
   @obstacles.push(Obstacle {
     label: "table {name}",
     kind: :table(Shape.around(corners)),

@@ -247,3 +247,23 @@ test "a destination can't be named like a table's row, whichever comes first" {
   expect refused_line("{start}\n{destination}\n{reach}") == 3
   expect refused_line("{start}\n{destination}") is none
 }
+
+test "the tables that have chairs come last, and one with a reach line keeps its sides" {
+  text = sample + "\ntable stool: 0,0 1,0 0,1 chairs 0 0 0.1\nreach dice: 2"
+  expect rows_of(parse(text, every_seated_table: true)) == [
+    ("First aid", []),
+    ("table dice", [2]),
+    ("table #4", [1, 2, 3, 4]),
+    ("table stool", [1, 2, 3]),
+  ]
+}
+
+test "a destination can't be named like a table that's added for its chairs" {
+  expect parse("destination table dice: 0,0\n" + sample, every_seated_table: true) fails Mistake {
+    line_number: 1,
+    problem: :named_like_table,
+  }
+
+  expect parse("destination table bare: 0,0\n" + sample, every_seated_table: true).destinations.size
+    == 4
+}

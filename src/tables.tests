@@ -103,3 +103,48 @@ test "refuses an unknown table, or a side that the table lacks, with the line" w
 fn refusal(message: Str) -> CommandResult {
   CommandResult { exit_code: 2, stderr: "aisles: {message}\n" }
 }
+
+const curtained_hall = """
+  wall hall: 0,220 0,0 1200,0 1200,600 0,600 0,380
+  wall screen: 800,220 800,0
+  wall curtain: 800,300 800,600
+  table Dice: 200,250 400,250 400,325 200,325 chairs 60 0 60 0
+  table Pillar: 560,60 600,60 600,100 560,100
+  table Cards: 940,250 1060,250 1060,325 940,325 chairs 60 0 60 0
+  table Display: 560,520 680,520 680,600 560,600 chairs 0
+  table Minis: 200,525 400,525 400,600 200,600 chairs 60 0 0 0
+  entrance: -150,300
+
+  """
+
+test "--tables adds the other tables that have chairs" with scenarios {
+  expected = """
+    A footprint of 91.5 cm reaches 1 of 3 destinations.
+
+    Destination     Width  Verdict  Limited by
+    table Minis   80.0 cm  FAIL     side 1: room up to table Dice
+    table Dice   160.0 cm  pass     side 1: barrier A
+    table Cards   80.0 cm  FAIL     side 1: barrier B
+
+    Barrier A, on the way to table Dice, has 1 gap:
+      1  160.0 cm  wall hall (part 1) to wall hall (part 5)  at 0,300  sets the limit
+
+    Barrier B, on the way to table Cards, has 1 gap:
+      1  80.0 cm  wall screen to wall curtain  at 800,260  sets the limit
+
+    """
+
+  expect_run("--tables --no-maps", curtained_hall + "reach Minis: 1", CommandResult {
+    exit_code: 1,
+    stdout: expected,
+  })
+}
+
+test "a plan is refused for having no destination only if there would be no row" with scenarios {
+  expect_run("", curtained_hall, refusal("the plan has no destination"))
+  expect_run(
+    "--tables",
+    "entrance: -9,0\ntable a: 0,0 1,0 0,1 chairs 0",
+    refusal("the plan has no destination"),
+  )
+}
