@@ -1,4 +1,4 @@
-// aisles [PLAN] [--width CM] [--no-maps] [--tables]
+// aisles [PLAN] [--width CM] [--no-maps] [--tables] [--failures]
 //
 // Exits with 0 if every destination passes, 1 if any fails, 2 if the plan or the command line can't
 // be used, and 3 if output was lost.
@@ -21,6 +21,7 @@ data Options {
   width: RequiredWidth = 91.5,  // the width that every destination needs
   no_maps: Bool,                // list the barriers without drawing them
   tables: Bool,                 // make every table that has chairs a destination
+  failures: Bool,               // print only the destinations that fail, and their barriers
 }
 
 Options is cli.Cli { file as "PLAN", width as "-w --width CM" }
@@ -42,8 +43,10 @@ fn run(options: Options) -> Bool {
   found = Survey(floor)
   required = options.width.units
   io.with_stdout(print => {
-    print(report.summary(floor, found, required))
+    print(report.summary(floor, found, required, options.failures))
     for number in 0..found.barriers.size {
+      // The destinations behind a barrier all have its width, so they pass or fail together.
+      if options.failures and found.barriers[number].width.is_at_least(required) { continue }
       print("\n" + report.barrier_details(floor, found, number))
       if not options.no_maps { print("\n" + text_map.draw(floor, found, number)) }
     }

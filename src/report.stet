@@ -6,9 +6,10 @@ import ./plan { Plan }
 import ./survey { Barrier, Limit, Survey }
 import ./trip { Stop }
 
-pub fn summary(floor: Plan, found: Survey, required: Size) -> Text {
+pub fn summary(floor: Plan, found: Survey, required: Size, only_failures: Bool = false) -> Text {
   var rows: List<List<Text>> = [["Destination", "Width", "Verdict", "Limited by"]]
   for index, destination in floor.destinations {
+    if only_failures and found.passes(index, required) { continue }
     rows.push([
       destination.name,
       found.width(index).map(width => width_text(width)) else "any",
@@ -20,8 +21,9 @@ pub fn summary(floor: Plan, found: Survey, required: Size) -> Text {
   total = floor.destinations.size
   passing = total - found.failure_count(required)
   reached = "{passing.with_commas()} of {total.with_noun("destination", "destinations")}"
-  "A footprint of {length_text(required)} reaches {reached}.\n\n"
-    + unicode.format_table(rows, [:left, :right])
+  headline = "A footprint of {length_text(required)} reaches {reached}.\n"
+  if only_failures and passing == total { return headline }
+  headline + "\n" + unicode.format_table(rows, [:left, :right])
 }
 
 pub fn barrier_details(floor: Plan, found: Survey, number: Size) -> Text {

@@ -148,3 +148,32 @@ test "a plan is refused for having no destination only if there would be no row"
     refusal("the plan has no destination"),
   )
 }
+
+test "--failures prints only the failing rows and their barriers, with the same letters"
+    with scenarios {
+  expected = """
+    A footprint of 91.5 cm reaches 2 of 4 destinations.
+
+    Destination    Width  Verdict  Limited by
+    table Cards  80.0 cm  FAIL     side 1: barrier B
+    table Minis  80.0 cm  FAIL     side 1: room up to table Dice
+
+    Barrier B, on the way to table Cards, has 1 gap:
+      1  80.0 cm  wall screen to wall curtain  at 800,260  sets the limit
+
+    """
+
+  expect_run(
+    "--tables --failures --no-maps",
+    curtained_hall + "destination Lobby: 100,100",
+    CommandResult { exit_code: 1, stdout: expected },
+  )
+}
+
+test "--failures prints the first line alone if nothing fails" with scenarios {
+  expected = "A footprint of 80.0 cm reaches 3 of 3 destinations.\n"
+  expect_run("--tables --failures --width 80", curtained_hall, CommandResult {
+    exit_code: 0,
+    stdout: expected,
+  })
+}
