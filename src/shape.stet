@@ -21,6 +21,15 @@ pub fn Bounds.around(points: [Point]) -> Bounds {
   Bounds { low, high }
 }
 
+pub fn Bounds.around_all(shapes: [Shape]) -> Bounds {
+  Bounds.around(shapes.map(shape => shape.bounds.low) + shapes.map(shape => shape.bounds.high))
+}
+
+pub fn Bounds.excludes(self, point: ExactPoint) -> Bool {
+  (low, high) = (@low.exact(point.scale), @high.exact(point.scale))
+  not (low.x <= point.x <= high.x and low.y <= point.y <= high.y)
+}
+
 pub fn Bounds.width(self) -> Int { @high.x - @low.x }
 pub fn Bounds.height(self) -> Int { @high.y - @low.y }
 

@@ -8,9 +8,9 @@ import ./approach { Berth }
 import ./distance { Distance, Ratio }
 import ./gaps { Gap, Levels }
 import ./geometry { Point, Span }
-import ./plan { Goal, Plan }
+import ./plan { Goal, Plan, Side }
 import ./rings { Forest, Link, Step }
-import ./shape { Shape }
+import ./shape { Bounds, Shape }
 import ./trip { Stop, Trip, distance_to, next_in }
 
 part survey_proofs
@@ -122,10 +122,9 @@ pub fn Survey.new(plan: Plan) -> Survey {
   shapes = plan.obstacles.map(obstacle => obstacle.shape)
   if shapes.is_empty() { return Survey.of_empty_floor(plan) }
 
-  entrance_room = room_at(plan.entrance, shapes)
-  options =
-    plan.destinations.map(destination => arrivals_at(destination.goal, entrance_room, shapes))
-  search = Search(shapes, plan.entrance, widest_of(options))
+  start = Start(plan.entrance, shapes)
+  options = plan.destinations.map(destination => start.arrivals_at(destination.goal))
+  search = Search(shapes, plan.entrance, widest_reach(options))
   var survey = Survey { limits: [], stops: [], barriers: [] }
   var barrier_numbers = Map<List<Step>, Size>()
   for arrivals in options {
@@ -157,43 +156,54 @@ fn Survey.of_empty_floor(plan: Plan) -> Survey {
 }
 
 // One way to get to a destination. Its limit is the tighter of the two ends, and only a barrier
-// that's narrower than `width` replaces that.
-data Arrival { stop: Stop, limit: Limit, width: Distance }
+// that's narrower than `width` replaces that. Such a barrier's gaps are all narrower than `reach`.
+data Arrival { stop: Stop, limit: Limit, width: Distance, reach: Distance }
 
-fn arrivals_at(goal: Goal, entrance: Room, shapes: [Shape]) -> List<Arrival> {
+// What all the trips begin with. `bounds` has every shape in it.
+type Start { shapes: [Shape], bounds: Bounds, entrance: Point, room: Room }
+
+fn Start.new(entrance: Point, shapes: [Shape]) -> Start {
+  Start { shapes, bounds: Bounds.around_all(shapes), entrance, room: room_at(entrance, shapes) }
+}
+
+fn Start.arrivals_at(self, goal: Goal) -> List<Arrival> {
   match goal {
-    :point(point) => {
-      room = room_at(point, shapes)
-      [
-        tighter_end(entrance, Arrival {
-          stop: :point(point),
-          limit: :destination_room(room),
-          width: room.width(),
-        }),
-      ]
-    }
-    :table(obstacle, sides) => sides.map(side => {
-      // A side may have all the room in the world, but no more than the entrance's is of use.
-      berth = Berth(side, obstacle, shapes, enough: entrance.width().rounded_down() + 1)
-      tighter_end(entrance, Arrival {
-        stop: :berth(berth),
-        limit: :side_room(berth),
-        width: Distance.of(berth.room),
-      })
-    })
+    :point(point) => [@arrival_on(point)]
+    :table(obstacle, sides) => sides.map(side => @arrival_beside(obstacle, side))
   }
 }
 
-fn tighter_end(entrance: Room, take end: Arrival) -> Arrival {
-  if end.width.is_less_than(entrance.width()) { return end }
-  Arrival { stop: end.stop, limit: :entrance_room(entrance), width: entrance.width() }
+fn Start.arrival_on(self, point: Point) -> Arrival {
+  room = room_at(point, @shapes)
+  @arrival(:point(point), :destination_room(room), room.width())
 }
 
-fn widest_of(options: [List<Arrival>]) -> Distance {
+fn Start.arrival_beside(self, obstacle: Size, side: Side) -> Arrival {
+  // A side's room may have no end, but any more than the entrance's is of no use.
+  berth = Berth(side, obstacle, @shapes, enough: @room.width().rounded_down() + 1)
+  @arrival(:berth(berth), :side_room(berth), Distance.of(berth.room))
+}
+
+fn Start.arrival(self, take stop: Stop, take end: Limit, end_width: Distance) -> Arrival {
+  is_tighter = end_width.is_less_than(@room.width())
+  width = if is_tighter { end_width } else { @room.width() }
+
+  // No ring comes between two places that are outside everything. With no walls, that spares the
+  // outermost tables a search of every pair.
+  is_outside = @bounds.excludes(@entrance.exact()) and @bounds.excludes(stop.middle())
+  Arrival {
+    stop,
+    limit: if is_tighter { end } else { :entrance_room(@room) },
+    width,
+    reach: if is_outside { Distance.zero() } else { width },
+  }
+}
+
+fn widest_reach(options: [List<Arrival>]) -> Distance {
   var widest = Distance.zero()
   for arrivals in options {
     for arrival in arrivals {
-      if widest.is_less_than(arrival.width) { widest = arrival.width }
+      if widest.is_less_than(arrival.reach) { widest = arrival.reach }
     }
   }
 
@@ -344,11 +354,11 @@ spec fn Search.trip_to(self, destination: Stop) -> Trip {
 
 // The index of the first arrival that's widest in whole millimeters, and any ring that limits it.
 fn Search.best_of(self, arrivals: [Arrival]) -> (Size, List<Step>?) {
-  var best: Size = 0, best_ring = @first_ring(arrivals[0].stop, arrivals[0].width)
+  var best: Size = 0, best_ring = @first_ring(arrivals[0].stop, arrivals[0].reach)
   for index in 1..arrivals.size {
     to_beat = @width_of(arrivals[best], best_ring).rounded_down()
     if arrivals[index].width.rounded_down() <= to_beat { continue }
-    ring = @first_ring(arrivals[index].stop, arrivals[index].width)
+    ring = @first_ring(arrivals[index].stop, arrivals[index].reach)
     if @width_of(arrivals[index], ring).rounded_down() > to_beat {
       (best, best_ring) = (index, ring)
     }
