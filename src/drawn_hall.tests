@@ -9,8 +9,17 @@ pub data Spot { x: Int, y: Int }
 // `outline` is convex, and makes positive turns. It includes a table's chairs.
 pub data Item { label: Text, outline: List<Spot> }
 
+// `item` is its index among the items, and `corners` are as they're written.
+pub data Table { item: Size, corners: List<Spot>, has_chairs: Bool }
+
 // The destinations are called d0, d1 and so on.
-pub data Hall { text: Text, items: List<Item>, entrance: Spot, destinations: List<Spot> }
+pub data Hall {
+  text: Text,
+  items: List<Item>,
+  tables: List<Table>,
+  entrance: Spot,
+  destinations: List<Spot>,
+}
 
 pub fn cross(a: Spot, b: Spot, c: Spot) -> Int {
   (b.x - a.x) * (c.y - a.y) - (b.y - a.y) * (c.x - a.x)
@@ -85,6 +94,7 @@ type Drafter {
   jitter: Int,
   text: Text,
   items: List<Item>,
+  tables: List<Table> = [],
 }
 
 fn Drafter.new(seed: u64) -> Drafter {
@@ -148,6 +158,12 @@ fn Drafter.add_table(edit self) {
   chairs = if written.is_empty() { "" } else { " chairs " + written.map(in_centimeters).join(" ") }
   label = "table t{@items.size}"
   @text.add("{label}: {spots_text(corners)}{chairs}\n")
+  @tables.push(Table {
+    item: @items.size,
+    corners,
+    has_chairs: written.any(allowance => allowance > 0),
+  })
+
   @items.push(Item { label, outline: with_chairs(corners, allowances) })
 }
 
@@ -186,7 +202,34 @@ pub fn draw_hall(seed: u64) -> Hall {
     drafter.text.add("destination d{index}: {spots_text([destinations[index]])}\n")
   }
 
-  Hall { text: drafter.text, items: drafter.items, entrance, destinations }
+  Hall { text: drafter.text, items: drafter.items, tables: drafter.tables, entrance, destinations }
+}
+
+// A table that's asked for, and its allowed sides from the lowest up.
+pub data Reach { wanted: Table, sides: List<Int> }
+
+// Reach lines for some of a hall's tables, and the rows that they and `--tables` come to.
+pub fn draw_reaches(hall: Hall, seed: u64) -> (Text, List<Reach>) {
+  var rng = random.new(seed), text = "", asked = List<Reach>(), added = List<Reach>()
+  for wanted in hall.tables {
+    every_side = List.filled_by(wanted.corners.size, index => index + 1)
+    if rng.chance(0.3) {
+      if wanted.has_chairs { added.push(Reach { wanted, sides: every_side }) }
+      continue
+    }
+
+    var listed = every_side
+    rng.shuffle(edit listed)
+    listed.truncate(rng.below(3))
+    name = hall.items[wanted.item].label.trim_prefix("table ")
+    text.add("reach {name}: {listed.map(number => "{number}").join(" ")}\n")
+    asked.push(Reach {
+      wanted,
+      sides: if listed.is_empty() { every_side } else { listed.sorted() },
+    })
+  }
+
+  (text, asked + added)
 }
 
 // A point anywhere, for what needn't be exact.

@@ -82,9 +82,9 @@ pub fn pairs_of(hall: Hall) -> List<Pair> {
   pairs
 }
 
-// The angle that the path sweeps out, as seen from the spot.
-fn Pair.angle_from(self, spot: Spot) -> F64 {
-  views = @path.map(place => (place.x - F64(spot.x), place.y - F64(spot.y)))
+// The angle that the path sweeps out, as seen from there.
+fn Pair.angle_from(self, viewpoint: Place) -> F64 {
+  views = @path.map(place => (place.x - viewpoint.x, place.y - viewpoint.y))
   var angle = 0.0
   for index in 1..views.size {
     ((x0, y0), (x1, y1)) = (views[index - 1], views[index])
@@ -96,11 +96,11 @@ fn Pair.angle_from(self, spot: Spot) -> F64 {
 
 // Whether closing these gaps cuts the destination off. Around a closed chain the angles come to
 // whole turns, so the floats' errors don't matter.
-pub fn cuts_off(pairs: [Pair], hall: Hall, destination: Spot) -> Bool {
+pub fn cuts_off(pairs: [Pair], hall: Hall, destination: Place) -> Bool {
   var groups = List.filled_by(hall.items.size, index => index)
   var angles = List.filled(hall.items.size, 0.0)
   for pair in pairs {
-    twist = pair.angle_from(hall.entrance) - pair.angle_from(destination)
+    twist = pair.angle_from(place_of(hall.entrance)) - pair.angle_from(destination)
     mismatch = angles[pair.first] + twist - angles[pair.second]
     (kept, joining) = (groups[pair.first], groups[pair.second])
     if kept == joining and mismatch.abs() > 3.0 { return true }
@@ -113,29 +113,41 @@ pub fn cuts_off(pairs: [Pair], hall: Hall, destination: Spot) -> Bool {
   false
 }
 
-pub type Cause = nothing | barrier | entrance(Clearance) | destination(Clearance)
-pub data Clearance { length: Length, nearest: List<Text> }
-pub data Answer { width: Length?, cause: Cause }
+pub type Cause =
+  | nothing
+  | barrier
+  | entrance(Clearance)
+  | destination(Clearance)
+  | room(List<Text>)
+  | blocked(List<Text>)
 
-fn clearance_at(spot: Spot, hall: Hall) -> Clearance {
+pub data Clearance { length: Length, nearest: List<Text> }
+
+// `end` is where the footprint's middle is headed, and `side` is for a table.
+pub data Answer { name: Text, width: Length?, cause: Cause, end: Place, side: Int? = none }
+
+pub fn clearance_at(spot: Spot, hall: Hall) -> Clearance {
   length = narrowest(hall.items.map(item => widest_strip([spot], item.outline)))
   nearest = hall.items.filter(item => not length.is_under(widest_strip([spot], item.outline)))
   Clearance { length, nearest: nearest.map(item => item.label) }
 }
 
 // Ties go as NOTES.md says: to the entrance, then to the destination, and last to a barrier.
-pub fn answer_for(hall: Hall, pairs: [Pair], destination: Spot) -> Answer {
-  if hall.items.is_empty() { return Answer { width: none, cause: :nothing } }
+pub fn answer_for(hall: Hall, pairs: [Pair], number: Size) -> Answer {
+  destination = hall.destinations[number]
+  unlimited = Answer { name: "d{number}", width: none, cause: :nothing, end: place_of(destination) }
+  if hall.items.is_empty() { return unlimited }
   (start, end) = (clearance_at(hall.entrance, hall), clearance_at(destination, hall))
   radius = narrowest([start.length, end.length])
   width = Length { ..radius, across: 2 * radius.across }
   for index, pair in pairs {
-    if pair.gap.is_under(width) and cuts_off(pairs[..index + 1], hall, destination) {
-      return Answer { width: pair.gap, cause: :barrier }
+    if pair.gap.is_under(width) and cuts_off(pairs[..index + 1], hall, unlimited.end) {
+      return Answer { ..unlimited, width: pair.gap, cause: :barrier }
     }
   }
 
   Answer {
+    ..unlimited,
     width,
     cause: if end.length.is_under(start.length) { :destination(end) } else { :entrance(start) },
   }

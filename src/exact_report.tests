@@ -38,17 +38,20 @@ pub fn expect_report(report: Str, hall: Hall, pairs: [Pair], answers: [Answer], 
       :barrier => "barrier {letter}"
       :entrance(clearance) => "the entrance {clearance_text(clearance)}"
       :destination(clearance) => "the destination {clearance_text(clearance)}"
+      :room(labels) => "room up to {labels.join(", ")}"
+      :blocked(labels) => "blocked by {labels.join(", ")}"
     }
 
     verdict = if passes(answer, required) { "pass" } else { "FAIL" }
-    expect row == "d{index} {answer.width.map(length_text) else "any"} {verdict} {cause}"
+    side = answer.side.map(number => "side {number}: ") else ""
+    expect row == "{answer.name} {answer.width.map(length_text) else "any"} {verdict} {side}{cause}"
     if answer.cause is :barrier { behind.get_or_insert(letter, []).push(index) }
   }
 
-  expect behind.keys().join("") == "ABCD"[..sections.size - 2]
+  expect behind.keys().join("") == "ABCDEFGHIJK"[..sections.size - 2]
   for number, entry in behind.entry_list() {
     lines = sections[2 + number]
-    title = "Barrier {entry.key}, on the way to {entry.value.map(index => "d{index}").join(", ")}"
+    title = "Barrier {entry.key}, on the way to {entry.value.map(index => answers[index].name).join(", ")}"
     for index in entry.value {
       width = answers[index].width else panic("a barrier has a width")
       closed = if width.across == 0 {
@@ -59,7 +62,7 @@ pub fn expect_report(report: Str, hall: Hall, pairs: [Pair], answers: [Answer], 
         gaps_in(lines[1..], hall, pairs, width) + pairs.filter(pair => pair.gap.across == 0)
       }
 
-      expect cuts_off(closed, hall, hall.destinations[index])
+      expect cuts_off(closed, hall, answers[index].end)
     }
   }
 }

@@ -92,7 +92,7 @@ test "says when there's no limit, no room or no gap" with scenarios {
 fn expect_exact_report(seed: u64) -> List<Answer> {
   hall = draw_hall(seed)
   pairs = pairs_of(hall)
-  answers = hall.destinations.map(destination => answer_for(hall, pairs, destination))
+  answers = List.filled_by(hall.destinations.size, number => answer_for(hall, pairs, number))
   close = answers[Int(seed % 4)].width?.whole_millimeters() else 915
   required = (close + Int(seed / 4 % 2)).clamp(1, 10_000_000)
 

@@ -1,5 +1,9 @@
 // Tables as destinations, through the real main.
 import server/scenarios { CommandResult, run_command }
+import ./drawn_hall { draw_hall, draw_reaches, in_centimeters }
+import ./exact_model { Answer, answer_for, pairs_of }
+import ./exact_report { expect_report, passes }
+import ./exact_sides { answer_for_table }
 import ./main
 
 fn expect_run(options: Str, plan: Str, expected: CommandResult) {
@@ -175,5 +179,64 @@ test "--failures prints the first line alone if nothing fails" with scenarios {
   expect_run("--tables --failures --width 80", curtained_hall, CommandResult {
     exit_code: 0,
     stdout: expected,
+  })
+}
+
+// Runs the tool on a drawn hall with some tables asked for, and returns the model's answers for
+// those. The required width is the last row's own, or a millimeter more.
+fn expect_exact_report(seed: u64) -> List<Answer> {
+  hall = draw_hall(seed)
+  pairs = pairs_of(hall)
+  (lines, reaches) = draw_reaches(hall, seed)
+  for_tables = reaches.map(reach => answer_for_table(hall, pairs, reach))
+  answers =
+    List.filled_by(hall.destinations.size, number => answer_for(hall, pairs, number)) + for_tables
+  close = answers[answers.size - 1].width?.whole_millimeters() else 915
+  required = (close + Int(seed % 2)).clamp(1, 10_000_000)
+
+  options = "--tables --width {in_centimeters(required)}"
+  ran = run_command("{options} --no-maps", input: hall.text + lines)
+  expect ran.stderr == ""
+  expect ran.exit_code == if answers.all(answer => passes(answer, required)) { 0 } else { 1 }
+  expect_report(ran.stdout, hall, pairs, answers, required)
+
+  failures = run_command("{options} --no-maps --failures", input: hall.text + lines)
+  expect failures.exit_code == ran.exit_code
+  expect words_by_line(failures.stdout) == words_by_line(without_passes(ran.stdout))
+  for_tables
+}
+
+fn words_by_line(text: Str) -> List<Text> {
+  text.lines().map(line => line.words().list().join(" "))
+}
+
+fn without_passes(report: Str) -> Text {
+  sections = report.split_text("\n\n").list()
+  rows = sections[1].lines().filter(row => not row.contains("  pass  "))
+  if rows.size == 1 { return sections[0] }
+  barriers = sections[2..].filter(section => {
+    letter = section.cut(',').0.trim_prefix("Barrier ")
+    rows.any(row => row.ends_with("barrier {letter}"))
+  })
+
+  ([sections[0], rows.join("\n")] + barriers).join("\n\n")
+}
+
+test "the report on any drawn hall's tables is exact" (seed: u64) with scenarios {
+  scenarios.run(main.main, autostart: false, () => { _ = expect_exact_report(seed) })
+}
+
+test "the report is exact on tables that have every kind of limit" with scenarios {
+  set_time_limit(120s)
+  scenarios.run(main.main, autostart: false, () => {
+    var answers = List<Answer>()
+    for seed in 0..400 { answers.append(expect_exact_report(u64(seed))) }
+
+    barriers = answers.filter(answer => answer.cause is :barrier).filter_map(answer => answer.width)
+    expect barriers.count(width => width.across == 0) >= 10
+    expect barriers.count(width => width.across > 0) >= 50
+    expect answers.count(answer => answer.cause is :entrance(_)) >= 50
+    expect answers.count(answer => answer.cause is :room(_)) >= 50
+    expect answers.count(answer => answer.cause is :blocked(_)) >= 20
   })
 }
