@@ -240,3 +240,33 @@ test "the report is exact on tables that have every kind of limit" with scenario
     expect answers.count(answer => answer.cause is :blocked(_)) >= 20
   })
 }
+
+// What limits the first side of a table whose spot is at 100,0.
+fn expect_limit(rest: Str, row_end: Str) {
+  scenarios.run(main.main, autostart: false, () => {
+    ran = run_command("", input: "table a: 0,0 200,0 200,75 0,75\nreach a: 1\n{rest}")
+    expect words_by_line(ran.stdout)[3] == "table a {row_end}"
+  })
+}
+
+// The only way in is its door, and the entrance is in front of that.
+fn booth(top: Str, door: Str, entrance: Str) -> Text {
+  "wall w: -500,100 -500,-{top} 900,-{top} 900,900 -500,900 -500,{door}\nentrance: {entrance}"
+}
+
+test "the entrance wins ties, then the side, then a barrier" with scenarios {
+  (rest, row_end) = each(
+    (
+      booth("100", "200", "-550,0"),
+      "100.0 cm pass side 1: the entrance being 50.0 cm from wall w (part 1)",
+    ),
+    (booth("100", "200", "-550.1,0"), "100.0 cm pass side 1: room up to wall w (part 2)"),
+    (booth("100.1", "200", "-550.1,0"), "100.0 cm pass side 1: barrier A"),
+    (
+      "wall w: 100,0 100,-9\nentrance: 100,-9",
+      "0.0 cm FAIL side 1: the entrance being blocked by wall w",
+    ),
+  )
+
+  expect_limit(rest, row_end)
+}
