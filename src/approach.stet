@@ -3,9 +3,11 @@
 // The side's line runs straight out from its middle to its spot, which is level with the farthest
 // that the table and its chairs extend. A footprint stands beyond the spot and touches it, so it
 // covers all the floor that a narrower one would.
-import ./geometry { ExactPoint, Point, Segment, is_product_less, turn }
+import ./geometry { ExactPoint, Point, Portion, Segment, is_product_less, turn }
 import ./plan { Side }
 import ./shape { Bounds, Shape, side_of }
+
+part approach_proofs
 
 // In whole millimeters. It leaves room for any width that the coordinates of a plan can give.
 pub type Width = Int where 0 <= it <= 1 << 31
@@ -15,7 +17,7 @@ pub type Width = Int where 0 <= it <= 1 << 31
 // room.
 pub data Berth {
   side: Size,
-  spot: Point,  // rounded, and only for showing
+  approach: Approach,
   middle: ExactPoint,
   room: Width,
   is_blocked: Bool,
@@ -24,24 +26,30 @@ pub data Berth {
 
 // `own` is the index of the side's table. A room of `enough` or more is given as `enough`.
 pub fn Berth.new(side: Side, own: Size, shapes: [Shape], enough: Width) -> Berth {
+  claim result.is_true(side, own, shapes, enough)
+  claim result.in_the_way.size > 0 or result.room == enough
+
   approach = Approach(side.edge, shapes[own])
   blockers = approach.blockers(shapes, own)
   is_blocked = not blockers.is_empty()
   (room, in_the_way) = if is_blocked { (0, blockers) } else { approach.room(shapes, enough) }
   Berth {
     side: side.number,
-    spot: approach.middle_of(0).rounded(),
     middle: approach.middle_of(room),
+    approach,
     room,
     is_blocked,
     in_the_way,
   }
 }
 
+// It's rounded, and only for showing.
+pub fn Berth.spot(self) -> Point { @approach.middle_of(0).rounded() }
+
 // The table is on the hand of `edge` that turns are positive on. An approach has its own unit of
 // length, which is a millimeter divided by twice the edge's length, so that every corner is on
 // whole units. `depth` is the length of the line.
-type Approach { edge: Segment, depth: Depth } where edge.from != edge.to
+pub type Approach { edge: Segment, depth: Depth } where edge.from != edge.to
 
 type Depth = Int where 0 <= it <= 1 << 58
 type Radius = Int where 0 <= it <= 1 << 60
@@ -51,6 +59,8 @@ data Offset { aside: Int, ahead: Int }
 
 // `taken` is the floor that the table takes up with its chairs.
 fn Approach.new(edge: Segment, taken: Shape) -> Approach {
+  claim result.is_to(edge, taken)
+
   var depth: Depth = 0
   for corner in taken.corners { depth = max(depth, -2 * turn(edge.from, edge.to, corner)) }
   Approach { edge, depth }
@@ -67,30 +77,55 @@ fn Approach.offset_of(self, point: Point) -> Offset {
 
 // It's rounded up to a whole unit, which only a slanted edge needs.
 fn Approach.radius_of(self, width: Width) -> Radius {
+  spec exact_square = width * width * @squared_length()
+  claim exact_square <= result * result
+  claim result == 0 or (result - 1) * (result - 1) < exact_square
+  claim never panics
+
   square = i128(width) * width * @squared_length()
   most = width * ((@edge.to.x - @edge.from.x).abs() + (@edge.to.y - @edge.from.y).abs())
+  proof sum_is_longer(
+    width,
+    (@edge.to.x - @edge.from.x).abs(),
+    (@edge.to.y - @edge.from.y).abs(),
+    @squared_length(),
+    most,
+  )
   most.partition_point(radius => i128(radius) * radius < square)
 }
 
 // Where the middle of a footprint is as it stands at the spot.
 fn Approach.middle_of(self, width: Width) -> ExactPoint {
+  claim @is_middle(result, @radius_of(width))
+
   (from, to) = (@edge.from, @edge.to)
   out = i128(@depth) + @radius_of(width)
-  ExactPoint {
+  middle = ExactPoint {
     x: i128(from.x + to.x) * @squared_length() + (to.y - from.y) * out,
     y: i128(from.y + to.y) * @squared_length() + (from.x - to.x) * out,
     scale: 2 * @squared_length(),
   }
+
+  prove every point: Point { @is_as_far(point, middle, @radius_of(width)) } by {
+    offset_is_true(self, point, middle, @radius_of(width))
+  }
+
+  middle
 }
 
 // The shapes that touch the line, apart from the table's own.
 fn Approach.blockers(self, shapes: [Shape], own: Size) -> List<Size> {
+  claim @lists_blockers(result, shapes, own)
+
   @nearby(0, shapes).filter(index => index != own and @touches(shapes[index]))
 }
 
 fn Approach.touches(self, shape: Shape) -> Bool {
+  claim result == @is_blocked_by(shape)
+
   for index in 0..shape.corners.size {
     side = side_of(shape.corners, index)
+    prove side == shape.side(index)
     if meets_line(@offset_of(side.from), @offset_of(side.to), @depth) { return true }
   }
 
@@ -100,10 +135,14 @@ fn Approach.touches(self, shape: Shape) -> Bool {
 
 // Whether a segment has a point that's straight behind the spot, by no more than `depth`.
 fn meets_line(from: Offset, to: Offset, depth: Depth) -> Bool {
+  claim result == has_point_on_line(from, to, depth)
+
   if from.aside == 0 and to.aside == 0 {
+    proof ends_decide(from, to, depth)
     return min(from.ahead, to.ahead) <= 0 and max(from.ahead, to.ahead) >= -depth
   }
 
+  proof crossing_decides(from, to, depth)
   (left, right) = if from.aside < to.aside { (from, to) } else { (to, from) }
   if left.aside > 0 or right.aside < 0 { return false }
 
@@ -116,34 +155,62 @@ fn meets_line(from: Offset, to: Offset, depth: Depth) -> Bool {
 // The widest footprint that can stand at the spot, and what one that's 1 mm wider would overlap.
 // The search stops at `enough`, and then lists nothing. The line mustn't be blocked.
 fn Approach.room(self, shapes: [Shape], enough: Width) -> (Width, List<Size>) {
+  claim @has_room(result.0, result.1, shapes, enough)
+
   // Most footprints meet something within a few meters, so few shapes are ever looked at closely.
   var too_wide: Width = min(enough, 2000)
   var suspects = @overlapped(too_wide, shapes)
   while suspects.is_empty() {
+    invariant too_wide <= enough and @lists_overlaps(suspects, shapes, @radius_of(too_wide))
+
     if too_wide == enough { return (enough, []) }
     too_wide = min(enough, 2 * too_wide)
     suspects = @overlapped(too_wide, shapes)
   }
 
-  room = too_wide.partition_point(width => {
-    radius = @radius_of(width + 1)
-    not suspects.any(index => @overlaps(radius, shapes[index]))
-  })
+  var room: Width = 0
+  proof nothing_in_a_point(self, shapes)
+  while room + 1 < too_wide {
+    invariant room < too_wide <= enough and @lists_overlaps([], shapes, @radius_of(room))
+    invariant suspects.size > 0 and @lists_overlaps(suspects, shapes, @radius_of(too_wide))
 
-  radius = @radius_of(room + 1)
-  (room, suspects.filter(index => @overlaps(radius, shapes[index])))
+    width = (room + too_wide) / 2
+    radius = @radius_of(width)
+    proof radius_grows(self, width, too_wide)
+    remaining = @overlapped_among(radius, suspects, shapes)
+    proof fewer_overlaps(self, radius, @radius_of(too_wide), remaining, suspects, shapes)
+    if remaining.is_empty() { room = width } else { (too_wide, suspects) = (width, remaining) }
+  }
+
+  (room, suspects)
 }
 
 fn Approach.overlapped(self, width: Width, shapes: [Shape]) -> List<Size> {
+  claim @lists_overlaps(result, shapes, @radius_of(width))
+
   radius = @radius_of(width)
-  @nearby(radius, shapes).filter(index => @overlaps(radius, shapes[index]))
+  @overlapped_among(radius, @nearby(radius, shapes), shapes)
+}
+
+fn Approach.overlapped_among(
+  self,
+  radius: Radius,
+  suspects: [Size],
+  shapes: [Shape],
+) -> List<Size> {
+  claim @keeps_overlaps(result, suspects, shapes, radius)
+
+  suspects.filter(index => @overlaps(radius, shapes[index]))
 }
 
 // Whether the shape's outline passes through a footprint. One that's all around the footprint would
 // block the line.
 fn Approach.overlaps(self, radius: Radius, shape: Shape) -> Bool {
+  claim result == @is_overlapped_by(radius, shape)
+
   for index in 0..shape.corners.size {
     side = side_of(shape.corners, index)
+    prove side == shape.side(index)
     if enters_circle(@offset_of(side.from), @offset_of(side.to), radius) { return true }
   }
 
@@ -152,6 +219,9 @@ fn Approach.overlaps(self, radius: Radius, shape: Shape) -> Bool {
 
 // Whether a segment has a point that's strictly inside the circle that stands on the spot.
 fn enters_circle(from: Offset, to: Offset, radius: Radius) -> Bool {
+  claim result == has_point_in_circle(from, to, radius)
+
+  proof nearest_decides(from, to, radius)
   (x, y) = (i128(from.aside), i128(from.ahead) - radius)
   (dx, dy) = (i128(to.aside) - from.aside, i128(to.ahead) - from.ahead)
   (along, squared_length) = (-(x * dx + y * dy), dx * dx + dy * dy)
@@ -165,6 +235,11 @@ fn enters_circle(from: Offset, to: Offset, radius: Radius) -> Bool {
 
 // The shapes that may be near enough to meet the line, or a footprint of this radius.
 fn Approach.nearby(self, radius: Radius, shapes: [Shape]) -> List<Size> {
+  claim every index in result { index < shapes.size }
+  claim every index, shape in shapes {
+    if @is_blocked_by(shape) or @is_overlapped_by(radius, shape) { result.has(index) }
+  }
+
   // Neither is ever farther than this from the start of the edge.
   (aside, ahead) = (i128(radius) + @squared_length(), 2 * i128(radius) + @depth)
   square = (aside * aside + ahead * ahead) / (4 * @squared_length())
@@ -172,6 +247,8 @@ fn Approach.nearby(self, radius: Radius, shapes: [Shape]) -> List<Size> {
   start = Bounds { low: @edge.from, high: @edge.from }
   var found = List<Size>()
   for index, shape in shapes {
+    proof far_is_clear(self, radius, shape)
+    prove start.squared_distance(shape.bounds) <= square or @is_far_from(radius, shape.bounds)
     if start.squared_distance(shape.bounds) <= square { found.push(index) }
   }
 

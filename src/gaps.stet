@@ -2,7 +2,7 @@
 import ./distance { Distance, Ratio }
 import ./geometry { ExactPoint, Point, Span, is_product_less }
 import ./rings { Link }
-import ./shape { Shape }
+import ./shape { Bounds, Shape }
 
 // `link` holds the indexes of the two shapes, lower first.
 pub data Gap { link: Link, width: Distance, middle: ExactPoint }
@@ -171,6 +171,8 @@ pub fn Gap.levels(self, shapes: [Shape]) -> Levels {
 // An end that's level with the ray counts as being on its low side, so that a curve which passes
 // through the ray at a corner is counted once.
 fn ray_crosses(start: ExactPoint, corner: Point, middle: ExactPoint) -> Bool {
+  claim result == is_leg_to_crossed(corner, middle.x, middle.y, middle.scale, start)
+
   corner_y = i128(corner.y) * start.scale - start.y
   ends_high = is_product_less(start.y, middle.scale, middle.y, start.scale)
   if (corner_y > 0) == ends_high { return false }
@@ -178,6 +180,16 @@ fn ray_crosses(start: ExactPoint, corner: Point, middle: ExactPoint) -> Bool {
   corner_x = i128(corner.x) * start.scale - start.x
   run = middle.x - i128(corner.x) * middle.scale
   rise = middle.y - i128(corner.y) * middle.scale
+  proof same_turn(
+    corner_x,
+    corner_y,
+    run,
+    rise,
+    middle.x * start.scale - start.x * middle.scale,
+    middle.y * start.scale - start.y * middle.scale,
+    start.scale,
+    middle.scale,
+  )
   is_product_less(corner_y, run, corner_x, rise) == ends_high
 }
 
@@ -190,12 +202,166 @@ pub spec fn is_crossed(shapes: [Shape], a: Int, b: Int, start: ExactPoint) -> Bo
     != is_leg_crossed(shapes[b].corners[0], span, start)
 }
 
-// The leg runs from the corner to the middle of the span. With `start` as the origin, it meets the
-// x axis on the right if its moment has the sign of its rise.
+// The leg runs from the corner to the middle of the span.
 spec fn is_leg_crossed(corner: Point, span: Span, start: ExactPoint) -> Bool {
+  is_leg_to_crossed(
+    corner,
+    span.from.x + span.to.x,
+    span.from.y + span.to.y,
+    2 * span.from.scale,
+    start,
+  )
+}
+
+// This one runs to (x / scale, y / scale). With `start` as the origin, it meets the x axis on the
+// right if its moment has the sign of its rise.
+spec fn is_leg_to_crossed(corner: Point, x: Int, y: Int, scale: Int, start: ExactPoint) -> Bool {
+  opaque
   (corner_x, corner_y) = (corner.x * start.scale - start.x, corner.y * start.scale - start.y)
-  middle_x = (span.from.x + span.to.x) * start.scale - start.x * 2 * span.from.scale
-  middle_y = (span.from.y + span.to.y) * start.scale - start.y * 2 * span.from.scale
+  (middle_x, middle_y) = (x * start.scale - start.x * scale, y * start.scale - start.y * scale)
   moment = corner_x * middle_y - corner_y * middle_x
   (corner_y <= 0 < middle_y and moment > 0) or (middle_y <= 0 < corner_y and moment <= 0)
+}
+
+// The moment of the leg's far end has the sign of the moment of the leg itself.
+proof fn same_turn(
+  x: Int,
+  y: Int,
+  run: Int,
+  rise: Int,
+  end_x: Int,
+  end_y: Int,
+  scale: Int,
+  end_scale: Int,
+) {
+  require scale > 0, end_x == x * end_scale + run * scale, end_y == y * end_scale + rise * scale
+  claim (x * end_y - y * end_x > 0) == (y * run < x * rise)
+
+  prove x * end_y - y * end_x == (x * rise - y * run) * scale
+}
+
+pub proof fn missed_at_other_levels(
+  levels: Levels,
+  gap: Gap,
+  shapes: [Shape],
+  start: ExactPoint,
+  level: Int,
+) {
+  require levels.cover(gap, shapes) and level * start.scale <= start.y < (level + 1) * start.scale
+  claim levels.has(level) or not is_crossed(shapes, gap.link.first, gap.link.second, start)
+
+  if not levels.has(level) {
+    leg_is_missed(levels, shapes[gap.link.first].corners[0], gap.middle, start, level)
+    leg_is_missed(levels, shapes[gap.link.second].corners[0], gap.middle, start, level)
+  }
+}
+
+proof fn leg_is_missed(
+  levels: Levels,
+  corner: Point,
+  middle: ExactPoint,
+  start: ExactPoint,
+  level: Int,
+) {
+  require levels.has(corner.y)
+    and levels.low * middle.scale <= middle.y < (levels.high + 1) * middle.scale
+  require not levels.has(level) and level * start.scale <= start.y < (level + 1) * start.scale
+  claim not is_leg_to_crossed(corner, middle.x, middle.y, middle.scale, start)
+
+  if level < levels.low {
+    same_hand(levels.low, levels.high + 1, middle.y, middle.scale, start.y, start.scale)
+    prove start.y < corner.y * start.scale
+  } else {
+    prove (levels.high + 1) * start.scale <= start.y
+    prove middle.y * start.scale
+      <= (levels.high + 1) * start.scale * middle.scale
+      <= start.y * middle.scale
+    prove corner.y * start.scale <= start.y
+  }
+}
+
+// From outside the bounds, a ray either passes right through them or misses them. This says whether
+// it passes through, and has the shape's first corner on its high side.
+pub spec fn is_passed_high(shape: Shape, start: ExactPoint, bounds: Bounds) -> Bool {
+  opaque
+  start.x < bounds.low.x * start.scale and start.y < shape.corners[0].y * start.scale
+}
+
+pub proof fn crossed_from_outside(
+  shapes: [Shape],
+  a: Int,
+  b: Int,
+  start: ExactPoint,
+  bounds: Bounds,
+) {
+  require 0 <= a < shapes.size and 0 <= b < shapes.size
+  require bounds.holds_all(shapes) and not start.is_between(bounds.low, bounds.high)
+  claim is_crossed(shapes, a, b, start)
+    == (is_passed_high(shapes[a], start, bounds) != is_passed_high(shapes[b], start, bounds))
+
+  spec span = span_between(shapes, a, b)
+  prove span.from.is_between(bounds.low, bounds.high)
+      and span.to.is_between(bounds.low, bounds.high) by {
+    stays_in_bounds(shapes[a], span.from, bounds)
+    stays_in_bounds(shapes[b], span.from, bounds)
+    stays_in_bounds(shapes[a], span.to, bounds)
+    stays_in_bounds(shapes[b], span.to, bounds)
+  }
+
+  leg_from_outside(shapes[a].corners[0], span, start, bounds)
+  leg_from_outside(shapes[b].corners[0], span, start, bounds)
+}
+
+proof fn stays_in_bounds(shape: Shape, point: ExactPoint, bounds: Bounds) {
+  require bounds.has(shape.bounds.low) and bounds.has(shape.bounds.high)
+  claim if shape.is_in_bounds(point) { point.is_between(bounds.low, bounds.high) }
+}
+
+proof fn leg_from_outside(corner: Point, span: Span, start: ExactPoint, bounds: Bounds) {
+  spec (x, y) = (span.from.x + span.to.x, span.from.y + span.to.y)
+  spec scale = 2 * span.from.scale
+
+  require span.from.is_between(bounds.low, bounds.high)
+    and span.to.is_between(bounds.low, bounds.high)
+  require bounds.has(corner) and not start.is_between(bounds.low, bounds.high)
+
+  claim is_leg_crossed(corner, span, start)
+    == (start.x < bounds.low.x * start.scale
+      and (start.y < corner.y * start.scale) != (start.y * scale < y * start.scale))
+
+  same_hand(bounds.low.x, bounds.high.x, corner.x, 1, start.x, start.scale)
+  same_hand(bounds.low.y, bounds.high.y, corner.y, 1, start.y, start.scale)
+  same_hand(bounds.low.x, bounds.high.x, x, scale, start.x, start.scale)
+  same_hand(bounds.low.y, bounds.high.y, y, scale, start.y, start.scale)
+  moment_has_a_sign(
+    corner.x * start.scale - start.x,
+    corner.y * start.scale - start.y,
+    x * start.scale - start.x * scale,
+    y * start.scale - start.y * scale,
+  )
+}
+
+// What's outside a range is on the same hand of all that's in it.
+proof fn same_hand(
+  low: Int,
+  high: Int,
+  inner: Int,
+  inner_scale: Int,
+  outer: Int,
+  outer_scale: Int,
+) {
+  require inner_scale > 0, outer_scale > 0, low * inner_scale <= inner <= high * inner_scale
+  claim if outer < low * outer_scale { outer * inner_scale < inner * outer_scale }
+  claim if outer > high * outer_scale { outer * inner_scale > inner * outer_scale }
+}
+
+proof fn moment_has_a_sign(x0: Int, y0: Int, x1: Int, y1: Int) {
+  spec moment = x0 * y1 - y0 * x1
+  claim if x0 > 0 and x1 > 0 {
+    (not (y0 <= 0 < y1) or moment > 0) and (not (y1 <= 0 < y0) or moment < 0)
+  }
+
+  claim if x0 < 0 and x1 < 0 {
+    (not (y0 <= 0 < y1) or moment < 0) and (not (y1 <= 0 < y0) or moment > 0)
+  }
 }

@@ -109,7 +109,7 @@ spec fn scaled_square(segment: Segment, point: Point, part: Int, whole: Int) -> 
 }
 
 // A place along a segment. Its numbers may be any size.
-spec data Portion { part: Int, whole: Int }
+pub spec data Portion { part: Int, whole: Int }
 
 // No point of the segment is nearer to `point` than `length`.
 pub spec fn Segment.keeps_away(self, point: Point, length: Distance) -> Bool {

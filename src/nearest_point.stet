@@ -65,7 +65,7 @@ proof fn foot_is_nearest(segment: Segment, point: Point, length: Distance) {
 }
 
 // From (x, y), a step (dx, dy) that doesn't point back toward the origin never gets nearer to it.
-proof fn moves_away(x: Int, y: Int, dx: Int, dy: Int, part: Int, whole: Int) {
+pub proof fn moves_away(x: Int, y: Int, dx: Int, dy: Int, part: Int, whole: Int) {
   spec (end_x, end_y) = (x * whole + dx * part, y * whole + dy * part)
   claim if part >= 0 and whole >= 0 and x * dx + y * dy >= 0 {
     (x * x + y * y) * whole * whole <= end_x * end_x + end_y * end_y
@@ -93,7 +93,7 @@ proof fn pythagoras(segment: Segment, point: Point, length: Distance, part: Int,
   two_squares(x, y, dx, dy, across * whole, along)
 }
 
-proof fn two_squares(x: Int, y: Int, dx: Int, dy: Int, across: Int, along: Int) {
+pub proof fn two_squares(x: Int, y: Int, dx: Int, dy: Int, across: Int, along: Int) {
   require across == x * dy - y * dx, along == x * dx + y * dy
   claim (x * x + y * y) * (dx * dx + dy * dy) == across * across + along * along
 }

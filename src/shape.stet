@@ -21,11 +21,19 @@ pub fn Bounds.around(points: [Point]) -> Bounds {
   Bounds { low, high }
 }
 
+pub spec fn Bounds.holds_all(self, shapes: [Shape]) -> Bool {
+  every shape in shapes { @has(shape.bounds.low) and @has(shape.bounds.high) }
+}
+
 pub fn Bounds.around_all(shapes: [Shape]) -> Bounds {
+  claim result.holds_all(shapes)
+
   Bounds.around(shapes.map(shape => shape.bounds.low) + shapes.map(shape => shape.bounds.high))
 }
 
 pub fn Bounds.excludes(self, point: ExactPoint) -> Bool {
+  claim result == not point.is_between(@low, @high)
+
   (low, high) = (@low.exact(point.scale), @high.exact(point.scale))
   not (low.x <= point.x <= high.x and low.y <= point.y <= high.y)
 }
@@ -149,7 +157,7 @@ pub fn side_of(corners: [Point], index: Int) -> Segment {
 }
 
 // An index that's out of range gives the first corner, so that this always has a value.
-spec fn Shape.side(self, index: Int) -> Segment {
+pub spec fn Shape.side(self, index: Int) -> Segment {
   opaque
 
   claim @bounds.has(result.from) and @bounds.has(result.to)
@@ -181,8 +189,20 @@ pub fn Shape.encloses(self, point: Point) -> Bool {
   true
 }
 
+// The segment's middle is within the bounds, and isn't beyond any side.
+pub spec fn Shape.holds_middle_of(self, segment: Segment) -> Bool {
+  (from, to) = (segment.from, segment.to)
+  ExactPoint { x: from.x + to.x, y: from.y + to.y, scale: 2 }.is_between(@bounds.low, @bounds.high)
+    and every index in 0..@corners.size {
+      turn(@side(index).from, @side(index).to, from) + turn(@side(index).from, @side(index).to, to)
+        >= 0
+    }
+}
+
 // Whether the segment's middle is in the shape or on its edge.
 pub fn Shape.has_middle_of(self, segment: Segment) -> Bool {
+  claim result == @holds_middle_of(segment)
+
   (from, to) = (segment.from, segment.to)
   if not (2 * @bounds.low.x <= from.x + to.x <= 2 * @bounds.high.x) { return false }
   if not (2 * @bounds.low.y <= from.y + to.y <= 2 * @bounds.high.y) { return false }
@@ -225,6 +245,7 @@ spec fn Shape.holds_first_corner_of(self, other: Shape) -> Bool {
 // overlap, it's a point that they share.
 pub fn Shape.span_to(self, other: Shape) -> Span {
   claim @is_joined_to(other, result)
+  claim @share_ends_of(other, result)
   claim @keeps_clear_of(other, result.length)
   claim if @holds_first_corner_of(other) or other.holds_first_corner_of(self) {
     result.length.is_zero()
@@ -250,6 +271,7 @@ fn Shape.overlap(self, other: Shape) -> Span? {
   claim (result is not none)
     == (@is_around(other.corners[0]) or other.is_around(@corners[0]) or @crosses(other))
   claim if result is some(span) { span.length.is_zero() and @is_joined_to(other, span) }
+  claim if result is some(span) { @share_ends_of(other, span) }
   claim never panics
 
   proof has_corner(self, 0, @corners[0].exact())
@@ -261,7 +283,10 @@ fn Shape.overlap(self, other: Shape) -> Span? {
       prove @side(index) == side_of(@corners, index)
       prove other.side(other_index) == side_of(other.corners, other_index)
       crossing = side_of(@corners, index).crossing(side_of(other.corners, other_index))
-      if crossing is some(point) { return Span.touching_at(point) }
+      if crossing is some(point) {
+        proof has_side(self, index, point)
+        return Span.touching_at(point)
+      }
     }
   }
 

@@ -16,9 +16,14 @@ spec fn Shape.corners_keep_away(self, count: Int, other: Shape, length: Distance
   }
 }
 
-spec fn Shape.is_in_bounds(self, point: ExactPoint) -> Bool {
+pub spec fn Shape.is_in_bounds(self, point: ExactPoint) -> Bool {
   opaque
   point.is_between(@bounds.low, @bounds.high)
+}
+
+pub spec fn Shape.share_ends_of(self, other: Shape, span: Span) -> Bool {
+  (@is_in_bounds(span.from) or other.is_in_bounds(span.from))
+    and (@is_in_bounds(span.to) or other.is_in_bounds(span.to))
 }
 
 spec fn Shape.reaches(self, other: Shape, span: Span) -> Bool {
@@ -119,7 +124,7 @@ proof fn spans_bounds(a: Bounds, b: Bounds, span: Span) {
   whole_part_grows(across * across + down * down, scale, dx * dx + dy * dy, span.length)
 }
 
-proof fn square_grows(small: Int, large: Int) {
+pub proof fn square_grows(small: Int, large: Int) {
   require 0 <= small and (small <= large or small <= -large)
   claim small * small <= large * large
 }

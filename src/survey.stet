@@ -13,7 +13,7 @@ import ./rings { Forest, Link, Step }
 import ./shape { Bounds, Shape }
 import ./trip { Stop, Trip, distance_to, next_in }
 
-part survey_proofs
+part arrivals, survey_proofs
 
 // How far a point is from the obstacles that are nearest to it.
 pub data Room { clearance: Distance, nearest: List<Size> }
@@ -94,6 +94,7 @@ spec fn is_limit(limit: Limit, barriers: [Barrier], route: Trip) -> Bool {
     :entrance_room(room) => room.is_true(route.entrance, route.shapes)
       and route.is_open_to(room.clearance.square().doubled())
     :side_room(berth) => route.destination == :berth(berth)
+      and berth.in_the_way.size > 0
       and route.is_open_to(Ratio.of(berth.room))
       and route.has_room_to_spare(route.entrance, Ratio.of(berth.room))
     :destination_room(room) => route.destination is :point(point)
@@ -110,11 +111,51 @@ spec fn Barrier.is_limit(self, route: Trip) -> Bool {
     and route.has_room_at_end(@width.square())
 }
 
-spec fn Survey.is_true(self, plan: Plan) -> Bool {
-  @limits.size == plan.destinations.size and every index in 0..plan.destinations.size {
-    is_limit(@limits[index], @barriers, trip_in(plan, @stops[index]))
+// Where a footprint pulls up to a side. It depends on no destination.
+spec fn berth_for(obstacle: Size, side: Side, shapes: [Shape], entrance: Point) -> Berth? {
+  opaque
+  if shapes.size > Size.max_items() or not (Start(entrance, shapes) returns _) { return none }
+  start = Start(entrance, shapes)
+  if start.berth_beside(obstacle, side) returns _ {
+    start.berth_beside(obstacle, side)
+  } else {
+    none
   }
 }
+
+// The trip goes to `sides[best]`, and is open to `shown` millimeters. No side is open to more, and
+// no earlier one to as much.
+spec fn is_best_side(route: Trip, obstacle: Size, sides: [Side], best: Int, shown: Size) -> Bool {
+  0 <= best < sides.size and not route.stops(shown) and every index, side in sides {
+    berth_for(obstacle, side, route.shapes, route.entrance) is some(berth)
+      and (index != best or route.destination == :berth(berth))
+      and Trip { ..route, destination: :berth(berth) }.stops(
+        if index < best { shown } else { shown + 1 }
+      )
+  }
+}
+
+spec fn serves(route: Trip, goal: Goal) -> Bool {
+  opaque
+  match goal {
+    :point(point) => route.destination == :point(point)
+    :table(obstacle, sides) => any best: Int, shown: Size {
+      is_best_side(route, obstacle, sides, best, shown)
+    }
+  }
+}
+
+spec fn Survey.is_true_of_first(self, count: Int, plan: Plan) -> Bool {
+  @limits.size == count
+    and @stops.size == count
+    and count <= plan.destinations.size
+    and every index, stop in @stops {
+      serves(trip_in(plan, stop), plan.destinations[index].goal)
+        and is_limit(@limits[index], @barriers, trip_in(plan, stop))
+    }
+}
+
+spec fn Survey.is_true(self, plan: Plan) -> Bool { @is_true_of_first(plan.destinations.size, plan) }
 
 pub fn Survey.new(plan: Plan) -> Survey {
   claim result.is_true(plan)
@@ -124,90 +165,58 @@ pub fn Survey.new(plan: Plan) -> Survey {
 
   start = Start(plan.entrance, shapes)
   options = plan.destinations.map(destination => start.arrivals_at(destination.goal))
+  prove every index, arrivals in options { start.leads_to(plan.destinations[index].goal, arrivals) }
   search = Search(shapes, plan.entrance, widest_reach(options))
   var survey = Survey { limits: [], stops: [], barriers: [] }
   var barrier_numbers = Map<List<Step>, Size>()
-  for arrivals in options {
+  for done, arrivals in options {
+    invariant survey.is_true_of_first(done, plan)
+    invariant every ring, number in barrier_numbers {
+      number < survey.barriers.size and search.describes(ring, survey.barriers[number])
+    }
+
     (best, found) = search.best_of(arrivals)
-    survey.stops.push(arrivals[best].stop)
+    arrival = arrivals[best]
+    spec route = trip_in(plan, arrival.stop)
+    prove search.trip_to(arrival.stop) == route
+    proof best_serves(search, start, plan.destinations[done].goal, arrivals, best, found)
+    survey.stops.push(arrival.stop)
     ring = found else {
-      survey.limits.push(arrivals[best].limit)
+      proof end_is_the_limit(arrival.limit, arrival.width, survey.barriers, route)
+      survey.limits.push(arrival.limit)
       continue
     }
 
     if not barrier_numbers.has(ring) {
+      spec earlier = survey.barriers
       barrier_numbers[ring] = survey.barriers.size
       survey.barriers.push(search.barrier(ring))
+      prove every i in 0..done {
+        is_limit(survey.limits[i], survey.barriers, trip_in(plan, survey.stops[i]))
+      } by {
+        still_the_limit(survey.limits[i], earlier, survey.barriers, trip_in(plan, survey.stops[i]))
+      }
     }
 
-    survey.limits.push(:barrier(barrier_numbers[ring]))
+    number = barrier_numbers[ring]
+    prove search.describes(ring, survey.barriers[number])
+    proof barrier_is_the_limit(arrival.limit, arrival.width, survey.barriers, number, route)
+    survey.limits.push(:barrier(number))
   }
 
   survey
 }
 
 fn Survey.of_empty_floor(plan: Plan) -> Survey {
+  require plan.obstacles.is_empty()
+  claim result.is_true(plan)
+
   stops = plan.destinations.map(destination => {
     :point(point) = destination.goal else panic("a table is an obstacle")
     Stop.point(point)
   })
 
   Survey { limits: List.filled(stops.size, Limit.nothing), stops, barriers: [] }
-}
-
-// One way to get to a destination. Its limit is the tighter of the two ends, and only a barrier
-// that's narrower than `width` replaces that. Such a barrier's gaps are all narrower than `reach`.
-data Arrival { stop: Stop, limit: Limit, width: Distance, reach: Distance }
-
-// What all the trips begin with. `bounds` has every shape in it.
-type Start { shapes: [Shape], bounds: Bounds, entrance: Point, room: Room }
-
-fn Start.new(entrance: Point, shapes: [Shape]) -> Start {
-  Start { shapes, bounds: Bounds.around_all(shapes), entrance, room: room_at(entrance, shapes) }
-}
-
-fn Start.arrivals_at(self, goal: Goal) -> List<Arrival> {
-  match goal {
-    :point(point) => [@arrival_on(point)]
-    :table(obstacle, sides) => sides.map(side => @arrival_beside(obstacle, side))
-  }
-}
-
-fn Start.arrival_on(self, point: Point) -> Arrival {
-  room = room_at(point, @shapes)
-  @arrival(:point(point), :destination_room(room), room.width())
-}
-
-fn Start.arrival_beside(self, obstacle: Size, side: Side) -> Arrival {
-  // A side's room may have no end, but any more than the entrance's is of no use.
-  berth = Berth(side, obstacle, @shapes, enough: @room.width().rounded_down() + 1)
-  @arrival(:berth(berth), :side_room(berth), Distance.of(berth.room))
-}
-
-fn Start.arrival(self, take stop: Stop, take end: Limit, end_width: Distance) -> Arrival {
-  is_tighter = end_width.is_less_than(@room.width())
-  width = if is_tighter { end_width } else { @room.width() }
-
-  // No ring comes between two places that are outside everything. With no walls, that spares the
-  // outermost tables a search of every pair.
-  is_outside = @bounds.excludes(@entrance.exact()) and @bounds.excludes(stop.middle())
-  Arrival {
-    stop,
-    limit: if is_tighter { end } else { :entrance_room(@room) },
-    width,
-    reach: if is_outside { Distance.zero() } else { width },
-  }
-}
-
-fn widest_reach(options: [List<Arrival>]) -> Distance {
-  var widest = Distance.zero()
-  for arrivals in options {
-    for arrival in arrivals {
-      if widest.is_less_than(arrival.reach) { widest = arrival.reach }
-    }
-  }
-
-  widest
 }
 
 // Nothing stops a footprint of the reported width, and something stops any wider one.
@@ -230,6 +239,48 @@ pub proof fn width_is_the_widest(plan: Plan, found: Survey, destination: Size) {
   }
 }
 
+// Every way to get to `narrow` is a way to get to `wide`.
+spec fn allows_all_of(wide: Goal, narrow: Goal) -> Bool {
+  match narrow {
+    :point(_) => wide == narrow
+    :table(obstacle, sides) => wide is :table(same, more)
+      and same == obstacle
+      and every side in sides { more.has(side) }
+  }
+}
+
+// Allowing more sides never reduces a printed width. The plans' other rows may be anything, so two
+// rows with the same goal have the same printed width, whatever else is asked for.
+pub proof fn more_sides_never_narrow(few: Plan, more: Plan, row: Size, other_row: Size) {
+  require more.obstacles == few.obstacles and more.entrance == few.entrance
+  require row < few.destinations.size and other_row < more.destinations.size
+  require allows_all_of(more.destinations[other_row].goal, few.destinations[row].goal)
+
+  claim if Survey(few) returns before and Survey(more) returns after {
+    if before.width(row) returns earlier and after.width(other_row) returns later {
+      later is not some(now) or (earlier is some(was) and now.rounded_down() >= was.rounded_down())
+    }
+  }
+
+  if Survey(few) returns before and Survey(more) returns after {
+    width_is_the_widest(few, before, row)
+    width_is_the_widest(more, after, other_row)
+    if before.width(row) is some(was) and after.width(other_row) is some(now) {
+      spec (first, second) =
+        (trip_in(few, before.stops[row]), trip_in(more, after.stops[other_row]))
+      trip.open_to_whole_millimeters(first, was)
+      trip.stops_next_millimeter(second, now)
+      best_of_more(
+        first,
+        second,
+        few.destinations[row].goal,
+        more.destinations[other_row].goal,
+        now.rounded_down() + 1,
+      )
+    }
+  }
+}
+
 // Removing a table, or any other obstacle, never reduces a point's width.
 pub proof fn removing_never_narrows(full: Plan, cleared: Plan, removed: Size, destination: Size) {
   require removed < full.obstacles.size and cleared.obstacles == full.obstacles.without(removed)
@@ -249,6 +300,7 @@ pub proof fn removing_never_narrows(full: Plan, cleared: Plan, removed: Size, de
     // Something stops any more than the new width, and it's on the full floor too.
     width_is_the_widest(cleared, after, destination)
     spec point = before.stops[destination]
+    prove after.stops[destination] == point
     if before.width(destination) is some(was) and after.width(destination) is some(now) {
       trip.fewer_obstacles(
         trip_in(full, point),
@@ -354,17 +406,36 @@ spec fn Search.trip_to(self, destination: Stop) -> Trip {
 
 // The index of the first arrival that's widest in whole millimeters, and any ring that limits it.
 fn Search.best_of(self, arrivals: [Arrival]) -> (Size, List<Step>?) {
-  var best: Size = 0, best_ring = @first_ring(arrivals[0].stop, arrivals[0].reach)
+  proved require every arrival in arrivals { @can_take(arrival) }
+  claim @is_best(arrivals, arrivals.size, result.0, result.1)
+
+  var best: Size = 0, best_ring = @ring_before(arrivals[0])
   for index in 1..arrivals.size {
+    invariant @is_best(arrivals, index, best, best_ring)
+
+    proof end_stops_wider(
+      arrivals[index].limit,
+      arrivals[index].width,
+      @trip_to(arrivals[index].stop),
+    )
     to_beat = @width_of(arrivals[best], best_ring).rounded_down()
     if arrivals[index].width.rounded_down() <= to_beat { continue }
-    ring = @first_ring(arrivals[index].stop, arrivals[index].reach)
+    ring = @ring_before(arrivals[index])
     if @width_of(arrivals[index], ring).rounded_down() > to_beat {
       (best, best_ring) = (index, ring)
     }
   }
 
   (best, best_ring)
+}
+
+fn Search.ring_before(self, arrival: Arrival) -> List<Step>? {
+  proved require @can_take(arrival)
+  claim @is_outcome(arrival, result)
+
+  ring = @first_ring(arrival.stop, arrival.reach)
+  proof ring_is_the_outcome(self, arrival, ring)
+  ring
 }
 
 fn Search.width_of(self, arrival: Arrival, ring: List<Step>?) -> Distance {
@@ -398,6 +469,12 @@ fn Search.first_ring(self, destination: Stop, end_width: Distance) -> List<Step>
   prove @gaps.is_partitioned(gap => gap.width.is_less_than(end_width))
   prove every index, gap in @gaps {
     (index < count) == gap.width.square().is_under(end_width.square())
+  }
+
+  prove every index, crossed in is_crossed {
+    crossed == route.is_across(@links[index].first, @links[index].second)
+  } by {
+    gaps.missed_at_other_levels(@levels[index], @gaps[index], @shapes, start, level)
   }
 
   prove @has_crossings(destination, is_crossed)

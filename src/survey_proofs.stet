@@ -167,6 +167,7 @@ spec fn is_tighter_end(limit: Limit, width: Distance, route: Trip) -> Bool {
       :entrance_room(room) => room.is_true(route.entrance, route.shapes)
         and width.square() == room.clearance.square().doubled()
       :side_room(berth) => route.destination == :berth(berth)
+        and berth.in_the_way.size > 0
         and width.square() == Ratio.of(berth.room)
         and route.has_room_to_spare(route.entrance, width.square())
       :destination_room(room) => route.destination is :point(point)
@@ -175,6 +176,153 @@ spec fn is_tighter_end(limit: Limit, width: Distance, route: Trip) -> Bool {
         and route.has_room_to_spare(route.entrance, width.square())
       :nothing | :barrier(_) => false
     }
+}
+
+spec fn Start.is_end(self, stop: Stop, end: Limit, width: Distance) -> Bool {
+  match stop {
+    :point(point) => end is :destination_room(room)
+      and room.is_true(point, @shapes)
+      and width.square() == room.clearance.square().doubled()
+    :berth(berth) => end == :side_room(berth)
+      and width.square() == Ratio.of(berth.room)
+      and (berth.in_the_way.size > 0 or @room.clearance.square().doubled().is_under(width.square()))
+  }
+}
+
+proof fn tighter_end(
+  start: Start,
+  stop: Stop,
+  end: Limit,
+  end_width: Distance,
+  limit: Limit,
+  width: Distance,
+) {
+  spec at_start = start.room.clearance.square().doubled()
+
+  require start.is_end(stop, end, end_width)
+  require if end_width.square().is_under(at_start) {
+    limit == end and width == end_width
+  } else {
+    limit == :entrance_room(start.room) and width.square() == at_start
+  }
+
+  claim is_tighter_end(limit, width, Trip {
+    shapes: start.shapes,
+    entrance: start.entrance,
+    destination: stop,
+  })
+}
+
+proof fn end_stops_wider(limit: Limit, width: Distance, route: Trip) {
+  require is_tighter_end(limit, width, route)
+  claim route.stops(width.rounded_down() + 1)
+
+  if limit is :entrance_room(room) { no_room_to_spare(room, route.entrance, route) }
+  if limit is :destination_room(room) and route.destination is :point(point) {
+    no_room_to_spare(room, point, route)
+  }
+
+  trip.stops_next_millimeter(route, width)
+}
+
+spec fn Search.can_take(self, arrival: Arrival) -> Bool {
+  arrival.is_true(@shapes, @entrance) and not @reach.square().is_under(arrival.reach.square())
+}
+
+// The ring is the tightest fence, or there's none that's narrower than the arrival's ends.
+spec fn Search.is_tightest(self, arrival: Arrival, found: List<Step>?) -> Bool {
+  route = @trip_to(arrival.stop)
+  ring = found else return route.passes_every_fence(arrival.width.square())
+  ring.size > 0
+    and ring[0].link < @gaps.size
+    and @gaps[ring[0].link].width.square().is_under(arrival.width.square())
+    and route.is_held_to(ring.map(step => step.from), @gaps[ring[0].link].width.square())
+    and route.passes_every_fence(@gaps[ring[0].link].width.square())
+}
+
+// So the trip is open to the width in whole millimeters, and to no more.
+spec fn Search.is_outcome(self, arrival: Arrival, found: List<Step>?) -> Bool {
+  @is_tightest(arrival, found)
+    and not @trip_to(arrival.stop).stops(@width_of(arrival, found).rounded_down())
+    and @trip_to(arrival.stop).stops(@width_of(arrival, found).rounded_down() + 1)
+}
+
+proof fn ring_is_the_outcome(search: Search, arrival: Arrival, found: List<Step>?) {
+  require search.can_take(arrival) and search.is_tightest(arrival, found)
+  claim search.is_outcome(arrival, found)
+
+  spec route = search.trip_to(arrival.stop)
+  spec width = search.width_of(arrival, found)
+  prove route.fits_at(route.entrance, arrival.width.square())
+    and route.fits_at_end(arrival.width.square())
+  trip.open_to_whole_millimeters(route, width)
+  end_stops_wider(arrival.limit, arrival.width, route)
+  if found is not none { trip.stops_next_millimeter(route, width) }
+}
+
+// Among the first `count` arrivals.
+spec fn Search.is_best(
+  self,
+  arrivals: [Arrival],
+  count: Int,
+  best: Size,
+  found: List<Step>?,
+) -> Bool {
+  if not (best < count <= arrivals.size and @is_outcome(arrivals[best], found)) { return false }
+  shown = @width_of(arrivals[best], found).rounded_down()
+  every index in 0..count {
+    @trip_to(arrivals[index].stop).stops(if index < best { shown } else { shown + 1 })
+  }
+}
+
+proof fn best_serves(
+  search: Search,
+  start: Start,
+  goal: Goal,
+  arrivals: [Arrival],
+  best: Size,
+  found: List<Step>?,
+) {
+  require Start(search.entrance, search.shapes) returns _
+    and Start(search.entrance, search.shapes) == start
+  require start.leads_to(goal, arrivals) and search.is_best(arrivals, arrivals.size, best, found)
+  claim serves(search.trip_to(arrivals[best].stop), goal)
+
+  if goal is :table(obstacle, sides) {
+    spec shown = search.width_of(arrivals[best], found).rounded_down()
+    prove every index, side in sides {
+      berth_for(obstacle, side, search.shapes, search.entrance) is some(berth)
+        and arrivals[index].stop == :berth(berth)
+    }
+
+    prove is_best_side(search.trip_to(arrivals[best].stop), obstacle, sides, best, shown)
+  }
+}
+
+// What stops the best of more ways stops the best of fewer.
+proof fn best_of_more(first: Trip, second: Trip, narrow: Goal, wide: Goal, millimeters: Size) {
+  require first.shapes == second.shapes and first.entrance == second.entrance
+  require serves(first, narrow) and serves(second, wide) and allows_all_of(wide, narrow)
+  require second.stops(millimeters)
+  claim first.stops(millimeters)
+
+  if narrow is :table(obstacle, sides) and wide is :table(_, more) {
+    prove every best: Int, shown: Size {
+      if is_best_side(second, obstacle, more, best, shown) { shown < millimeters }
+    }
+
+    prove every side in more {
+      berth_for(obstacle, side, second.shapes, second.entrance) is some(berth)
+        and Trip { ..second, destination: :berth(berth) }.stops(millimeters)
+    }
+
+    prove any side in sides {
+      berth_for(obstacle, side, first.shapes, first.entrance) is some(berth)
+        and first == Trip { ..second, destination: :berth(berth) }
+    }
+  } else {
+    prove first == second
+  }
 }
 
 proof fn end_is_the_limit(limit: Limit, width: Distance, barriers: [Barrier], route: Trip) {

@@ -42,7 +42,7 @@ pub fn draw(floor: Plan, found: Survey, number: Size) -> Text {
 fn mark_of(stop: Stop) -> Point {
   match stop {
     :point(point) => point
-    :berth(berth) => berth.spot
+    :berth(berth) => berth.spot()
   }
 }
 

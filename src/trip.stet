@@ -4,10 +4,10 @@
 // That a footprint can get through unless one of these stops it is a fact about the plane. It isn't
 // proved here, and footprint.tests tries it.
 import ./approach { Berth }
-import ./distance { Ratio }
-import ./gaps { gap_between, is_crossed }
+import ./distance { Distance, Ratio }
+import ./gaps { gap_between, is_crossed, is_passed_high }
 import ./geometry { ExactPoint, Point }
-import ./shape { Shape }
+import ./shape { Bounds, Shape }
 
 // Where a trip ends: on a point, or at one side of a table.
 pub type Stop = point(Point) | berth(Berth)
@@ -118,6 +118,92 @@ pub spec fn Trip.is_shut_above(self, width: Ratio) -> Bool {
   not @has_room_to_spare(@entrance, width)
     or not @has_room_at_end(width)
     or any fence: [Size] { @is_held_to(fence, width) }
+}
+
+// Something stops a footprint of this many millimeters.
+pub spec fn Trip.stops(self, millimeters: Int) -> Bool {
+  opaque
+  not @is_open_to(Ratio.of(millimeters))
+}
+
+pub proof fn open_to_narrower(route: Trip, narrow: Ratio, wide: Ratio) {
+  require not wide.is_under(narrow)
+  claim if route.is_open_to(wide) { route.is_open_to(narrow) }
+
+  if route.is_open_to(wide) {
+    prove every fence: [Size] {
+      if route.is_cut_by(fence) {
+        route.lets_through(fence, wide) and route.lets_through(fence, narrow)
+      }
+    }
+  }
+}
+
+pub proof fn stops_wider(route: Trip, narrow: Int, wide: Int) {
+  about route.stops(narrow), route.stops(wide)
+  claim if 0 <= narrow <= wide and route.stops(narrow) { route.stops(wide) }
+
+  if 0 <= narrow <= wide {
+    prove narrow * narrow <= wide * wide
+    open_to_narrower(route, Ratio.of(narrow), Ratio.of(wide))
+  }
+}
+
+pub proof fn open_to_whole_millimeters(route: Trip, width: Distance) {
+  require route.is_open_to(width.square())
+  claim not route.stops(width.rounded_down())
+
+  open_to_narrower(route, Ratio.of(width.rounded_down()), width.square())
+}
+
+pub proof fn stops_next_millimeter(route: Trip, width: Distance) {
+  require route.is_shut_above(width.square())
+  claim route.stops(width.rounded_down() + 1)
+
+  prove width.square().is_under(Ratio.of(width.rounded_down() + 1))
+}
+
+pub spec fn Trip.stays_outside(self, bounds: Bounds) -> Bool {
+  bounds.holds_all(@shapes)
+    and not @entrance.exact().is_between(bounds.low, bounds.high)
+    and not @destination.middle().is_between(bounds.low, bounds.high)
+}
+
+// No fence comes between two places that are outside the bounds of all the obstacles.
+pub proof fn no_fence_outside(route: Trip, bounds: Bounds, width: Ratio) {
+  require route.stays_outside(bounds)
+  claim route.passes_every_fence(width)
+
+  prove every fence: [Size] { not route.is_cut_by(fence) } by {
+    if route.is_cut_by(fence) { crossings_from_outside(route, bounds, fence, fence.size) }
+  }
+}
+
+// Whether the obstacle's first corner is between the two rays.
+spec fn Trip.is_between_rays(self, obstacle: Size, bounds: Bounds) -> Bool {
+  @shapes.get(obstacle) is some(shape)
+    and is_passed_high(shape, @entrance.exact(), bounds)
+      != is_passed_high(shape, @destination.middle(), bounds)
+}
+
+proof fn crossings_from_outside(route: Trip, bounds: Bounds, fence: [Size], count: Int) {
+  require route.stays_outside(bounds) and route.is_cut_by(fence) and 1 <= count <= fence.size
+  claim (route.crossings(fence, count) % 2 == 1)
+    == (route.is_between_rays(fence[0], bounds)
+      != route.is_between_rays(next_in(fence, count - 1), bounds))
+  claim route.crossings(fence, count) >= 0
+
+  if count > 1 { crossings_from_outside(route, bounds, fence, count - 1) }
+  across_from_outside(route, bounds, fence[count - 1], next_in(fence, count - 1))
+}
+
+proof fn across_from_outside(route: Trip, bounds: Bounds, a: Size, b: Size) {
+  require route.stays_outside(bounds) and route.is_link(a, b)
+  claim route.is_across(a, b)
+    == (route.is_between_rays(a, bounds) != route.is_between_rays(b, bounds))
+
+  gaps.crossed_from_outside(route.shapes, a, b, route.entrance.exact(), bounds)
+  gaps.crossed_from_outside(route.shapes, a, b, route.destination.middle(), bounds)
 }
 
 // Whatever stops a footprint without one of the obstacles still stops it with that one.

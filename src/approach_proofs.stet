@@ -1,0 +1,562 @@
+// What the claims about an approach mean, and the lemmas behind them.
+part of approach
+
+// The spot is level with the farthest of the shape's corners, and never behind the edge.
+spec fn Approach.is_to(self, edge: Segment, taken: Shape) -> Bool {
+  @edge == edge
+    and (every corner in taken.corners { @offset_of(corner).ahead <= 0 })
+    and (@depth == 0 or any corner in taken.corners { @offset_of(corner).ahead == 0 })
+}
+
+// The offset of a place along a segment, times `at.whole`.
+spec fn offset_at(from: Offset, to: Offset, at: Portion) -> (Int, Int) {
+  (
+    from.aside * at.whole + (to.aside - from.aside) * at.part,
+    from.ahead * at.whole + (to.ahead - from.ahead) * at.part,
+  )
+}
+
+spec fn is_on_line(from: Offset, to: Offset, at: Portion, depth: Int) -> Bool {
+  (aside, ahead) = offset_at(from, to, at)
+  0 <= at.part <= at.whole and at.whole > 0 and aside == 0 and -depth * at.whole <= ahead <= 0
+}
+
+spec fn is_in_circle(from: Offset, to: Offset, at: Portion, radius: Int) -> Bool {
+  (aside, ahead) = offset_at(from, to, at)
+  reach = radius * at.whole
+  0 <= at.part <= at.whole
+    and at.whole > 0
+    and aside * aside + (ahead - reach) * (ahead - reach) < reach * reach
+}
+
+spec fn has_point_on_line(from: Offset, to: Offset, depth: Int) -> Bool {
+  opaque
+  any at: Portion { is_on_line(from, to, at, depth) }
+}
+
+spec fn has_point_in_circle(from: Offset, to: Offset, radius: Int) -> Bool {
+  opaque
+  any at: Portion { is_in_circle(from, to, at, radius) }
+}
+
+spec fn Approach.is_crossed_by(self, side: Segment) -> Bool {
+  opaque
+  has_point_on_line(@offset_of(side.from), @offset_of(side.to), @depth)
+}
+
+spec fn Approach.is_entered_by(self, radius: Radius, side: Segment) -> Bool {
+  opaque
+  has_point_in_circle(@offset_of(side.from), @offset_of(side.to), radius)
+}
+
+// The shape has the line's start in it, or its outline has a point on the line.
+spec fn Approach.is_blocked_by(self, shape: Shape) -> Bool {
+  opaque
+  shape.holds_middle_of(@edge)
+    or any index in 0..shape.corners.size { @is_crossed_by(shape.side(index)) }
+}
+
+// The shape's outline has a point that's strictly inside a footprint of this radius.
+spec fn Approach.is_overlapped_by(self, radius: Radius, shape: Shape) -> Bool {
+  opaque
+  any index in 0..shape.corners.size { @is_entered_by(radius, shape.side(index)) }
+}
+
+spec fn Approach.lists_blockers(self, listed: [Size], shapes: [Shape], own: Size) -> Bool {
+  (every index in listed { index < shapes.size }) and every index, shape in shapes {
+    listed.has(index) == (index != own and @is_blocked_by(shape))
+  }
+}
+
+spec fn Approach.lists_overlaps(self, listed: [Size], shapes: [Shape], radius: Radius) -> Bool {
+  (every index in listed { index < shapes.size })
+    and every index, shape in shapes { listed.has(index) == @is_overlapped_by(radius, shape) }
+}
+
+// A footprint of `room` overlaps nothing. If that's under `enough`, a wider one overlaps something.
+spec fn Approach.has_room(
+  self,
+  room: Width,
+  listed: [Size],
+  shapes: [Shape],
+  enough: Width,
+) -> Bool {
+  @lists_overlaps([], shapes, @radius_of(room))
+    and if room < enough {
+      listed.size > 0 and @lists_overlaps(listed, shapes, @radius_of(room + 1))
+    } else {
+      room == enough and listed.is_empty()
+    }
+}
+
+spec fn Berth.is_true(self, side: Side, own: Size, shapes: [Shape], enough: Width) -> Bool {
+  own < shapes.size
+    and @side == side.number
+    and @approach.is_to(side.edge, shapes[own])
+    and @approach.is_middle(@middle, @approach.radius_of(@room))
+    and if @is_blocked {
+      @room == 0 and @in_the_way.size > 0 and @approach.lists_blockers(@in_the_way, shapes, own)
+    } else {
+      @approach.lists_blockers([], shapes, own)
+        and @approach.has_room(@room, @in_the_way, shapes, enough)
+    }
+}
+
+// Every corner is as far from `middle` in the plan as its offset is from the circle's center.
+spec fn Approach.is_middle(self, middle: ExactPoint, radius: Radius) -> Bool {
+  opaque
+  middle.scale == 2 * @squared_length() and every point: Point { @is_as_far(point, middle, radius) }
+}
+
+spec fn Approach.is_as_far(self, point: Point, middle: ExactPoint, radius: Radius) -> Bool {
+  (x, y) = (point.x * middle.scale - middle.x, point.y * middle.scale - middle.y)
+  (aside, ahead) = (@offset_of(point).aside, @offset_of(point).ahead - radius)
+  is_scaled(x, y, aside, ahead, @squared_length())
+}
+
+// The square of the step (x, y) is `factor` times that of (other_x, other_y).
+spec fn is_scaled(x: Int, y: Int, other_x: Int, other_y: Int, factor: Int) -> Bool {
+  opaque
+  x * x + y * y == factor * (other_x * other_x + other_y * other_y)
+}
+
+// A footprint covers all the floor that a narrower one would.
+proof fn circles_nest(approach: Approach, narrow: Radius, wide: Radius, shape: Shape) {
+  require narrow <= wide
+  claim if approach.is_overlapped_by(narrow, shape) { approach.is_overlapped_by(wide, shape) }
+
+  prove every index in 0..shape.corners.size {
+    if approach.is_entered_by(narrow, shape.side(index)) {
+      approach.is_entered_by(wide, shape.side(index))
+    }
+  } by {
+    still_in_circle(
+      approach.offset_of(shape.side(index).from),
+      approach.offset_of(shape.side(index).to),
+      narrow,
+      wide,
+    )
+  }
+}
+
+proof fn still_in_circle(from: Offset, to: Offset, narrow: Radius, wide: Radius) {
+  require narrow <= wide
+  claim if has_point_in_circle(from, to, narrow) { has_point_in_circle(from, to, wide) }
+
+  prove every at: Portion {
+    if is_in_circle(from, to, at, narrow) { is_in_circle(from, to, at, wide) }
+  } by {
+    spec (aside, ahead) = offset_at(from, to, at)
+    circle_grows(aside, ahead, narrow * at.whole, wide * at.whole)
+  }
+}
+
+proof fn circle_grows(x: Int, y: Int, small: Int, large: Int) {
+  claim if 0 <= small <= large and x * x + (y - small) * (y - small) < small * small {
+    x * x + (y - large) * (y - large) < large * large
+  }
+}
+
+proof fn radius_grows(approach: Approach, narrow: Width, wide: Width) {
+  require narrow <= wide
+  claim approach.radius_of(narrow) <= approach.radius_of(wide)
+
+  root_grows(
+    narrow,
+    wide,
+    approach.squared_length(),
+    approach.radius_of(narrow),
+    approach.radius_of(wide),
+  )
+}
+
+proof fn root_grows(narrow: Int, wide: Int, length: Int, small: Int, large: Int) {
+  require 0 <= narrow <= wide, length >= 0, large >= 0, wide * wide * length <= large * large
+  require small == 0 or (small - 1) * (small - 1) < narrow * narrow * length
+  claim small <= large
+
+  shape.square_grows(narrow, wide)
+  prove narrow * narrow * length <= wide * wide * length
+}
+
+proof fn sum_is_longer(width: Int, x: Int, y: Int, length: Int, most: Int) {
+  require x >= 0, y >= 0, length == x * x + y * y, most == width * (x + y)
+  claim width * width * length <= most * most
+}
+
+proof fn offset_is_true(approach: Approach, point: Point, middle: ExactPoint, radius: Radius) {
+  spec (from, to, length) = (approach.edge.from, approach.edge.to, approach.squared_length())
+
+  require middle.x == (from.x + to.x) * length + (to.y - from.y) * (approach.depth + radius)
+  require middle.y == (from.y + to.y) * length + (from.x - to.x) * (approach.depth + radius)
+  require middle.scale == 2 * length
+
+  claim approach.is_as_far(point, middle, radius)
+
+  spec (dx, dy) = (to.x - from.x, to.y - from.y)
+  spec (aside, ahead) = (approach.offset_of(point).aside, approach.offset_of(point).ahead - radius)
+  spec (x, y) = (point.x * middle.scale - middle.x, point.y * middle.scale - middle.y)
+  prove x == aside * dx + ahead * dy
+  prove y == aside * dy - ahead * dx
+  turns_back(aside, ahead, dx, dy, length, x, y)
+}
+
+proof fn turns_back(aside: Int, ahead: Int, dx: Int, dy: Int, length: Int, x: Int, y: Int) {
+  require x == aside * dx + ahead * dy, y == aside * dy - ahead * dx, length == dx * dx + dy * dy
+  claim is_scaled(x, y, aside, ahead, length)
+}
+
+spec fn Approach.keeps_overlaps(
+  self,
+  kept: [Size],
+  suspects: [Size],
+  shapes: [Shape],
+  radius: Radius,
+) -> Bool {
+  (every index in kept { index < shapes.size }) and every index, shape in shapes {
+    kept.has(index) == (suspects.has(index) and @is_overlapped_by(radius, shape))
+  }
+}
+
+// So a narrower footprint can only overlap what a wider one does.
+proof fn fewer_overlaps(
+  approach: Approach,
+  narrow: Radius,
+  wide: Radius,
+  kept: [Size],
+  suspects: [Size],
+  shapes: [Shape],
+) {
+  require narrow <= wide and approach.lists_overlaps(suspects, shapes, wide)
+  require approach.keeps_overlaps(kept, suspects, shapes, narrow)
+  claim approach.lists_overlaps(kept, shapes, narrow)
+
+  prove every shape in shapes {
+    if approach.is_overlapped_by(narrow, shape) { approach.is_overlapped_by(wide, shape) }
+  } by {
+    circles_nest(approach, narrow, wide, shape)
+  }
+}
+
+proof fn nothing_in_a_point(approach: Approach, shapes: [Shape]) {
+  claim approach.lists_overlaps([], shapes, approach.radius_of(0))
+
+  prove approach.radius_of(0) == 0
+  prove every from: Offset, to: Offset { not has_point_in_circle(from, to, 0) }
+  prove every side: Segment { not approach.is_entered_by(0, side) }
+}
+
+// No place along the segment is in the circle unless the nearest one is.
+proof fn nearest_decides(from: Offset, to: Offset, radius: Radius) {
+  spec (x, y) = (from.aside, from.ahead - radius)
+  spec (dx, dy) = (to.aside - from.aside, to.ahead - from.ahead)
+  spec (along, length) = (-(x * dx + y * dy), dx * dx + dy * dy)
+  spec nearest = if along <= 0 {
+    Portion { part: 0, whole: 1 }
+  } else if along >= length {
+    Portion { part: 1, whole: 1 }
+  } else {
+    Portion { part: along, whole: length }
+  }
+
+  spec is_inside = is_nearest_inside(x, y, dx, dy, radius)
+  claim has_point_in_circle(from, to, radius) == is_inside
+
+  nearest_is_inside(x, y, dx, dy, radius)
+  same_place(from, to, radius, nearest)
+  prove if is_inside {
+    is_place_inside(x, y, dx, dy, radius, nearest.part, nearest.whole)
+  }
+
+  prove if is_inside { is_in_circle(from, to, nearest, radius) }
+  prove every at: Portion {
+    if is_in_circle(from, to, at, radius) { is_inside }
+  } by {
+    none_is_nearer(x, y, dx, dy, radius, at.part, at.whole)
+  }
+}
+
+proof fn same_place(from: Offset, to: Offset, radius: Radius, at: Portion) {
+  spec (dx, dy) = (to.aside - from.aside, to.ahead - from.ahead)
+
+  require 0 <= at.part <= at.whole and at.whole > 0
+
+  claim is_in_circle(from, to, at, radius)
+    == is_place_inside(from.aside, from.ahead - radius, dx, dy, radius, at.part, at.whole)
+}
+
+// The segment runs from (x, y) by (dx, dy), and the circle is around the origin.
+spec fn is_nearest_inside(x: Int, y: Int, dx: Int, dy: Int, radius: Int) -> Bool {
+  (along, length, across) = (-(x * dx + y * dy), dx * dx + dy * dy, x * dy - y * dx)
+  if along <= 0 { return x * x + y * y < radius * radius }
+  if along >= length {
+    return (x + dx) * (x + dx) + (y + dy) * (y + dy) < radius * radius
+  }
+
+  across * across < radius * radius * length
+}
+
+spec fn is_place_inside(
+  x: Int,
+  y: Int,
+  dx: Int,
+  dy: Int,
+  radius: Int,
+  part: Int,
+  whole: Int,
+) -> Bool {
+  (end_x, end_y) = (x * whole + dx * part, y * whole + dy * part)
+  end_x * end_x + end_y * end_y < radius * radius * whole * whole
+}
+
+proof fn nearest_is_inside(x: Int, y: Int, dx: Int, dy: Int, radius: Int) {
+  spec (along, length, across) = (-(x * dx + y * dy), dx * dx + dy * dy, x * dy - y * dx)
+  claim if length > 0 and across * across < radius * radius * length {
+    is_place_inside(x, y, dx, dy, radius, along, length)
+  }
+
+  spec (end_x, end_y) = (x * length + dx * along, y * length + dy * along)
+  prove end_x * end_x + end_y * end_y == across * across * length
+}
+
+proof fn none_is_nearer(x: Int, y: Int, dx: Int, dy: Int, radius: Int, part: Int, whole: Int) {
+  claim if 0 <= part <= whole and whole > 0 and is_place_inside(x, y, dx, dy, radius, part, whole) {
+    is_nearest_inside(x, y, dx, dy, radius)
+  }
+
+  spec (along, length, across) = (-(x * dx + y * dy), dx * dx + dy * dy, x * dy - y * dx)
+  spec (end_x, end_y) = (x * whole + dx * part, y * whole + dy * part)
+  spec total = end_x * end_x + end_y * end_y
+  if along <= 0 {
+    geometry.moves_away(x, y, dx, dy, part, whole)
+    cancels(x * x + y * y, radius * radius, whole, total, 1)
+  } else if along >= length {
+    geometry.moves_away(x + dx, y + dy, -dx, -dy, whole - part, whole)
+    cancels((x + dx) * (x + dx) + (y + dy) * (y + dy), radius * radius, whole, total, 1)
+  } else {
+    geometry.two_squares(end_x, end_y, dx, dy, across * whole, end_x * dx + end_y * dy)
+    cancels(across * across, radius * radius, whole, total, length)
+  }
+}
+
+proof fn cancels(least: Int, square: Int, whole: Int, total: Int, unit: Int) {
+  claim if unit > 0 and least * whole * whole <= total * unit and total < square * whole * whole {
+    least < square * unit
+  }
+}
+
+// A segment that isn't along the line has just one place that's straight behind the spot.
+proof fn crossing_decides(from: Offset, to: Offset, depth: Depth) {
+  spec left = if from.aside < to.aside { from } else { to }
+  spec right = if from.aside < to.aside { to } else { from }
+  spec (run, ahead) =
+    (right.aside - left.aside, left.ahead * right.aside - right.ahead * left.aside)
+  spec meets = left.aside <= 0 <= right.aside and -depth * run <= ahead <= 0
+
+  require from.aside != 0 or to.aside != 0
+
+  claim has_point_on_line(from, to, depth) == meets
+
+  prove if meets {
+    is_on_line(from, to, Portion { part: from.aside.abs(), whole: run }, depth)
+  }
+
+  prove every at: Portion {
+    if is_on_line(from, to, at, depth) { meets }
+  } by {
+    if is_on_line(from, to, at, depth) {
+      spec part = if from.aside < to.aside { at.part } else { at.whole - at.part }
+      only_crossing(left.aside, left.ahead, right.aside, right.ahead, depth, part, at.whole)
+    }
+  }
+}
+
+proof fn only_crossing(x0: Int, y0: Int, x1: Int, y1: Int, depth: Int, part: Int, whole: Int) {
+  spec height = y0 * whole + (y1 - y0) * part
+
+  require x0 <= x1 and 0 <= part <= whole and whole > 0 and x0 * whole + (x1 - x0) * part == 0
+  require -depth * whole <= height <= 0
+
+  claim x0 <= 0 <= x1 and -depth * (x1 - x0) <= y0 * x1 - y1 * x0 <= 0
+
+  prove (y0 * x1 - y1 * x0) * whole == height * (x1 - x0)
+  prove -depth * whole * (x1 - x0) <= height * (x1 - x0) <= 0
+}
+
+proof fn ends_decide(from: Offset, to: Offset, depth: Depth) {
+  spec meets = min(from.ahead, to.ahead) <= 0 and max(from.ahead, to.ahead) >= -depth
+
+  require from.aside == 0 and to.aside == 0
+
+  claim has_point_on_line(from, to, depth) == meets
+
+  spec level_with_spot = Portion { part: from.ahead.abs(), whole: (to.ahead - from.ahead).abs() }
+  prove if meets {
+    is_on_line(from, to, Portion { part: 0, whole: 1 }, depth)
+      or is_on_line(from, to, Portion { part: 1, whole: 1 }, depth)
+      or is_on_line(from, to, level_with_spot, depth)
+  }
+
+  prove every at: Portion {
+    if is_on_line(from, to, at, depth) { meets }
+  } by {
+    stays_between(from.ahead, to.ahead, min(from.ahead, to.ahead), max(from.ahead, to.ahead), at)
+  }
+}
+
+proof fn stays_between(start: Int, end: Int, low: Int, high: Int, at: Portion) {
+  require low <= start <= high and low <= end <= high
+  claim if 0 <= at.part <= at.whole {
+    low * at.whole <= start * at.whole + (end - start) * at.part <= high * at.whole
+  }
+}
+
+// The bounds are farther from the start of the edge than any of the line or the footprint is.
+spec fn Approach.is_far_from(self, radius: Radius, bounds: Bounds) -> Bool {
+  opaque
+  (aside, ahead) = (radius + @squared_length(), 2 * radius + @depth)
+  aside * aside + ahead * ahead
+    < 4 * @squared_length() * Bounds { low: @edge.from, high: @edge.from }.squared_distance(bounds)
+}
+
+proof fn far_is_clear(approach: Approach, radius: Radius, shape: Shape) {
+  claim if approach.is_far_from(radius, shape.bounds) {
+    not approach.is_blocked_by(shape) and not approach.is_overlapped_by(radius, shape)
+  }
+
+  if approach.is_far_from(radius, shape.bounds) {
+    far_from_middle(approach, radius, shape.bounds)
+    prove every index in 0..shape.corners.size {
+      not approach.is_crossed_by(shape.side(index))
+        and not approach.is_entered_by(radius, shape.side(index))
+    } by {
+      far_side_is_clear(approach, radius, shape.bounds, shape.side(index))
+    }
+  }
+}
+
+proof fn far_from_middle(approach: Approach, radius: Radius, bounds: Bounds) {
+  spec (from, to) = (approach.edge.from, approach.edge.to)
+  spec middle = ExactPoint { x: from.x + to.x, y: from.y + to.y, scale: 2 }
+
+  require approach.is_far_from(radius, bounds)
+
+  claim not middle.is_between(bounds.low, bounds.high)
+
+  spec least = Bounds { low: from, high: from }.squared_distance(bounds)
+  spec length = approach.squared_length()
+  prove (radius + length) * (radius + length) < 4 * length * least
+  shape.square_grows(length, radius + length)
+  divides_out(length, least, (radius + length) * (radius + length))
+  prove length < 4 * least
+  no_nearer_than_bounds(from, bounds, middle.x, middle.y, 2)
+}
+
+proof fn divides_out(length: Int, least: Int, square: Int) {
+  require length > 0, length * length <= square < 4 * length * least
+  claim length < 4 * least
+}
+
+// For the point (x / whole, y / whole).
+proof fn no_nearer_than_bounds(start: Point, bounds: Bounds, x: Int, y: Int, whole: Int) {
+  spec (dx, dy) = (x - start.x * whole, y - start.y * whole)
+
+  require whole > 0
+
+  claim if bounds.low.x * whole <= x <= bounds.high.x * whole
+      and bounds.low.y * whole <= y <= bounds.high.y * whole {
+    Bounds { low: start, high: start }.squared_distance(bounds) * whole * whole <= dx * dx + dy * dy
+  }
+
+  if bounds.low.x * whole <= x <= bounds.high.x * whole
+      and bounds.low.y * whole <= y <= bounds.high.y * whole {
+    shape.square_grows(max(0, max(bounds.low.x - start.x, start.x - bounds.high.x)) * whole, dx)
+    shape.square_grows(max(0, max(bounds.low.y - start.y, start.y - bounds.high.y)) * whole, dy)
+  }
+}
+
+proof fn far_side_is_clear(approach: Approach, radius: Radius, bounds: Bounds, side: Segment) {
+  require approach.is_far_from(radius, bounds) and bounds.has(side.from) and bounds.has(side.to)
+  claim not approach.is_crossed_by(side) and not approach.is_entered_by(radius, side)
+
+  spec (from, to) = (approach.offset_of(side.from), approach.offset_of(side.to))
+  prove every at: Portion {
+    not is_on_line(from, to, at, approach.depth) and not is_in_circle(from, to, at, radius)
+  } by {
+    if 0 <= at.part <= at.whole and at.whole > 0 {
+      far_place_is_clear(approach, radius, bounds, side, at)
+    }
+  }
+
+  prove not has_point_on_line(from, to, approach.depth)
+    and not has_point_in_circle(from, to, radius)
+}
+
+proof fn far_place_is_clear(
+  approach: Approach,
+  radius: Radius,
+  bounds: Bounds,
+  side: Segment,
+  at: Portion,
+) {
+  spec (from, to) = (approach.offset_of(side.from), approach.offset_of(side.to))
+
+  require approach.is_far_from(radius, bounds) and bounds.has(side.from) and bounds.has(side.to)
+  require 0 <= at.part <= at.whole and at.whole > 0
+
+  claim not is_on_line(from, to, at, approach.depth) and not is_in_circle(from, to, at, radius)
+
+  spec (start, length, whole) = (approach.edge.from, approach.squared_length(), at.whole)
+  spec x = side.from.x * whole + (side.to.x - side.from.x) * at.part
+  spec y = side.from.y * whole + (side.to.y - side.from.y) * at.part
+  stays_between(side.from.x, side.to.x, bounds.low.x, bounds.high.x, at)
+  stays_between(side.from.y, side.to.y, bounds.low.y, bounds.high.y, at)
+  no_nearer_than_bounds(start, bounds, x, y, whole)
+
+  spec (aside, ahead) = offset_at(from, to, at)
+  spec (dx, dy) = (x - start.x * whole, y - start.y * whole)
+  spec (along, across) = (aside + length * whole, ahead + approach.depth * whole)
+  spec (run, rise) = (approach.edge.to.x - start.x, approach.edge.to.y - start.y)
+  turns_back(2 * dx, 2 * dy, run, rise, length, along, across)
+  spec least = Bounds { low: start, high: start }.squared_distance(bounds)
+  spec (most_along, most_across) = (radius + length, 2 * radius + approach.depth)
+  is_beyond(along, across, most_along, most_across, length, least, dx, dy, whole)
+  circle_is_in_square(aside, ahead - radius * whole, radius * whole)
+}
+
+proof fn is_beyond(
+  x: Int,
+  y: Int,
+  most_x: Int,
+  most_y: Int,
+  length: Int,
+  least: Int,
+  dx: Int,
+  dy: Int,
+  whole: Int,
+) {
+  spec square = dx * dx + dy * dy
+
+  require whole > 0,
+    length > 0,
+    is_scaled(x, y, 2 * dx, 2 * dy, length),
+    least * whole * whole <= square
+  require most_x * most_x + most_y * most_y < 4 * length * least
+
+  claim not (-most_x * whole <= x <= most_x * whole and 0 <= y <= most_y * whole)
+
+  prove x * x + y * y == 4 * length * square
+  prove (most_x * most_x + most_y * most_y) * whole * whole < 4 * length * least * whole * whole
+  prove 4 * length * least * whole * whole <= 4 * length * square
+
+  if -most_x * whole <= x <= most_x * whole and 0 <= y <= most_y * whole {
+    shape.square_grows(x.abs(), most_x * whole)
+    shape.square_grows(y, most_y * whole)
+  }
+}
+
+proof fn circle_is_in_square(x: Int, y: Int, radius: Int) {
+  claim if radius >= 0 and x * x + y * y < radius * radius {
+    -radius < x < radius and -radius < y < radius
+  }
+}
