@@ -171,6 +171,7 @@ fn Approach.room(self, shapes: [Shape], enough: Width) -> (Width, List<Size>) {
   var room: Width = 0
   proof nothing_in_a_point(self, shapes)
   while room + 1 < too_wide {
+    // `room` overlaps nothing, and `too_wide` overlaps just the suspects.
     invariant room < too_wide <= enough and @lists_overlaps([], shapes, @radius_of(room))
     invariant suspects.size > 0 and @lists_overlaps(suspects, shapes, @radius_of(too_wide))
 

@@ -120,43 +120,6 @@ spec fn is_scaled(x: Int, y: Int, other_x: Int, other_y: Int, factor: Int) -> Bo
   x * x + y * y == factor * (other_x * other_x + other_y * other_y)
 }
 
-// A footprint covers all the floor that a narrower one would.
-proof fn circles_nest(approach: Approach, narrow: Radius, wide: Radius, shape: Shape) {
-  require narrow <= wide
-  claim if approach.is_overlapped_by(narrow, shape) { approach.is_overlapped_by(wide, shape) }
-
-  prove every index in 0..shape.corners.size {
-    if approach.is_entered_by(narrow, shape.side(index)) {
-      approach.is_entered_by(wide, shape.side(index))
-    }
-  } by {
-    still_in_circle(
-      approach.offset_of(shape.side(index).from),
-      approach.offset_of(shape.side(index).to),
-      narrow,
-      wide,
-    )
-  }
-}
-
-proof fn still_in_circle(from: Offset, to: Offset, narrow: Radius, wide: Radius) {
-  require narrow <= wide
-  claim if has_point_in_circle(from, to, narrow) { has_point_in_circle(from, to, wide) }
-
-  prove every at: Portion {
-    if is_in_circle(from, to, at, narrow) { is_in_circle(from, to, at, wide) }
-  } by {
-    spec (aside, ahead) = offset_at(from, to, at)
-    circle_grows(aside, ahead, narrow * at.whole, wide * at.whole)
-  }
-}
-
-proof fn circle_grows(x: Int, y: Int, small: Int, large: Int) {
-  claim if 0 <= small <= large and x * x + (y - small) * (y - small) < small * small {
-    x * x + (y - large) * (y - large) < large * large
-  }
-}
-
 proof fn radius_grows(approach: Approach, narrow: Width, wide: Width) {
   require narrow <= wide
   claim approach.radius_of(narrow) <= approach.radius_of(wide)
@@ -174,9 +137,6 @@ proof fn root_grows(narrow: Int, wide: Int, length: Int, small: Int, large: Int)
   require 0 <= narrow <= wide, length >= 0, large >= 0, wide * wide * length <= large * large
   require small == 0 or (small - 1) * (small - 1) < narrow * narrow * length
   claim small <= large
-
-  shape.square_grows(narrow, wide)
-  prove narrow * narrow * length <= wide * wide * length
 }
 
 proof fn sum_is_longer(width: Int, x: Int, y: Int, length: Int, most: Int) {
@@ -196,8 +156,6 @@ proof fn offset_is_true(approach: Approach, point: Point, middle: ExactPoint, ra
   spec (dx, dy) = (to.x - from.x, to.y - from.y)
   spec (aside, ahead) = (approach.offset_of(point).aside, approach.offset_of(point).ahead - radius)
   spec (x, y) = (point.x * middle.scale - middle.x, point.y * middle.scale - middle.y)
-  prove x == aside * dx + ahead * dy
-  prove y == aside * dy - ahead * dx
   turns_back(aside, ahead, dx, dy, length, x, y)
 }
 
@@ -233,17 +191,11 @@ proof fn fewer_overlaps(
 
   prove every shape in shapes {
     if approach.is_overlapped_by(narrow, shape) { approach.is_overlapped_by(wide, shape) }
-  } by {
-    circles_nest(approach, narrow, wide, shape)
   }
 }
 
 proof fn nothing_in_a_point(approach: Approach, shapes: [Shape]) {
   claim approach.lists_overlaps([], shapes, approach.radius_of(0))
-
-  prove approach.radius_of(0) == 0
-  prove every from: Offset, to: Offset { not has_point_in_circle(from, to, 0) }
-  prove every side: Segment { not approach.is_entered_by(0, side) }
 }
 
 // No place along the segment is in the circle unless the nearest one is.
@@ -264,11 +216,7 @@ proof fn nearest_decides(from: Offset, to: Offset, radius: Radius) {
 
   nearest_is_inside(x, y, dx, dy, radius)
   same_place(from, to, radius, nearest)
-  prove if is_inside {
-    is_place_inside(x, y, dx, dy, radius, nearest.part, nearest.whole)
-  }
 
-  prove if is_inside { is_in_circle(from, to, nearest, radius) }
   prove every at: Portion {
     if is_in_circle(from, to, at, radius) { is_inside }
   } by {
@@ -314,9 +262,6 @@ proof fn nearest_is_inside(x: Int, y: Int, dx: Int, dy: Int, radius: Int) {
   claim if length > 0 and across * across < radius * radius * length {
     is_place_inside(x, y, dx, dy, radius, along, length)
   }
-
-  spec (end_x, end_y) = (x * length + dx * along, y * length + dy * along)
-  prove end_x * end_x + end_y * end_y == across * across * length
 }
 
 proof fn none_is_nearer(x: Int, y: Int, dx: Int, dy: Int, radius: Int, part: Int, whole: Int) {
@@ -327,12 +272,12 @@ proof fn none_is_nearer(x: Int, y: Int, dx: Int, dy: Int, radius: Int, part: Int
   spec (along, length, across) = (-(x * dx + y * dy), dx * dx + dy * dy, x * dy - y * dx)
   spec (end_x, end_y) = (x * whole + dx * part, y * whole + dy * part)
   spec total = end_x * end_x + end_y * end_y
+
+  // The nearest place is the start, the end or the foot of the perpendicular.
   if along <= 0 {
     geometry.moves_away(x, y, dx, dy, part, whole)
-    cancels(x * x + y * y, radius * radius, whole, total, 1)
   } else if along >= length {
     geometry.moves_away(x + dx, y + dy, -dx, -dy, whole - part, whole)
-    cancels((x + dx) * (x + dx) + (y + dy) * (y + dy), radius * radius, whole, total, 1)
   } else {
     geometry.two_squares(end_x, end_y, dx, dy, across * whole, end_x * dx + end_y * dy)
     cancels(across * across, radius * radius, whole, total, length)
@@ -380,7 +325,6 @@ proof fn only_crossing(x0: Int, y0: Int, x1: Int, y1: Int, depth: Int, part: Int
   claim x0 <= 0 <= x1 and -depth * (x1 - x0) <= y0 * x1 - y1 * x0 <= 0
 
   prove (y0 * x1 - y1 * x0) * whole == height * (x1 - x0)
-  prove -depth * whole * (x1 - x0) <= height * (x1 - x0) <= 0
 }
 
 proof fn ends_decide(from: Offset, to: Offset, depth: Depth) {
@@ -395,12 +339,6 @@ proof fn ends_decide(from: Offset, to: Offset, depth: Depth) {
     is_on_line(from, to, Portion { part: 0, whole: 1 }, depth)
       or is_on_line(from, to, Portion { part: 1, whole: 1 }, depth)
       or is_on_line(from, to, level_with_spot, depth)
-  }
-
-  prove every at: Portion {
-    if is_on_line(from, to, at, depth) { meets }
-  } by {
-    stays_between(from.ahead, to.ahead, min(from.ahead, to.ahead), max(from.ahead, to.ahead), at)
   }
 }
 
@@ -445,10 +383,8 @@ proof fn far_from_middle(approach: Approach, radius: Radius, bounds: Bounds) {
 
   spec least = Bounds { low: from, high: from }.squared_distance(bounds)
   spec length = approach.squared_length()
-  prove (radius + length) * (radius + length) < 4 * length * least
   shape.square_grows(length, radius + length)
   divides_out(length, least, (radius + length) * (radius + length))
-  prove length < 4 * least
   no_nearer_than_bounds(from, bounds, middle.x, middle.y, 2)
 }
 
@@ -487,9 +423,6 @@ proof fn far_side_is_clear(approach: Approach, radius: Radius, bounds: Bounds, s
       far_place_is_clear(approach, radius, bounds, side, at)
     }
   }
-
-  prove not has_point_on_line(from, to, approach.depth)
-    and not has_point_in_circle(from, to, radius)
 }
 
 proof fn far_place_is_clear(
@@ -547,11 +480,9 @@ proof fn is_beyond(
 
   prove x * x + y * y == 4 * length * square
   prove (most_x * most_x + most_y * most_y) * whole * whole < 4 * length * least * whole * whole
-  prove 4 * length * least * whole * whole <= 4 * length * square
 
   if -most_x * whole <= x <= most_x * whole and 0 <= y <= most_y * whole {
     shape.square_grows(x.abs(), most_x * whole)
-    shape.square_grows(y, most_y * whole)
   }
 }
 

@@ -180,16 +180,6 @@ fn ray_crosses(start: ExactPoint, corner: Point, middle: ExactPoint) -> Bool {
   corner_x = i128(corner.x) * start.scale - start.x
   run = middle.x - i128(corner.x) * middle.scale
   rise = middle.y - i128(corner.y) * middle.scale
-  proof same_turn(
-    corner_x,
-    corner_y,
-    run,
-    rise,
-    middle.x * start.scale - start.x * middle.scale,
-    middle.y * start.scale - start.y * middle.scale,
-    start.scale,
-    middle.scale,
-  )
   is_product_less(corner_y, run, corner_x, rise) == ends_high
 }
 
@@ -223,23 +213,6 @@ spec fn is_leg_to_crossed(corner: Point, x: Int, y: Int, scale: Int, start: Exac
   (corner_y <= 0 < middle_y and moment > 0) or (middle_y <= 0 < corner_y and moment <= 0)
 }
 
-// The moment of the leg's far end has the sign of the moment of the leg itself.
-proof fn same_turn(
-  x: Int,
-  y: Int,
-  run: Int,
-  rise: Int,
-  end_x: Int,
-  end_y: Int,
-  scale: Int,
-  end_scale: Int,
-) {
-  require scale > 0, end_x == x * end_scale + run * scale, end_y == y * end_scale + rise * scale
-  claim (x * end_y - y * end_x > 0) == (y * run < x * rise)
-
-  prove x * end_y - y * end_x == (x * rise - y * run) * scale
-}
-
 pub proof fn missed_at_other_levels(
   levels: Levels,
   gap: Gap,
@@ -270,13 +243,10 @@ proof fn leg_is_missed(
 
   if level < levels.low {
     same_hand(levels.low, levels.high + 1, middle.y, middle.scale, start.y, start.scale)
-    prove start.y < corner.y * start.scale
   } else {
-    prove (levels.high + 1) * start.scale <= start.y
     prove middle.y * start.scale
       <= (levels.high + 1) * start.scale * middle.scale
       <= start.y * middle.scale
-    prove corner.y * start.scale <= start.y
   }
 }
 
@@ -302,6 +272,7 @@ pub proof fn crossed_from_outside(
   spec span = span_between(shapes, a, b)
   prove span.from.is_between(bounds.low, bounds.high)
       and span.to.is_between(bounds.low, bounds.high) by {
+    // Either end may be on either shape.
     stays_in_bounds(shapes[a], span.from, bounds)
     stays_in_bounds(shapes[b], span.from, bounds)
     stays_in_bounds(shapes[a], span.to, bounds)
@@ -333,12 +304,6 @@ proof fn leg_from_outside(corner: Point, span: Span, start: ExactPoint, bounds: 
   same_hand(bounds.low.y, bounds.high.y, corner.y, 1, start.y, start.scale)
   same_hand(bounds.low.x, bounds.high.x, x, scale, start.x, start.scale)
   same_hand(bounds.low.y, bounds.high.y, y, scale, start.y, start.scale)
-  moment_has_a_sign(
-    corner.x * start.scale - start.x,
-    corner.y * start.scale - start.y,
-    x * start.scale - start.x * scale,
-    y * start.scale - start.y * scale,
-  )
 }
 
 // What's outside a range is on the same hand of all that's in it.
@@ -353,15 +318,4 @@ proof fn same_hand(
   require inner_scale > 0, outer_scale > 0, low * inner_scale <= inner <= high * inner_scale
   claim if outer < low * outer_scale { outer * inner_scale < inner * outer_scale }
   claim if outer > high * outer_scale { outer * inner_scale > inner * outer_scale }
-}
-
-proof fn moment_has_a_sign(x0: Int, y0: Int, x1: Int, y1: Int) {
-  spec moment = x0 * y1 - y0 * x1
-  claim if x0 > 0 and x1 > 0 {
-    (not (y0 <= 0 < y1) or moment > 0) and (not (y1 <= 0 < y0) or moment < 0)
-  }
-
-  claim if x0 < 0 and x1 < 0 {
-    (not (y0 <= 0 < y1) or moment < 0) and (not (y1 <= 0 < y0) or moment > 0)
-  }
 }

@@ -300,7 +300,6 @@ pub proof fn removing_never_narrows(full: Plan, cleared: Plan, removed: Size, de
     // Something stops any more than the new width, and it's on the full floor too.
     width_is_the_widest(cleared, after, destination)
     spec point = before.stops[destination]
-    prove after.stops[destination] == point
     if before.width(destination) is some(was) and after.width(destination) is some(now) {
       trip.fewer_obstacles(
         trip_in(full, point),
@@ -411,6 +410,7 @@ fn Search.best_of(self, arrivals: [Arrival]) -> (Size, List<Step>?) {
 
   var best: Size = 0, best_ring = @ring_before(arrivals[0])
   for index in 1..arrivals.size {
+    // No arrival so far is wider than the best, and no earlier one is as wide.
     invariant @is_best(arrivals, index, best, best_ring)
 
     proof end_stops_wider(

@@ -217,6 +217,7 @@ proof fn end_stops_wider(limit: Limit, width: Distance, route: Trip) {
   require is_tighter_end(limit, width, route)
   claim route.stops(width.rounded_down() + 1)
 
+  // Whichever end sets the limit has no room for a wider footprint.
   if limit is :entrance_room(room) { no_room_to_spare(room, route.entrance, route) }
   if limit is :destination_room(room) and route.destination is :point(point) {
     no_room_to_spare(room, point, route)
@@ -253,8 +254,6 @@ proof fn ring_is_the_outcome(search: Search, arrival: Arrival, found: List<Step>
 
   spec route = search.trip_to(arrival.stop)
   spec width = search.width_of(arrival, found)
-  prove route.fits_at(route.entrance, arrival.width.square())
-    and route.fits_at_end(arrival.width.square())
   trip.open_to_whole_millimeters(route, width)
   end_stops_wider(arrival.limit, arrival.width, route)
   if found is not none { trip.stops_next_millimeter(route, width) }
@@ -307,10 +306,6 @@ proof fn best_of_more(first: Trip, second: Trip, narrow: Goal, wide: Goal, milli
   claim first.stops(millimeters)
 
   if narrow is :table(obstacle, sides) and wide is :table(_, more) {
-    prove every best: Int, shown: Size {
-      if is_best_side(second, obstacle, more, best, shown) { shown < millimeters }
-    }
-
     prove every side in more {
       berth_for(obstacle, side, second.shapes, second.entrance) is some(berth)
         and Trip { ..second, destination: :berth(berth) }.stops(millimeters)
@@ -320,8 +315,6 @@ proof fn best_of_more(first: Trip, second: Trip, narrow: Goal, wide: Goal, milli
       berth_for(obstacle, side, first.shapes, first.entrance) is some(berth)
         and first == Trip { ..second, destination: :berth(berth) }
     }
-  } else {
-    prove first == second
   }
 }
 

@@ -129,24 +129,13 @@ pub spec fn Trip.stops(self, millimeters: Int) -> Bool {
 pub proof fn open_to_narrower(route: Trip, narrow: Ratio, wide: Ratio) {
   require not wide.is_under(narrow)
   claim if route.is_open_to(wide) { route.is_open_to(narrow) }
-
-  if route.is_open_to(wide) {
-    prove every fence: [Size] {
-      if route.is_cut_by(fence) {
-        route.lets_through(fence, wide) and route.lets_through(fence, narrow)
-      }
-    }
-  }
 }
 
 pub proof fn stops_wider(route: Trip, narrow: Int, wide: Int) {
   about route.stops(narrow), route.stops(wide)
   claim if 0 <= narrow <= wide and route.stops(narrow) { route.stops(wide) }
 
-  if 0 <= narrow <= wide {
-    prove narrow * narrow <= wide * wide
-    open_to_narrower(route, Ratio.of(narrow), Ratio.of(wide))
-  }
+  if 0 <= narrow <= wide { open_to_narrower(route, Ratio.of(narrow), Ratio.of(wide)) }
 }
 
 pub proof fn open_to_whole_millimeters(route: Trip, width: Distance) {
@@ -202,6 +191,7 @@ proof fn across_from_outside(route: Trip, bounds: Bounds, a: Size, b: Size) {
   claim route.is_across(a, b)
     == (route.is_between_rays(a, bounds) != route.is_between_rays(b, bounds))
 
+  // The link is across the line if it crosses just one of the two rays.
   gaps.crossed_from_outside(route.shapes, a, b, route.entrance.exact(), bounds)
   gaps.crossed_from_outside(route.shapes, a, b, route.destination.middle(), bounds)
 }
