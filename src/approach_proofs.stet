@@ -89,7 +89,7 @@ spec fn Approach.has_room(
     }
 }
 
-spec fn Berth.is_true(self, side: Side, own: Size, shapes: [Shape], enough: Width) -> Bool {
+pub spec fn Berth.is_true(self, side: Side, own: Size, shapes: [Shape], enough: Width) -> Bool {
   own < shapes.size
     and @side == side.number
     and @approach.is_to(side.edge, shapes[own])

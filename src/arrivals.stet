@@ -59,6 +59,7 @@ fn Start.arrival_beside(self, obstacle: Size, side: Side) -> Arrival {
 
 // A side's room may have no end, but any more than the entrance's is of no use.
 fn Start.berth_beside(self, obstacle: Size, side: Side) -> Berth {
+  claim any enough: approach.Width { result.is_true(side, obstacle, @shapes, enough) }
   claim result.in_the_way.size > 0
     or @room.clearance.square().doubled().is_under(Ratio.of(result.room))
 
