@@ -1,10 +1,12 @@
 #!/bin/sh
 # A fair of 900 round tables, with both ends so far outside it that every pair has to be measured.
+# The fence beyond the bus stop keeps that from being outside everything, which needs no search.
 set -eu
 
 awk 'BEGIN {
   print "entrance: -25000,5000"
   print "destination Bus stop: 37000,5000"
+  print "wall fence: 70000,0 70000,10000"
   step = 2 * atan2(0, -1) / 72
   for (column = 0; column < 30; column++) for (row = 0; row < 30; row++) {
     printf "table %d-%d:", column, row
