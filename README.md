@@ -6,11 +6,13 @@ destination once the chairs are pulled out. It names the gaps that set each limi
     stet build
     tmp/main examples/hall.txt
     tmp/main examples/hall.txt --width 80 --no-maps
+    tmp/main examples/hall.txt --tables --failures
 
-`--width` is the required width in centimeters, which is 91.5 by default. With no file, it reads
-standard input. It exits with 0 if every destination passes, 1 if any fails, 2 for a bad plan or
-option, and 3 if output was lost, or 141 if its reader went away. The first run above prints this,
-among more:
+`--width` is the required width in centimeters, which is 91.5 by default. `--tables` makes every
+table that has chairs a destination. `--failures` prints only the first line, the rows that fail and
+their barriers. With no file, it reads standard input. It exits with 0 if every destination passes, 1
+if any fails, 2 for a bad plan or option, and 3 if output was lost, or 141 if its reader went away. The
+first run above prints this, among more:
 
     A footprint of 91.5 cm reaches 3 of 4 destinations.
 
@@ -63,6 +65,7 @@ opens that barrier. Run it again afterward, since there may be another behind it
     table Dice: 350,70 450,70 450,310 350,310 chairs 0 50 0 50
     entrance: -150,200
     destination Stage: 650,200
+    reach Dice: 2 4
 
 - Numbers are centimeters, with at most one decimal, from -1000000 to 1000000. y runs down the page.
 - A **wall** is a line through its points, with no thickness. Repeat the first point to close it, or
@@ -73,23 +76,60 @@ opens that barrier. Run it again afterward, since there may be another behind it
   outline around itself and its chairs, so a corner between two rows of chairs is cut diagonally.
 - The **entrance** and each **destination** are where the middle of the footprint stands, so put them in
   open floor. One that's 30 cm from a table limits the width to 60 cm, and the report says so.
+- A **reach** line makes a table a destination, by the sides that it lists, or by any if it lists none.
+  Sides are numbered from 1, as for chairs. The line may come before its table's. `--tables` adds each
+  table that has a chair allowance above 0 and no such line, after the other rows.
+
+## Pulling up to a table
+
+Go straight out from the middle of a side until you're level with the farthest that the table and its
+chairs extend. That's the side's *spot*, where a map has its X. The footprint stands just beyond it,
+touching it. A table's row gives its best allowed side, or the lowest of those that print alike, and
+what limits that side:
+
+    table Dice    160.0 cm  pass     side 1: barrier A
+    table Cards   120.0 cm  pass     side 2: the entrance being 60.0 cm from wall hall (part 4)
+    table Minis    80.4 cm  FAIL     side 3: room up to table Pillar
+    table Snacks    0.0 cm  FAIL     side 3: blocked by wall hall (part 3)
+
+"Room up to" lists what a footprint 1 mm wider would overlap there. "Blocked by" lists what touches the
+line from the side to its spot. Level and upright sides are exact. On a slanted one the footprint may be
+taken as a hair wider than it is, which can cost a millimeter.
+
+## Speed
 
 A hall of 4,900 tables with a destination at each takes under a second, or about 6 seconds if they're
-round, with 72 corners each. If the entrance and a destination are both very far from everything, every
-pair of tables is measured. That hall then takes 1 GB and about 5 seconds, or 40 with round tables, and
-each further destination that's as far away adds a quarter of a second.
+round, with 72 corners each. With `--tables` it takes about 2 seconds, or over a minute if they're
+round, since every side is tried.
+
+The roomier both ends are, the more pairs of tables are measured, unless both are outside the rectangle
+around all the walls and tables. With 30 m of empty floor between that hall's tables and its walls,
+`--tables` takes 6 seconds. If both ends are very far from everything, every pair is measured. The hall
+then takes 1 GB and about 5 seconds, or 40 with round tables, and each further destination or side that's
+as roomy adds a fifth of a second.
 
 ## What's proved, and what isn't
 
 An *obstacle* is a table with its chairs, or one straight part of a wall. A *fence* is a closed chain
 of obstacles with the entrance on one side and the destination on the other. src/trip.stet defines it.
+For a side of a table, the destination is where the middle of its widest footprint stands, or of one
+that's just too wide for the entrance if that's narrower.
 
 **Proved**, for every call that returns:
 - A destination's width is exactly the least of three things: the room at the entrance, the room at the
   destination, and the widest gap of the tightest fence. No obstacle, gap or fence is overlooked.
-- What's named as the limit is that end, with all its nearest obstacles, or such a fence. The entrance
-  wins any tie, and the destination wins one with a fence.
-- Removing a table, or a part of a wall, never reduces a width.
+- What's named as the limit is that end, with all the obstacles that limit it, or such a fence. The
+  entrance wins any tie, and the destination wins one with a fence.
+- Removing a table, or a part of a wall, never reduces a point destination's width.
+- A table's row has an allowed side. No allowed side is wider in whole millimeters, and no earlier one
+  is as wide.
+- Allowing more sides never reduces a table's printed width, and no row's printed width or verdict
+  depends on what other rows are asked for.
+- A side's spot is level with the farthest corner of the table's obstacle. The side is blocked exactly
+  if another obstacle's outline touches its line, or has the side's middle inside it, and all of those
+  are listed. Otherwise no outline passes through a footprint as wide as its room, and those that are
+  listed are just the ones that pass through one that's 1 mm wider. There's at least one if the room
+  sets the limit. On a slanted side, both footprints are rounded up, by under 0.71 mm.
 - A gap is the true length of a line from one obstacle to the other, and no two points of their outlines
   are nearer. It's 0 if one has the other's first corner inside it. Measuring it never overflows.
 - Two distances are compared exactly. A destination passes exactly if its width is at least the required
@@ -99,7 +139,7 @@ of obstacles with the entrance on one side and the destination on the other. src
 - A table's obstacle takes in every corner of the table, and of the strips that its chairs sweep.
 
 **Checked on every run:** the chain that the search comes up with is a fence, and has no gap wider than
-the one that sets the limit. The first three points above rely on that check. If it ever failed, the
+the one that sets the limit. The first five points above rely on that check. If it ever failed, the
 tool would stop with a panic and print no report. That it doesn't is only tested.
 
 **Where the proofs stop.** These are only tested:
@@ -107,12 +147,17 @@ tool would stop with a panic and print no report. That it doesn't is only tested
   This is a fact about the plane. On 700 generated floors, 200 of them with chairs and up to 14 km
   across, the widths agree with a footprint that's pushed over a grid, to within 1.5 of its steps. On
   400 more, closing a barrier's gaps seals its destinations off.
+- That a narrower footprint, which stands nearer to a side's spot, meets the same fences as the widest.
+  So it's only tested that removing another table never reduces a table's width. The exact model below
+  moves the footprint for each width that it tries.
 - Everything between the plan's text and its obstacles, and between the survey and the printed report.
-  That includes the list of a barrier's gaps, how numbers are written and which go in which row, and
+  That includes which tables and sides are asked for, which way a side faces, the order of every list,
+  the list of a barrier's gaps, how numbers are written and which go in which row, `--failures`, and
   the exit code. Hundreds of generated plans, from 12 mm to 14 km across, are run through the command
   and held word for word to an exact model that shares no code with it. The model leaves open which of
   two tied barriers is named, and it checks a gap's position to within its rounding.
 - That a table's obstacle is no larger than the convex outline around it and its chairs, rounded outward.
-- That mirroring, reordering or moving a plan changes no width, and enlarging it scales each exactly.
+- That mirroring, reordering or moving a plan changes no point destination's width, and enlarging it
+  scales each exactly.
 - That a mistake in a plan is refused with its line, and that no plan causes a panic.
 - The maps.
