@@ -1,11 +1,11 @@
 # Notes
 
 ## Open questions about the spec
-- **What's named if a side is blocked and the entrance is too?** Both have a width of 0. We take that
-  as a tie, which the entrance wins, as in `side 1: the entrance being blocked by wall hall`.
-- **Is a tie between a side's limits exact, or as printed?** We compare exactly, with the side's room
-  in whole millimeters. So a room of 100.0 cm is named before an entrance of 100.04 cm, though both
-  print alike. Only the choice among sides goes by printed widths.
+- **May inches name another side, where the usual one would understate the table?** The unit shouldn't
+  change which side a row names. But sides of 91.41 and 91.48 cm tie in centimeters, where the first is
+  named, and are 35.9 and 36.0 in. Naming the first would fail the table at `36in`, though it passes by
+  the second alone, which breaks rule 5. Giving the first the second's width would break rule 4. So in
+  just that case we name the side that prints wider in inches, and its limit.
 
 ## Rules that must always hold
 1. A reported width is the widest round footprint that can really get from the entrance to the
@@ -19,6 +19,7 @@
 7. A plan with a mistake in it is refused, with its line. No part of a plan is silently skipped.
 8. Asking for a table never changes another row's width or verdict.
 9. Nobody reaches a table through a wall or another table.
+10. Two ways of writing one width, such as `50in` and `127`, give the same verdicts and exit code.
 
 ## Other rules
 - The entrance and a point destination are where the middle of the footprint stands. So the room
@@ -26,7 +27,12 @@
 - Chairs pull straight out from each side, and the obstacle is the convex outline around the table
   and those strips. So a corner between two rows of chairs is cut diagonally, and chairs along just
   one end of a long edge block a wedge along the rest of it.
-- The required width is 91.5 cm unless the user gives another. It changes only the verdicts.
+- The required width is 91.5 cm unless the user gives another. Its size changes only the verdicts.
+- A width in inches is exact, so `36in` is 91.44 cm, and a diagonal gap of 91.45 cm passes. A length is
+  printed in inches by rounding its exact value down to a tenth. A side's room is still in whole
+  millimeters, so it takes 91.5 cm of that to pass `36in`.
+- `--width 36 in` is refused as a bad width, unless it's unquoted and no other plan is named. Then `in`
+  is the plan's file, and the width is 36 cm.
 - Chairs on a slanted side are rounded outward to whole millimeters, which adds under 1.5 mm.
 - Tables, chairs and walls may touch or overlap. Such a joint closes a barrier, and isn't listed as a gap.
 - An entrance or a destination that's on a wall, on a table or among its chairs has a width of 0. It
@@ -42,7 +48,11 @@
   its middle to its spot, ends included. Otherwise its room is the widest footprint, in whole
   millimeters, that can stand there. Touching things is allowed.
 - A side's width is the least of its room, the entrance's and the tightest barrier, and ties go to the
-  entrance, then the side. A table's is its best side's, or the lowest-numbered of those that print alike.
+  entrance, then the side. So if a side and the entrance are both blocked, the entrance is named.
+- One side's limits are compared exactly, with its room in whole millimeters. So a room of 100.0 cm is
+  named before an entrance of 100.04 cm, though both print alike.
+- A table's width is its best side's, or the lowest-numbered of those that print alike in centimeters.
+  In a report in inches, they have to print alike in inches too.
 - On a slanted side, the footprint may be taken as up to 0.71 mm wider than it is, which moves its
   middle out by half that. On a side of 50 cm, it's at most 0.002 mm. It's never taken as narrower.
 - A `reach` line is refused for an unknown table, a table that already has one, and a side that's
