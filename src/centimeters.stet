@@ -1,8 +1,8 @@
-// Lengths as people write and read them. The rest of the program counts in millimeters.
+// Lengths as a plan and its maps have them. The rest of the program counts in millimeters.
 import ./geometry { Point }
 
 // Its `units` are millimeters.
-pub type Centimeters = Decimal(1)
+type Centimeters = Decimal(1)
 
 // 10 km. Exact arithmetic needs some limit, and no hall comes near this one.
 pub const max_millimeters = 10_000_000

@@ -1,5 +1,6 @@
 // Exact distances. A distance is kept as its square, which is a fraction of square millimeters
 // whenever it's measured between corners and sides that lie on whole millimeters.
+import ./units { Length, Unit }
 
 // Both leave room for any square that the coordinates of a plan can give.
 pub type Square = Int where 0 <= it <= 1 << 60
@@ -86,13 +87,14 @@ pub fn Distance.is_less_than(self, other: Distance) -> Bool {
   i128(@remainder) * other.denominator < i128(other.remainder) * @denominator
 }
 
-pub fn Distance.is_at_least(self, millimeters: Size) -> Bool {
-  claim result == (@numerator() >= millimeters * millimeters * @denominator)
+pub fn Distance.is_at_least(self, length: Length) -> Bool {
+  spec needed = max(length.micrometers(), 0)
+  claim result == (1_000_000 * @numerator() >= needed * needed * @denominator)
 
   // The verdict agrees with the width that's printed beside it.
-  claim result == (@rounded_down() >= millimeters)
+  claim result == (@rounded_down_to(length.unit).tenths >= length.tenths)
 
-  @whole >= i128(millimeters) * millimeters
+  @micrometers() >= i128(length.tenths) * length.unit.tenth
 }
 
 pub fn Distance.doubled(self) -> Distance {
@@ -108,6 +110,22 @@ pub fn Distance.rounded_down(self) -> Size {
   claim @numerator() < (result + 1) * (result + 1) * @denominator
 
   @whole.isqrt()
+}
+
+// Rounded down.
+pub fn Distance.micrometers(self) -> Size {
+  claim result * result * @denominator <= 1_000_000 * @numerator()
+  claim 1_000_000 * @numerator() < (result + 1) * (result + 1) * @denominator
+  claim result / 1000 == @rounded_down()
+
+  square = i128(@whole) * 1_000_000 + i128(@remainder) * 1_000_000 / @denominator
+  least = 1000 * @rounded_down()
+  least + 999.partition_point(more => i128(least + more + 1) * (least + more + 1) <= square)
+}
+
+// To a whole tenth of the unit.
+pub fn Distance.rounded_down_to(self, unit: Unit) -> Length {
+  Length { tenths: @micrometers() / unit.tenth, unit }
 }
 
 // In whole millimeters.

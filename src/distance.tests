@@ -18,6 +18,15 @@ test "rounds only when it has to" {
 }
 
 test "a hair under a width doesn't reach it" {
-  expect Distance.from_square(915 * 915).is_at_least(915)
-  expect not Distance.from_square(915 * 915 * 1000 - 1, 1000).is_at_least(915)
+  width = Length { tenths: 915, unit: :centimeters }
+  expect Distance.from_square(915 * 915).is_at_least(width)
+  expect not Distance.from_square(915 * 915 * 1000 - 1, 1000).is_at_least(width)
+}
+
+test "36 inches is exactly 914.4 mm" {
+  width = Length { tenths: 360, unit: :inches }
+  (exact, under) =
+    (Distance.from_square(9144 * 9144, 100), Distance.from_square(9144 * 9144 * 1000 - 1, 100_000))
+  expect exact.is_at_least(width) and not under.is_at_least(width)
+  expect exact.rounded_down_to(:inches) == width and under.rounded_down_to(:inches).tenths == 359
 }

@@ -1,30 +1,35 @@
-// aisles [PLAN] [--width CM] [--no-maps] [--tables] [--failures]
+// aisles [PLAN] [--width WIDTH] [--no-maps] [--tables] [--failures]
 //
 // Exits with 0 if every destination passes, 1 if any fails, 2 if the plan or the command line can't
 // be used, and 3 if output was lost.
 import cli
 import io
 import system
-import ./centimeters { Centimeters }
+import ./centimeters
 import ./plan
 import ./text_map
 import ./report
 import ./survey { Survey }
+import ./units { Length }
 
-type RequiredWidth = Centimeters
-  where 0 < it.units <= centimeters.max_millimeters, "must be from 0.1 to 1000000"
+type RequiredWidth = Length
+  where it.unit is :inches or 0 < it.tenths <= centimeters.max_millimeters,
+    "must be from 0.1 to 1000000",
+    it.unit is :centimeters or 0 < it.tenths <= 1_000_000, "must be from 0.1in to 100000in"
 
 // Finds the widest round footprint that can get from a hall's entrance to each destination, and the
 // gaps that set the limit. It reads standard input if there's no PLAN.
+// WIDTH is in centimeters, or in inches as in 36in. The report's widths are in the same unit.
 data Options {
   file: cli.File?,
-  width: RequiredWidth = 91.5,  // the width that every destination needs
-  no_maps: Bool,                // list the barriers without drawing them
-  tables: Bool,                 // make every table that has chairs a destination
-  failures: Bool,               // print only the destinations that fail, and their barriers
+  // the width that every destination needs
+  width: RequiredWidth = Length { tenths: 915, unit: :centimeters },
+  no_maps: Bool,   // list the barriers without drawing them
+  tables: Bool,    // make every table that has chairs a destination
+  failures: Bool,  // print only the destinations that fail, and their barriers
 }
 
-Options is cli.Cli { file as "PLAN", width as "-w --width CM" }
+Options is cli.Cli { file as "PLAN", width as "-w --width WIDTH" }
 
 // The ways that a run can fail. Each one holds the message for the user.
 type Failure = bad_input(Text) | write_failed(Text)
@@ -41,13 +46,13 @@ fn read_plan(file: cli.File?, every_seated_table: Bool) -> plan.Plan {
 fn run(options: Options) -> Bool {
   floor = read_plan(options.file, options.tables)
   found = Survey(floor)
-  required = options.width.units
+  required = options.width
   io.with_stdout(print => {
     print(report.summary(floor, found, required, options.failures))
     for number in 0..found.barriers.size {
       // The destinations behind a barrier all have its width, so they pass or fail together.
       if options.failures and found.barriers[number].width.is_at_least(required) { continue }
-      print("\n" + report.barrier_details(floor, found, number))
+      print("\n" + report.barrier_details(floor, found, number, required.unit))
       if not options.no_maps { print("\n" + text_map.draw(floor, found, number)) }
     }
   }) catch e {

@@ -1,32 +1,35 @@
 // The report that's printed: a line for each destination, and then each barrier's gaps.
 import unicode
-import ./centimeters { length_text, point_text }
+import ./centimeters { point_text }
 import ./distance { Distance }
 import ./plan { Plan }
 import ./survey { Barrier, Limit, Survey }
 import ./trip { Stop }
+import ./units { Length, Unit }
 
-pub fn summary(floor: Plan, found: Survey, required: Size, only_failures: Bool = false) -> Text {
+// Its lengths are in the required width's unit.
+pub fn summary(floor: Plan, found: Survey, required: Length, only_failures: Bool = false) -> Text {
   var rows: List<List<Text>> = [["Destination", "Width", "Verdict", "Limited by"]]
   for index, destination in floor.destinations {
     if only_failures and found.passes(index, required) { continue }
     rows.push([
       destination.name,
-      found.width(index).map(width => width_text(width)) else "any",
+      found.width(index).map(width => width_text(width, required.unit)) else "any",
       if found.passes(index, required) { "pass" } else { "FAIL" },
-      side_text(found.stops[index]) + limit_text(floor, found.limits[index]),
+      side_text(found.stops[index]) + limit_text(floor, found.limits[index], required.unit),
     ])
   }
 
   total = floor.destinations.size
   passing = total - found.failure_count(required)
   reached = "{passing.with_commas()} of {total.with_noun("destination", "destinations")}"
-  headline = "A footprint of {length_text(required)} reaches {reached}.\n"
+  headline = "A footprint of {required.with_symbol()} reaches {reached}.\n"
   if only_failures and passing == total { return headline }
   headline + "\n" + unicode.format_table(rows, [:left, :right])
 }
 
-pub fn barrier_details(floor: Plan, found: Survey, number: Size) -> Text {
+// The gaps' widths are in `unit`. Their positions are in centimeters, like the plan.
+pub fn barrier_details(floor: Plan, found: Survey, number: Size, unit: Unit) -> Text {
   barrier = found.barriers[number]
   names = found.behind(number).map(index => floor.destinations[index].name).join(", ")
   title = "Barrier {barrier_name(number)}, on the way to {names}"
@@ -38,7 +41,7 @@ pub fn barrier_details(floor: Plan, found: Survey, number: Size) -> Text {
   for index, gap in barrier.openings {
     rows.push([
       "  {index + 1}",
-      width_text(gap.span.length),
+      width_text(gap.span.length, unit),
       "{floor.obstacles[gap.link.first].label} to {floor.obstacles[gap.link.second].label}",
       "at {point_text(gap.span.middle().rounded())}",
       remark(gap.span.length, barrier.width),
@@ -66,14 +69,17 @@ pub fn barrier_name(number: Size) -> Text {
 expect [0, 25, 26, 701, 702].map(number => barrier_name(number)) == ["A", "Z", "AA", "ZZ", "AAA"]
 
 // Rounded down, so that a gap is never narrower than it's said to be.
-pub fn width_text(width: Distance) -> Text {
-  claim any shown: Size {
-    result == length_text(shown)
-      and shown * shown * width.denominator <= width.numerator()
-      and width.numerator() < (shown + 1) * (shown + 1) * width.denominator
+pub fn width_text(width: Distance, unit: Unit) -> Text {
+  claim any shown: Length {
+    (low, high) = (shown.micrometers(), shown.micrometers() + unit.tenth)
+    result == shown.with_symbol()
+      and shown.unit == unit
+      and low >= 0
+      and low * low * width.denominator <= 1_000_000 * width.numerator()
+      and 1_000_000 * width.numerator() < high * high * width.denominator
   }
 
-  length_text(width.rounded_down())
+  width.rounded_down_to(unit).with_symbol()
 }
 
 fn side_text(stop: Stop) -> Text {
@@ -83,21 +89,21 @@ fn side_text(stop: Stop) -> Text {
   }
 }
 
-fn limit_text(floor: Plan, limit: Limit) -> Text {
+fn limit_text(floor: Plan, limit: Limit, unit: Unit) -> Text {
   match limit {
     :nothing => "nothing"
     :barrier(number) => "barrier {barrier_name(number)}"
-    :entrance_room(room) => room_text(floor, "the entrance", room)
-    :destination_room(room) => room_text(floor, "the destination", room)
+    :entrance_room(room) => room_text(floor, "the entrance", room, unit)
+    :destination_room(room) => room_text(floor, "the destination", room, unit)
     :side_room(berth) if berth.is_blocked => "blocked by {labels(floor, berth.in_the_way)}"
     :side_room(berth) => "room up to {labels(floor, berth.in_the_way)}"
   }
 }
 
-fn room_text(floor: Plan, place: Str, room: survey.Room) -> Text {
+fn room_text(floor: Plan, place: Str, room: survey.Room, unit: Unit) -> Text {
   nearest = labels(floor, room.nearest)
   if room.clearance.is_zero() { return "{place} being blocked by {nearest}" }
-  "{place} being {width_text(room.clearance)} from {nearest}"
+  "{place} being {width_text(room.clearance, unit)} from {nearest}"
 }
 
 fn labels(floor: Plan, obstacles: [Size]) -> Text {

@@ -2,8 +2,11 @@
 fn report_on(text: Str, required: Size) -> Text {
   floor = plan.parse(text)
   found = Survey(floor)
-  details = List.filled_by(found.barriers.size, number => barrier_details(floor, found, number))
-  summary(floor, found, required) + details.join("")
+  details = List.filled_by(
+    found.barriers.size,
+    number => barrier_details(floor, found, number, :centimeters),
+  )
+  summary(floor, found, Length { tenths: required, unit: :centimeters }) + details.join("")
 }
 
 const hall = "wall hall: 0,0 1000,0 1000,600 0,600 0,0\nentrance: 150,300\n"

@@ -12,6 +12,7 @@ import ./plan { Goal, Plan, Side }
 import ./rings { Forest, Link, Step }
 import ./shape { Bounds, Shape }
 import ./trip { Stop, Trip, distance_to, next_in }
+import ./units { Length }
 
 part arrivals, survey_proofs
 
@@ -48,22 +49,22 @@ pub fn Survey.width(self, destination: Size) -> Distance? {
   }
 }
 
-pub fn Survey.passes(self, destination: Size, required_millimeters: Size) -> Bool {
+pub fn Survey.passes(self, destination: Size, required: Length) -> Bool {
   claim result
-    == (@width(destination) is not some(width) or width.rounded_down() >= required_millimeters)
+    == (@width(destination) is not some(width)
+      or width.rounded_down_to(required.unit).tenths >= required.tenths)
 
   width = @width(destination) else return true
-  width.is_at_least(required_millimeters)
+  width.is_at_least(required)
 }
 
-pub fn Survey.failure_count(self, required_millimeters: Size) -> Size {
-  claim result
-    == range_list(0, @limits.size).count(index => not @passes(index, required_millimeters))
-  claim (result == 0) == every index in 0..@limits.size { @passes(index, required_millimeters) }
+pub fn Survey.failure_count(self, required: Length) -> Size {
+  claim result == range_list(0, @limits.size).count(index => not @passes(index, required))
+  claim (result == 0) == every index in 0..@limits.size { @passes(index, required) }
 
   var count: Size = 0
   for index in 0..@limits.size {
-    if not @passes(index, required_millimeters) { count += 1 }
+    if not @passes(index, required) { count += 1 }
   }
 
   count

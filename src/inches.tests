@@ -1,0 +1,191 @@
+// Widths in inches, through the real main.
+import server/scenarios { CommandResult, run_command }
+import ./main
+
+fn run_on(plan: Str, options: Str) -> CommandResult {
+  var ran = CommandResult { exit_code: 0 }
+  scenarios.run(main.main, autostart: false, () => { ran = run_command(options, input: plan) })
+  ran
+}
+
+const dice_hall = """
+  wall hall: 0,100 0,0 800,0 800,400 0,400 0,290.5
+  table Dice: 350,127 450,127 450,336.5 350,336.5
+  entrance: -200,195
+  destination Desk: 175,200
+  destination Stage: 625,200
+  """
+
+test "widths and gaps are in inches, and positions in centimeters" with scenarios {
+  expected = """
+    A footprint of 36.0 in reaches 2 of 2 destinations.
+
+    Destination    Width  Verdict  Limited by
+    Desk         75.0 in  pass     barrier A
+    Stage        50.0 in  pass     barrier B
+
+    Barrier A, on the way to Desk, has 1 gap:
+      1  75.0 in  wall hall (part 1) to wall hall (part 5)  at 0,195.3  sets the limit
+
+    Barrier B, on the way to Stage, has 2 gaps:
+      1  50.0 in  wall hall (part 2) to table Dice  at 350,63.5   sets the limit
+      2  25.0 in  table Dice to wall hall (part 4)  at 450,368.3
+
+    """
+
+  expect run_on(dice_hall, "--width 36in --no-maps")
+    == CommandResult { exit_code: 0, stdout: expected }
+}
+
+test "exactly the required inches pass" with scenarios {
+  plan = """
+    wall hall: 0,0 1200,0 1200,400 0,400 0,0
+    wall first: 400,127 400,400
+    wall second: 800,0 800,273.2
+    entrance: 200,200
+    destination Library: 600,200
+    destination Stage: 1000,200
+    """
+
+  expected = """
+    A footprint of 50.0 in reaches 1 of 2 destinations.
+
+    Destination    Width  Verdict  Limited by
+    Library      50.0 in  pass     barrier A
+    Stage        49.9 in  FAIL     barrier B
+
+    Barrier A, on the way to Library, has 1 gap:
+      1  50.0 in  wall hall (part 1) to wall first  at 400,63.5  sets the limit
+
+    Barrier B, on the way to Stage, has 1 gap:
+      1  49.9 in  wall hall (part 3) to wall second  at 800,336.6  sets the limit
+
+    """
+
+  expect run_on(plan, "-w 50in --no-maps") == CommandResult { exit_code: 1, stdout: expected }
+}
+
+test "the room at an end is in inches" with scenarios {
+  plan = """
+    wall north: 0,0 1000,0
+    table Desk: 600,200 700,200 700,300 600,300
+    entrance: 100,63.5
+    destination Lounge: 300,400
+    destination Help: 561.9,250
+    destination Under: 650,250
+    """
+
+  expected = """
+    A footprint of 32.5 in reaches 1 of 3 destinations.
+
+    Destination    Width  Verdict  Limited by
+    Lounge       50.0 in  pass     the entrance being 25.0 in from wall north
+    Help         30.0 in  FAIL     the destination being 15.0 in from table Desk
+    Under         0.0 in  FAIL     the destination being blocked by table Desk
+
+    """
+
+  expect run_on(plan, "--width 32.5in") == CommandResult { exit_code: 1, stdout: expected }
+}
+
+test "tables' rows are in inches" with scenarios {
+  plan = """
+    wall hall: 0,0 900,0 900,600 0,600 0,0
+    table Cards: 300,250 400,250 400,350 300,350 chairs 50
+    table Minis: 600,126.2 780,126.2 780,200 600,200 chairs 50 0 0 0
+    table Snacks: 600,500 780,500 780,570 600,570 chairs 0 0 50 0
+    entrance: 101.6,300
+    reach Minis: 1
+    reach Snacks: 3
+    """
+
+  expected = """
+    A footprint of 32.0 in reaches 1 of 3 destinations.
+
+    Destination     Width  Verdict  Limited by
+    table Minis   30.0 in  FAIL     side 1: room up to wall hall (part 1)
+    table Snacks   0.0 in  FAIL     side 3: blocked by wall hall (part 3)
+    table Cards   80.0 in  pass     side 4: the entrance being 40.0 in from wall hall (part 4)
+
+    """
+
+  expect run_on(plan, "--width 32in --tables --no-maps")
+    == CommandResult { exit_code: 1, stdout: expected }
+}
+
+test "--failures works in inches, and a map stays in centimeters" with scenarios {
+  expected = """
+    A footprint of 60.0 in reaches 1 of 2 destinations.
+
+    Destination    Width  Verdict  Limited by
+    Stage        50.0 in  FAIL     barrier B
+
+    Barrier B, on the way to Stage, has 2 gaps:
+      1  50.0 in  wall hall (part 2) to table Dice  at 350,63.5   sets the limit
+      2  25.0 in  table Dice to wall hall (part 4)  at 450,368.3
+
+                    #########################*################################
+                    .                        *                               #
+                    .                        1                               #
+                    .                        *                               #
+                    .                        *                               #
+                                             *#######                        #
+                                             ########                        #
+      E                                      ########            X           #
+                                             ########                        #
+                                             ########                        #
+                    .                        ########                        #
+                    .                        ########                        #
+                    .                        #######*                        #
+                    .                               2                        #
+                    ################################*#########################
+
+      E entrance   X destination   *1* gap   # barrier   : its chairs   . others
+      The top left is -200,0. A character is 14.0 cm by 28.0 cm.
+
+    """
+
+  expect run_on(dice_hall, "--width 60in --failures")
+    == CommandResult { exit_code: 1, stdout: expected }
+}
+
+test "no limit is still any" with scenarios {
+  plan = """
+    entrance: 0,0
+    destination Stage: 500,0
+    """
+
+  expected = """
+    A footprint of 36.0 in reaches 1 of 1 destination.
+
+    Destination  Width  Verdict  Limited by
+    Stage          any  pass     nothing
+
+    """
+
+  expect run_on(plan, "--width 36in") == CommandResult { exit_code: 0, stdout: expected }
+}
+
+fn refusal(message: Str) -> CommandResult {
+  CommandResult { exit_code: 2, stderr: "aisles: {message} (see --help)\n" }
+}
+
+test "refuses another unit or spelling, or too fine a number" with scenarios {
+  width = each("3ft", "36IN", "'36 in'", "36.25in", "91.55", "90cm", "in", "36inin", "36inch")
+  expect run_on(dice_hall, "--width {width}")
+    == refusal("--width has to be a number with at most 1 decimal places")
+}
+
+test "inches run from 0.1 to 100000" with scenarios {
+  expect run_on(dice_hall, "-w 0.1in").stdout.starts_with("A footprint of 0.1 in reaches 2 ")
+  expect run_on(dice_hall, "-w 100000in").stdout
+    .starts_with("A footprint of 100000.0 in reaches 0 ")
+  for width in ["0in", "-36in", "100000.1in", "900000000000000000in"] {
+    expect run_on(dice_hall, "-w {width}") == refusal("--width: must be from 0.1in to 100000in")
+  }
+}
+
+test "the help mentions inches" with scenarios {
+  help = run_on("", "--help").stdout
+  expect help.contains("inches as in 36in") and help.contains("(91.5 by default)")
+}
