@@ -189,3 +189,46 @@ test "the help mentions inches" with scenarios {
   help = run_on("", "--help").stdout
   expect help.contains("inches as in 36in") and help.contains("(91.5 by default)")
 }
+
+// The table's first side has `room`, and its third has 2 m. The only door is 91.449 cm wide, which
+// is 36.003 in.
+fn booth(room: Str, sides: Str) -> Text {
+  """
+    wall w: -500,100 -500,-{room} 900,-{room} 900,275 -503,275 -503,191.4
+    table a: 0,0 200,0 200,75 0,75
+    entrance: -900,150
+    reach a: {sides}
+    """
+}
+
+fn first_row(plan: Str, width: Str) -> Text {
+  run_on(plan, "-w {width}").stdout.lines()[3].words().list().join(" ")
+}
+
+test "a diagonal gap is measured in inches before it's rounded to millimeters" with scenarios {
+  expect first_row(booth("50", "3"), "36in") == "table a 36.0 in pass side 3: barrier A"
+  expect first_row(booth("50", "3"), "36.1in") == "table a 36.0 in FAIL side 3: barrier A"
+  expect run_on(booth("50", "3"), "-w 36in --failures") == CommandResult {
+    exit_code: 0,
+    stdout: "A footprint of 36.0 in reaches 1 of 1 destination.\n",
+  }
+}
+
+test "sides that print alike only in inches are told apart as in centimeters" with scenarios {
+  // 91.2 and 91.4 cm are both 35.9 in.
+  plan = """
+    wall w: -500,-91.2 900,-91.2 900,166.4 -500,166.4
+    table a: 0,0 200,0 200,75 0,75
+    entrance: -900,50
+    reach a: 1 3
+    """
+
+  expect first_row(plan, "36") == "table a 91.4 cm pass side 3: room up to wall w (part 3)"
+  expect first_row(plan, "36in") == "table a 35.9 in FAIL side 3: room up to wall w (part 3)"
+}
+
+test "allowing a side that ties in centimeters doesn't cost a table its inches" with scenarios {
+  plan = booth("91.4", "1 3")
+  expect first_row(plan, "91.4") == "table a 91.4 cm pass side 1: room up to wall w (part 2)"
+  expect first_row(plan, "36in") == "table a 36.0 in pass side 3: barrier A"
+}

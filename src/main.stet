@@ -45,8 +45,8 @@ fn read_plan(file: cli.File?, every_seated_table: Bool) -> plan.Plan {
 // Returns whether every destination passes.
 fn run(options: Options) -> Bool {
   floor = read_plan(options.file, options.tables)
-  found = Survey(floor)
   required = options.width
+  found = Survey(floor, required.unit)
   io.with_stdout(print => {
     print(report.summary(floor, found, required, options.failures))
     for number in 0..found.barriers.size {

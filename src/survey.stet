@@ -12,7 +12,7 @@ import ./plan { Goal, Plan, Side }
 import ./rings { Forest, Link, Step }
 import ./shape { Bounds, Shape }
 import ./trip { Stop, Trip, distance_to, next_in }
-import ./units { Length }
+import ./units { Length, Unit }
 
 part arrivals, survey_proofs
 
@@ -158,7 +158,8 @@ spec fn Survey.is_true_of_first(self, count: Int, plan: Plan) -> Bool {
 
 spec fn Survey.is_true(self, plan: Plan) -> Bool { @is_true_of_first(plan.destinations.size, plan) }
 
-pub fn Survey.new(plan: Plan) -> Survey {
+// `unit` is the one that widths will be printed in. It only settles some ties between sides.
+pub fn Survey.new(plan: Plan, unit: Unit = :centimeters) -> Survey {
   claim result.is_true(plan)
 
   shapes = plan.obstacles.map(obstacle => obstacle.shape)
@@ -176,7 +177,7 @@ pub fn Survey.new(plan: Plan) -> Survey {
       number < survey.barriers.size and search.describes(ring, survey.barriers[number])
     }
 
-    (best, found) = search.best_of(arrivals)
+    (best, found) = search.best_of(arrivals, unit)
     arrival = arrivals[best]
     spec route = trip_in(plan, arrival.stop)
     prove search.trip_to(arrival.stop) == route
@@ -404,8 +405,16 @@ spec fn Search.trip_to(self, destination: Stop) -> Trip {
   Trip { shapes: @shapes, entrance: @entrance, destination }
 }
 
-// The index of the first arrival that's widest in whole millimeters, and any ring that limits it.
-fn Search.best_of(self, arrivals: [Arrival]) -> (Size, List<Step>?) {
+// What sides are compared by: the last whole millimeter that a width reaches, or the last tenth of
+// the unit if that's farther. So the unit only matters where sides that tie in millimeters would
+// print differently, and then the best side is never printed narrower than another.
+fn last_mark(width: Distance, unit: Unit) -> Int {
+  micrometers = width.micrometers()
+  micrometers - min(micrometers % 1000, micrometers % unit.tenth)
+}
+
+// The index of the first arrival that reaches the farthest mark, and any ring that limits it.
+fn Search.best_of(self, arrivals: [Arrival], unit: Unit) -> (Size, List<Step>?) {
   proved require every arrival in arrivals { @can_take(arrival) }
   claim @is_best(arrivals, arrivals.size, result.0, result.1)
 
@@ -419,10 +428,10 @@ fn Search.best_of(self, arrivals: [Arrival]) -> (Size, List<Step>?) {
       arrivals[index].width,
       @trip_to(arrivals[index].stop),
     )
-    to_beat = @width_of(arrivals[best], best_ring).rounded_down()
-    if arrivals[index].width.rounded_down() <= to_beat { continue }
+    to_beat = last_mark(@width_of(arrivals[best], best_ring), unit)
+    if last_mark(arrivals[index].width, unit) <= to_beat { continue }
     ring = @ring_before(arrivals[index])
-    if @width_of(arrivals[index], ring).rounded_down() > to_beat {
+    if last_mark(@width_of(arrivals[index], ring), unit) > to_beat {
       (best, best_ring) = (index, ring)
     }
   }
