@@ -19,6 +19,37 @@ pub fn Length.whole_millimeters(self) -> Int {
   (1 << 30).partition_point(n => i128(n + 1) * (n + 1) * @squared_unit <= i128(@across) * @across)
 }
 
+// A tenth of an inch is 254 hundredths of a millimeter.
+fn Length.of_inch_tenths(tenths: Int) -> Length {
+  Length { across: 254 * tenths, squared_unit: 10_000 }
+}
+
+pub fn Length.whole_tenths(self, in_inches: Bool) -> Int {
+  if not in_inches { return @whole_millimeters() }
+  (1 << 30).partition_point(n => not @is_under(Length.of_inch_tenths(n + 1)))
+}
+
+// The required width, in tenths of a centimeter or of an inch.
+pub data Required { tenths: Int, in_inches: Bool }
+
+// The width as it's printed, and `more` tenths, within what the option allows.
+pub fn Required.near(width: Length?, more: Int, in_inches: Bool) -> Required {
+  tenths = (width?.whole_tenths(in_inches) else 915) + more
+  Required { tenths: tenths.clamp(1, if in_inches { 1_000_000 } else { 10_000_000 }), in_inches }
+}
+
+pub fn Required.length(self) -> Length {
+  if @in_inches {
+    Length.of_inch_tenths(@tenths)
+  } else {
+    Length { across: @tenths, squared_unit: 1 }
+  }
+}
+
+pub fn Required.option(self) -> Text {
+  "--width {@tenths / 10}.{@tenths % 10}{if @in_inches { "in" } else { "" }}"
+}
+
 pub fn Length.roughly(self) -> F64 { F64(@across) / F64(@squared_unit).sqrt() }
 
 fn narrowest(lengths: [Length]) -> Length {

@@ -1,32 +1,42 @@
 // Holds the report on a drawn hall to the exact model, word for word. Only the choice among
 // barriers that tie, and of a place along a gap with parallel sides, is left to the program.
-import ./drawn_hall { Hall, Place, Spot, distance, in_centimeters }
-import ./exact_model { Answer, Clearance, Length, Pair, cuts_off }
+import ./drawn_hall { Hall, Place, Spot, distance }
+import ./exact_model { Answer, Clearance, Length, Pair, Required, cuts_off }
 
-fn length_text(length: Length) -> Text { "{in_centimeters(length.whole_millimeters())} cm" }
-
-pub fn passes(answer: Answer, required: Int) -> Bool {
-  answer.width is not some(width)
-    or not width.is_under(Length { across: required, squared_unit: 1 })
+fn length_text(length: Length, in_inches: Bool) -> Text {
+  tenths = length.whole_tenths(in_inches)
+  "{tenths / 10}.{tenths % 10} {if in_inches { "in" } else { "cm" }}"
 }
 
-fn clearance_text(clearance: Clearance) -> Text {
+pub fn passes(answer: Answer, required: Required) -> Bool {
+  answer.width is not some(width) or not width.is_under(required.length())
+}
+
+fn clearance_text(clearance: Clearance, in_inches: Bool) -> Text {
   how = if clearance.length.across == 0 {
     "blocked by"
   } else {
-    "{length_text(clearance.length)} from"
+    "{length_text(clearance.length, in_inches)} from"
   }
 
   "being {how} {clearance.nearest.join(", ")}"
 }
 
 // `report` is what was printed without maps, and `answers` has an item for each destination.
-pub fn expect_report(report: Str, hall: Hall, pairs: [Pair], answers: [Answer], required: Int) {
+pub fn expect_report(
+  report: Str,
+  hall: Hall,
+  pairs: [Pair],
+  answers: [Answer],
+  required: Required,
+) {
+  in_inches = required.in_inches
   sections = report.split_text("\n\n")
     .map(section => { section.lines().map(line => line.words().list().join(" ")) })
 
   reached = "{answers.count(answer => passes(answer, required))} of {answers.size} destinations"
-  expect sections[0] == ["A footprint of {in_centimeters(required)} cm reaches {reached}."]
+  expect sections[0]
+    == ["A footprint of {length_text(required.length(), in_inches)} reaches {reached}."]
   expect sections[1].size == 1 + answers.size
 
   var behind = Map<Text, List<Size>>()
@@ -36,15 +46,16 @@ pub fn expect_report(report: Str, hall: Hall, pairs: [Pair], answers: [Answer], 
     cause = match answer.cause {
       :nothing => "nothing"
       :barrier => "barrier {letter}"
-      :entrance(clearance) => "the entrance {clearance_text(clearance)}"
-      :destination(clearance) => "the destination {clearance_text(clearance)}"
+      :entrance(clearance) => "the entrance {clearance_text(clearance, in_inches)}"
+      :destination(clearance) => "the destination {clearance_text(clearance, in_inches)}"
       :room(labels) => "room up to {labels.join(", ")}"
       :blocked(labels) => "blocked by {labels.join(", ")}"
     }
 
     verdict = if passes(answer, required) { "pass" } else { "FAIL" }
     side = answer.side.map(number => "side {number}: ") else ""
-    expect row == "{answer.name} {answer.width.map(length_text) else "any"} {verdict} {side}{cause}"
+    shown = answer.width.map(width => length_text(width, in_inches)) else "any"
+    expect row == "{answer.name} {shown} {verdict} {side}{cause}"
     if answer.cause is :barrier { behind.get_or_insert(letter, []).push(index) }
   }
 
@@ -59,7 +70,8 @@ pub fn expect_report(report: Str, hall: Hall, pairs: [Pair], answers: [Answer], 
         joints_in(lines[1], hall, pairs)
       } else {
         expect lines[0] == "{title}, has {(lines.size - 1).with_noun("gap", "gaps")}:"
-        gaps_in(lines[1..], hall, pairs, width) + pairs.filter(pair => pair.gap.across == 0)
+        gaps_in(lines[1..], hall, pairs, width, in_inches)
+          + pairs.filter(pair => pair.gap.across == 0)
       }
 
       expect cuts_off(closed, hall, answers[index].end)
@@ -79,7 +91,7 @@ fn joints_in(line: Str, hall: Hall, pairs: [Pair]) -> List<Pair> {
 }
 
 // Checks each of a barrier's rows, and returns the pairs that they name.
-fn gaps_in(rows: [Text], hall: Hall, pairs: [Pair], width: Length) -> List<Pair> {
+fn gaps_in(rows: [Text], hall: Hall, pairs: [Pair], width: Length, in_inches: Bool) -> List<Pair> {
   expect rows[0].ends_with(" sets the limit")
   var named = List<Pair>()
   for index, row in rows {
@@ -87,7 +99,7 @@ fn gaps_in(rows: [Text], hall: Hall, pairs: [Pair], width: Length) -> List<Pair>
     pair = pairs.first_where(pair => {
       (a, b) = (hall.items[pair.first].label, hall.items[pair.second].label)
       ["{a} to {b}", "{b} to {a}"].any(
-        ends => start == "{index + 1} {length_text(pair.gap)} {ends}"
+        ends => start == "{index + 1} {length_text(pair.gap, in_inches)} {ends}"
       )
     }) else panic("there's no such gap: {row}")
 

@@ -123,8 +123,11 @@ fn answer_for_side(hall: Hall, pairs: [Pair], reach: Reach, number: Int) -> Answ
   Answer { ..answer, cause: :room(in_the_way.map(item => item.label)) }
 }
 
-pub fn answer_for_table(hall: Hall, pairs: [Pair], reach: Reach) -> Answer {
+// The side that's widest in centimeters, then in the report's unit, and then the lowest.
+pub fn answer_for_table(hall: Hall, pairs: [Pair], reach: Reach, in_inches: Bool) -> Answer {
   answers = reach.sides.map(number => answer_for_side(hall, pairs, reach, number))
-  answers.max_by(answer => (answer.width?.whole_millimeters() else 0, -(answer.side else 0)))
-    else panic("no sides")
+  answers.max_by(answer => {
+    width = answer.width else panic("a side has a width")
+    (width.whole_millimeters(), width.whole_tenths(in_inches), -(answer.side else 0))
+  }) else panic("no sides")
 }

@@ -1,5 +1,6 @@
 // Widths in inches, through the real main.
 import server/scenarios { CommandResult, run_command }
+import ./drawn_hall { draw_hall, draw_reaches, in_centimeters }
 import ./main
 
 fn run_on(plan: Str, options: Str) -> CommandResult {
@@ -231,4 +232,21 @@ test "allowing a side that ties in centimeters doesn't cost a table its inches" 
   plan = booth("91.4", "1 3")
   expect first_row(plan, "91.4") == "table a 91.4 cm pass side 1: room up to wall w (part 2)"
   expect first_row(plan, "36in") == "table a 36.0 in pass side 3: barrier A"
+}
+
+fn verdicts(ran: CommandResult) -> List<Bool> {
+  ran.stdout.split_text("\n\n").list()[1].lines()[1..].map(row => row.contains("  pass  "))
+}
+
+// Only a multiple of 5 inches is a whole number of millimeters.
+test "two ways of writing one width give the same verdicts" (seed: u64) with scenarios {
+  hall = draw_hall(seed)
+  plan = hall.text + draw_reaches(hall, seed).0
+  scenarios.run(main.main, autostart: false, () => {
+    for fives in [1, 2, 10, 18, 100, 1000, 20_000] {
+      inches = run_command("--tables --no-maps -w {5 * fives}in", input: plan)
+      metric = run_command("--tables --no-maps -w {in_centimeters(127 * fives)}", input: plan)
+      expect verdicts(inches) == verdicts(metric) and inches.exit_code == metric.exit_code
+    }
+  })
 }

@@ -1,7 +1,7 @@
 // These tests run the real main on a simulated machine.
 import server/scenarios { CommandResult, run_command, start_command }
-import ./drawn_hall { draw_hall, in_centimeters }
-import ./exact_model { Answer, answer_for, pairs_of }
+import ./drawn_hall { draw_hall }
+import ./exact_model { Answer, Required, answer_for, pairs_of }
 import ./exact_report { expect_report, passes }
 
 const small_hall = """
@@ -88,15 +88,14 @@ test "says when there's no limit, no room or no gap" with scenarios {
 }
 
 // Runs the tool on a drawn hall, and returns the model's answers. The required width is a
-// destination's own, or a millimeter more, so that a verdict is always close.
-fn expect_exact_report(seed: u64) -> List<Answer> {
+// destination's own, or a tenth of its unit more, so that a verdict is always close.
+fn expect_exact_report(seed: u64, in_inches: Bool) -> List<Answer> {
   hall = draw_hall(seed)
   pairs = pairs_of(hall)
   answers = List.filled_by(hall.destinations.size, number => answer_for(hall, pairs, number))
-  close = answers[Int(seed % 4)].width?.whole_millimeters() else 915
-  required = (close + Int(seed / 4 % 2)).clamp(1, 10_000_000)
+  required = Required.near(answers[Int(seed % 4)].width, Int(seed / 4 % 2), in_inches)
 
-  ran = run_command("--no-maps --width {in_centimeters(required)}", input: hall.text)
+  ran = run_command("--no-maps {required.option()}", input: hall.text)
   expect ran.stderr == ""
   expect ran.exit_code == if answers.all(answer => passes(answer, required)) { 0 } else { 1 }
   expect_report(ran.stdout, hall, pairs, answers, required)
@@ -104,14 +103,16 @@ fn expect_exact_report(seed: u64) -> List<Answer> {
 }
 
 test "the report on any drawn hall is exact" (seed: u64) with scenarios {
-  with_tool(() => { _ = expect_exact_report(seed) })
+  in_inches = each(false, true)
+  with_tool(() => { _ = expect_exact_report(seed, in_inches) })
 }
 
 test "the report is exact on halls that have every kind of limit, large and small" with scenarios {
   set_time_limit(120s)
+  in_inches = each(false, true)
   with_tool(() => {
     var answers = List<Answer>()
-    for seed in 0..400 { answers.append(expect_exact_report(u64(seed))) }
+    for seed in 0..400 { answers.append(expect_exact_report(u64(seed), in_inches)) }
 
     barriers = answers.filter(answer => answer.cause is :barrier).filter_map(answer => answer.width)
     expect barriers.count(width => width.across == 0) >= 20

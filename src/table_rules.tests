@@ -3,13 +3,16 @@ import ./drawn_hall { Hall, Place, Table, cross, distance, draw_hall, draw_reach
 import ./geometry { Point }
 import ./plan { Destination, Plan }
 import ./survey { Survey }
+import ./units { Unit }
 
-// Each row's width in whole millimeters, by its name. A row with no limit is left out.
-fn widths_in(floor: Plan) -> Map<Text, Int> {
-  found = Survey(floor)
+// Each row's width in tenths of the unit, by its name. A row with no limit is left out.
+fn widths_in(floor: Plan, unit: Unit = :centimeters) -> Map<Text, Int> {
+  found = Survey(floor, unit)
   var widths = Map<Text, Int>()
   for index, destination in floor.destinations {
-    if found.width(index) is some(width) { widths[destination.name] = width.rounded_down() }
+    if found.width(index) is some(width) {
+      widths[destination.name] = width.rounded_down_to(unit).tenths
+    }
   }
 
   widths
@@ -19,35 +22,37 @@ fn name_of(hall: Hall, wanted: Table) -> Text {
   hall.items[wanted.item].label.trim_prefix("table ")
 }
 
-fn width_by(hall: Hall, wanted: Table, allowed: Str) -> Int {
+fn width_by(hall: Hall, wanted: Table, allowed: Str, unit: Unit = :centimeters) -> Int {
   name = name_of(hall, wanted)
-  widths_in(plan.parse(hall.text + "reach {name}: {allowed}"))["table {name}"]
+  widths_in(plan.parse(hall.text + "reach {name}: {allowed}"), unit)["table {name}"]
 }
 
 test "allowing more sides never reduces a table's width" (seed: u64) {
+  unit = each(Unit.all)
   hall = draw_hall(seed)
   for wanted in hall.tables {
     var allowed = "", best = 0
     for number in reverse 1..wanted.corners.size + 1 {
       allowed.add(" {number}")
-      best = max(best, width_by(hall, wanted, "{number}"))
-      expect width_by(hall, wanted, allowed) == best
+      best = max(best, width_by(hall, wanted, "{number}", unit))
+      expect width_by(hall, wanted, allowed, unit) == best
     }
 
-    expect width_by(hall, wanted, "") == best
+    expect width_by(hall, wanted, "", unit) == best
   }
 }
 
 test "removing another table never reduces a table's width" {
   set_time_limit(120s)
+  unit = each(Unit.all)
   var widened_count = 0
   for seed in 0..1000 {
     hall = draw_hall(u64(seed))
     text = hall.text + draw_reaches(hall, u64(seed)).0
-    before = widths_in(plan.parse(text, every_seated_table: true))
+    before = widths_in(plan.parse(text, every_seated_table: true), unit)
     for removed in hall.tables {
       rest = text.lines().filter(line => not line.contains(" {name_of(hall, removed)}:")).join("\n")
-      for name, width in widths_in(plan.parse(rest, every_seated_table: true)) {
+      for name, width in widths_in(plan.parse(rest, every_seated_table: true), unit) {
         expect width >= before[name]
         if width > before[name] and name.starts_with("table") { widened_count += 1 }
       }

@@ -1,7 +1,7 @@
 // Tables as destinations, through the real main.
 import server/scenarios { CommandResult, run_command }
-import ./drawn_hall { draw_hall, draw_reaches, in_centimeters }
-import ./exact_model { Answer, answer_for, pairs_of }
+import ./drawn_hall { draw_hall, draw_reaches }
+import ./exact_model { Answer, Required, answer_for, pairs_of }
 import ./exact_report { expect_report, passes }
 import ./exact_sides { answer_for_table }
 import ./main
@@ -183,18 +183,17 @@ test "--failures prints the first line alone if nothing fails" with scenarios {
 }
 
 // Runs the tool on a drawn hall with some tables asked for, and returns the model's answers for
-// those. The required width is the last row's own, or a millimeter more.
-fn expect_exact_report(seed: u64) -> List<Answer> {
+// those. The required width is the last row's own, or a tenth of its unit more.
+fn expect_exact_report(seed: u64, in_inches: Bool) -> List<Answer> {
   hall = draw_hall(seed)
   pairs = pairs_of(hall)
   (lines, reaches) = draw_reaches(hall, seed)
-  for_tables = reaches.map(reach => answer_for_table(hall, pairs, reach))
+  for_tables = reaches.map(reach => answer_for_table(hall, pairs, reach, in_inches))
   answers =
     List.filled_by(hall.destinations.size, number => answer_for(hall, pairs, number)) + for_tables
-  close = answers[answers.size - 1].width?.whole_millimeters() else 915
-  required = (close + Int(seed % 2)).clamp(1, 10_000_000)
+  required = Required.near(answers[answers.size - 1].width, Int(seed % 2), in_inches)
 
-  options = "--tables --width {in_centimeters(required)}"
+  options = "--tables {required.option()}"
   ran = run_command("{options} --no-maps", input: hall.text + lines)
   expect ran.stderr == ""
   expect ran.exit_code == if answers.all(answer => passes(answer, required)) { 0 } else { 1 }
@@ -223,14 +222,16 @@ fn without_passes(report: Str) -> Text {
 }
 
 test "the report on any drawn hall's tables is exact" (seed: u64) with scenarios {
-  scenarios.run(main.main, autostart: false, () => { _ = expect_exact_report(seed) })
+  in_inches = each(false, true)
+  scenarios.run(main.main, autostart: false, () => { _ = expect_exact_report(seed, in_inches) })
 }
 
 test "the report is exact on tables that have every kind of limit" with scenarios {
   set_time_limit(120s)
+  in_inches = each(false, true)
   scenarios.run(main.main, autostart: false, () => {
     var answers = List<Answer>()
-    for seed in 0..400 { answers.append(expect_exact_report(u64(seed))) }
+    for seed in 0..400 { answers.append(expect_exact_report(u64(seed), in_inches)) }
 
     barriers = answers.filter(answer => answer.cause is :barrier).filter_map(answer => answer.width)
     expect barriers.count(width => width.across == 0) >= 10
