@@ -177,6 +177,23 @@ test "refuses another unit or spelling, or too fine a number" with scenarios {
     == refusal("--width has to be a number with at most 1 decimal places")
 }
 
+test "a space before the unit is a bad width, unless the plan is called in" with scenarios {
+  scenarios.run(
+    main.main,
+    autostart: false,
+    files: [("hall", dice_hall), ("in", dice_hall)],
+    () => {
+      for line in ["hall --width 36 in", "-w 36 in hall", "hall --width=36 in", "hall -w36 in"] {
+        expect run_command(line) == refusal("--width takes inches with no space, as in 36in")
+      }
+
+      expect run_command("--width 36 in").stdout.starts_with("A footprint of 36.0 cm ")
+      expect run_command("--width 36 hall in")
+        == refusal("too many arguments for [PLAN]: expected at most 1")
+    },
+  )
+}
+
 test "inches run from 0.1 to 100000" with scenarios {
   expect run_on(dice_hall, "-w 0.1in").stdout.starts_with("A footprint of 0.1 in reaches 2 ")
   expect run_on(dice_hall, "-w 100000in").stdout

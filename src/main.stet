@@ -67,8 +67,28 @@ fn report_error(exit_code: u8, message: Str) -> u8 {
   io.report(exit_code, "aisles: {system.unquoted_line(message)}")
 }
 
+// Whether the width has a space before its "in", which makes that look like a second PLAN.
+fn has_loose_inches() -> Bool {
+  words = Env.args()
+  for index in 1..words.size {
+    if words[index] != "in" { continue }
+    is_joined = words[index - 1].starts_with("-w") or words[index - 1].starts_with("--width=")
+    is_apart = index >= 2 and (words[index - 2] == "-w" or words[index - 2] == "--width")
+    if is_joined or is_apart { return true }
+  }
+
+  false
+}
+
 fn main() -> u8 {
-  options = cli.read<Options>("aisles") catch e { return cli.report(e) }
+  options = cli.read<Options>("aisles") catch e {
+    if e.reason is :too_many and has_loose_inches() {
+      return cli.report(cli.invalid("aisles", "--width takes inches with no space, as in 36in"))
+    }
+
+    return cli.report(e)
+  }
+
   all_pass = run(options) catch failure {
     return match failure {
       :bad_input(message) => report_error(2, message)
