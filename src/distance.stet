@@ -28,6 +28,10 @@ pub spec fn Ratio.of(millimeters: Int) -> Ratio {
   Ratio { numerator: millimeters * millimeters, denominator: 1 }
 }
 
+pub spec fn Ratio.of_micrometers(count: Int) -> Ratio {
+  Ratio { numerator: count * count, denominator: 1_000_000 }
+}
+
 pub spec fn Ratio.is_under(self, other: Ratio) -> Bool {
   opaque
   @numerator * other.denominator < other.numerator * @denominator
@@ -51,6 +55,10 @@ pub proof fn order_is_transitive(a: Ratio, b: Ratio, c: Ratio) {
 pub proof fn doubling_keeps_order(a: Ratio, b: Ratio) {
   about a.doubled(), b.doubled()
   claim a.doubled().is_under(b.doubled()) == a.is_under(b)
+}
+
+proof fn squares_keep_order(a: Int, b: Int, scale: Int) {
+  claim if 0 <= a <= b and scale > 0 { a * a * scale <= b * b * scale }
 }
 
 pub fn Distance.zero() -> Distance { Distance { whole: 0, remainder: 0, denominator: 1 } }
@@ -94,6 +102,8 @@ pub fn Distance.is_at_least(self, length: Length) -> Bool {
   // The verdict agrees with the width that's printed beside it.
   claim result == (@rounded_down_to(length.unit).tenths >= length.tenths)
 
+  proof squares_keep_order(needed, @micrometers(), @denominator)
+  proof squares_keep_order(@micrometers() + 1, needed, @denominator)
   @micrometers() >= i128(length.tenths) * length.unit.tenth
 }
 
@@ -123,8 +133,22 @@ pub fn Distance.micrometers(self) -> Size {
   least + 999.partition_point(more => i128(least + more + 1) * (least + more + 1) <= square)
 }
 
-// To a whole tenth of the unit.
+// The distance is at least that long, and less than a tenth of the unit longer.
+pub spec fn Distance.rounds_down_to(self, shown: Length) -> Bool {
+  opaque
+  (low, high) = (shown.micrometers(), shown.micrometers() + shown.unit.tenth)
+  low >= 0
+    and low * low * @denominator <= 1_000_000 * @numerator()
+    and 1_000_000 * @numerator() < high * high * @denominator
+}
+
 pub fn Distance.rounded_down_to(self, unit: Unit) -> Length {
+  claim result.unit == unit and @rounds_down_to(result)
+
+  spec count = @micrometers()
+  spec low = count / unit.tenth * unit.tenth
+  proof squares_keep_order(low, count, @denominator)
+  proof squares_keep_order(count + 1, low + unit.tenth, @denominator)
   Length { tenths: @micrometers() / unit.tenth, unit }
 }
 

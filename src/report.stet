@@ -71,12 +71,7 @@ expect [0, 25, 26, 701, 702].map(number => barrier_name(number)) == ["A", "Z", "
 // Rounded down, so that a gap is never narrower than it's said to be.
 pub fn width_text(width: Distance, unit: Unit) -> Text {
   claim any shown: Length {
-    (low, high) = (shown.micrometers(), shown.micrometers() + unit.tenth)
-    result == shown.with_symbol()
-      and shown.unit == unit
-      and low >= 0
-      and low * low * width.denominator <= 1_000_000 * width.numerator()
-      and 1_000_000 * width.numerator() < high * high * width.denominator
+    result == shown.with_symbol() and shown.unit == unit and width.rounds_down_to(shown)
   }
 
   width.rounded_down_to(unit).with_symbol()

@@ -124,43 +124,70 @@ spec fn berth_for(obstacle: Size, side: Side, shapes: [Shape], entrance: Point) 
   }
 }
 
-// The trip goes to `sides[best]`, and is open to `shown` millimeters. No side is open to more, and
-// no earlier one to as much.
-spec fn is_best_side(route: Trip, obstacle: Size, sides: [Side], best: Int, shown: Size) -> Bool {
-  0 <= best < sides.size and not route.stops(shown) and every index, side in sides {
+// A mark is a whole millimeter, or a whole tenth of the unit. These are the last one that a width
+// reaches and the first that it doesn't, all in micrometers.
+spec fn mark_below(width: Size, unit: Unit) -> Int {
+  opaque
+
+  claim 0 <= result <= width
+
+  max(width / 1000 * 1000, width / unit.tenth * unit.tenth)
+}
+
+spec fn mark_above(width: Size, unit: Unit) -> Int {
+  opaque
+
+  claim result > width
+
+  min((width / 1000 + 1) * 1000, (width / unit.tenth + 1) * unit.tenth)
+}
+
+// The trip goes to `sides[best]`, and is open to `width` micrometers. No side is open to a farther
+// mark, and no earlier one to the same.
+spec fn is_best_side(
+  route: Trip,
+  obstacle: Size,
+  sides: [Side],
+  best: Int,
+  width: Size,
+  unit: Unit,
+) -> Bool {
+  0 <= best < sides.size and not route.stops(width) and every index, side in sides {
     berth_for(obstacle, side, route.shapes, route.entrance) is some(berth)
       and (index != best or route.destination == :berth(berth))
       and Trip { ..route, destination: :berth(berth) }.stops(
-        if index < best { shown } else { shown + 1 }
+        if index < best { mark_below(width, unit) } else { mark_above(width, unit) }
       )
   }
 }
 
-spec fn serves(route: Trip, goal: Goal) -> Bool {
+spec fn serves(route: Trip, goal: Goal, unit: Unit) -> Bool {
   opaque
   match goal {
     :point(point) => route.destination == :point(point)
-    :table(obstacle, sides) => any best: Int, shown: Size {
-      is_best_side(route, obstacle, sides, best, shown)
+    :table(obstacle, sides) => any best: Int, width: Size {
+      is_best_side(route, obstacle, sides, best, width, unit)
     }
   }
 }
 
-spec fn Survey.is_true_of_first(self, count: Int, plan: Plan) -> Bool {
+spec fn Survey.is_true_of_first(self, count: Int, plan: Plan, unit: Unit) -> Bool {
   @limits.size == count
     and @stops.size == count
     and count <= plan.destinations.size
     and every index, stop in @stops {
-      serves(trip_in(plan, stop), plan.destinations[index].goal)
+      serves(trip_in(plan, stop), plan.destinations[index].goal, unit)
         and is_limit(@limits[index], @barriers, trip_in(plan, stop))
     }
 }
 
-spec fn Survey.is_true(self, plan: Plan) -> Bool { @is_true_of_first(plan.destinations.size, plan) }
+spec fn Survey.is_true(self, plan: Plan, unit: Unit) -> Bool {
+  @is_true_of_first(plan.destinations.size, plan, unit)
+}
 
 // `unit` is the one that widths will be printed in. It only settles some ties between sides.
 pub fn Survey.new(plan: Plan, unit: Unit = :centimeters) -> Survey {
-  claim result.is_true(plan)
+  claim result.is_true(plan, unit)
 
   shapes = plan.obstacles.map(obstacle => obstacle.shape)
   if shapes.is_empty() { return Survey.of_empty_floor(plan) }
@@ -172,7 +199,7 @@ pub fn Survey.new(plan: Plan, unit: Unit = :centimeters) -> Survey {
   var survey = Survey { limits: [], stops: [], barriers: [] }
   var barrier_numbers = Map<List<Step>, Size>()
   for done, arrivals in options {
-    invariant survey.is_true_of_first(done, plan)
+    invariant survey.is_true_of_first(done, plan, unit)
     invariant every ring, number in barrier_numbers {
       number < survey.barriers.size and search.describes(ring, survey.barriers[number])
     }
@@ -181,7 +208,7 @@ pub fn Survey.new(plan: Plan, unit: Unit = :centimeters) -> Survey {
     arrival = arrivals[best]
     spec route = trip_in(plan, arrival.stop)
     prove search.trip_to(arrival.stop) == route
-    proof best_serves(search, start, plan.destinations[done].goal, arrivals, best, found)
+    proof best_serves(search, start, plan.destinations[done].goal, arrivals, best, found, unit)
     survey.stops.push(arrival.stop)
     ring = found else {
       proof end_is_the_limit(arrival.limit, arrival.width, survey.barriers, route)
@@ -211,7 +238,7 @@ pub fn Survey.new(plan: Plan, unit: Unit = :centimeters) -> Survey {
 
 fn Survey.of_empty_floor(plan: Plan) -> Survey {
   require plan.obstacles.is_empty()
-  claim result.is_true(plan)
+  claim every unit: Unit { result.is_true(plan, unit) }
 
   stops = plan.destinations.map(destination => {
     :point(point) = destination.goal else panic("a table is an obstacle")
@@ -222,8 +249,8 @@ fn Survey.of_empty_floor(plan: Plan) -> Survey {
 }
 
 // Nothing stops a footprint of the reported width, and something stops any wider one.
-pub proof fn width_is_the_widest(plan: Plan, found: Survey, destination: Size) {
-  require found.is_true(plan) and destination < plan.destinations.size
+pub proof fn width_is_the_widest(plan: Plan, found: Survey, destination: Size, unit: Unit) {
+  require found.is_true(plan, unit) and destination < plan.destinations.size
 
   spec route = trip_in(plan, found.stops[destination])
   claim if found.width(destination) returns reported {
@@ -251,56 +278,119 @@ spec fn allows_all_of(wide: Goal, narrow: Goal) -> Bool {
   }
 }
 
-// Allowing more sides never reduces a printed width. The plans' other rows may be anything, so two
-// rows with the same goal have the same printed width, whatever else is asked for.
-pub proof fn more_sides_never_narrow(few: Plan, more: Plan, row: Size, other_row: Size) {
+// Allowing more sides never reduces a printed width, in millimeters or in the report's unit. The
+// plans' other rows may be anything, so two rows with the same goal have the same printed width,
+// whatever else is asked for.
+pub proof fn more_sides_never_narrow(
+  few: Plan,
+  more: Plan,
+  row: Size,
+  other_row: Size,
+  first_unit: Unit,
+  unit: Unit,
+) {
   require more.obstacles == few.obstacles and more.entrance == few.entrance
   require row < few.destinations.size and other_row < more.destinations.size
   require allows_all_of(more.destinations[other_row].goal, few.destinations[row].goal)
 
-  claim if Survey(few) returns before and Survey(more) returns after {
+  claim if Survey(few, first_unit) returns before and Survey(more, unit) returns after {
     if before.width(row) returns earlier and after.width(other_row) returns later {
-      later is not some(now) or (earlier is some(was) and now.rounded_down() >= was.rounded_down())
+      later is not some(now)
+        or (earlier is some(was)
+          and now.rounded_down() >= was.rounded_down()
+          and now.rounded_down_to(unit).tenths >= was.rounded_down_to(unit).tenths)
     }
   }
 
-  if Survey(few) returns before and Survey(more) returns after {
-    width_is_the_widest(few, before, row)
-    width_is_the_widest(more, after, other_row)
+  if Survey(few, first_unit) returns before and Survey(more, unit) returns after {
+    width_is_the_widest(few, before, row, first_unit)
+    width_is_the_widest(more, after, other_row, unit)
     if before.width(row) is some(was) and after.width(other_row) is some(now) {
       spec (first, second) =
         (trip_in(few, before.stops[row]), trip_in(more, after.stops[other_row]))
-      trip.open_to_whole_millimeters(first, was)
-      trip.stops_next_millimeter(second, now)
+      trip.open_to_whole_micrometers(first, was)
+      trip.stops_next_micrometer(second, now)
       best_of_more(
         first,
         second,
         few.destinations[row].goal,
         more.destinations[other_row].goal,
-        now.rounded_down() + 1,
+        first_unit,
+        unit,
+        now.micrometers(),
+      )
+      prove was.micrometers() < mark_above(now.micrometers(), unit)
+    }
+  }
+}
+
+// Two ways of writing one width give the same verdict.
+pub proof fn same_width_same_verdict(plan: Plan, row: Size, one: Length, other: Length) {
+  require row < plan.destinations.size and one.micrometers() == other.micrometers()
+
+  claim if Survey(plan, one.unit) returns first and Survey(plan, other.unit) returns second {
+    if first.passes(row, one) returns a and second.passes(row, other) returns b { a == b }
+  }
+
+  more_sides_never_narrow(plan, plan, row, row, one.unit, other.unit)
+  more_sides_never_narrow(plan, plan, row, row, other.unit, one.unit)
+}
+
+// A row has the same side in any unit, unless the side that centimeters choose would print
+// narrower.
+pub proof fn unit_keeps_the_side(plan: Plan, row: Size, unit: Unit) {
+  require row < plan.destinations.size
+
+  claim if Survey(plan, :centimeters) returns usual and Survey(plan, unit) returns found {
+    if usual.width(row) returns some(was) and found.width(row) returns some(now) {
+      found.stops[row] == usual.stops[row]
+        or was.rounded_down_to(unit).tenths < now.rounded_down_to(unit).tenths
+    }
+  }
+
+  if Survey(plan, :centimeters) returns usual and Survey(plan, unit) returns found {
+    width_is_the_widest(plan, usual, row, :centimeters)
+    width_is_the_widest(plan, found, row, unit)
+    if usual.width(row) is some(was) and found.width(row) is some(now) {
+      spec (first, second) = (trip_in(plan, usual.stops[row]), trip_in(plan, found.stops[row]))
+      trip.open_to_whole_micrometers(first, was)
+      trip.stops_next_micrometer(second, now)
+      same_side_or_wider(
+        first,
+        second,
+        plan.destinations[row].goal,
+        unit,
+        was.micrometers(),
+        now.micrometers(),
       )
     }
   }
 }
 
 // Removing a table, or any other obstacle, never reduces a point's width.
-pub proof fn removing_never_narrows(full: Plan, cleared: Plan, removed: Size, destination: Size) {
+pub proof fn removing_never_narrows(
+  full: Plan,
+  cleared: Plan,
+  removed: Size,
+  destination: Size,
+  unit: Unit,
+) {
   require removed < full.obstacles.size and cleared.obstacles == full.obstacles.without(removed)
   require cleared.entrance == full.entrance and cleared.destinations == full.destinations
   require destination < full.destinations.size and full.destinations[destination].goal is :point(_)
 
-  claim if Survey(full) returns before and Survey(cleared) returns after {
+  claim if Survey(full, unit) returns before and Survey(cleared, unit) returns after {
     if before.width(destination) returns earlier and after.width(destination) returns later {
       later is not some(now) or (earlier is some(was) and not now.is_less_than(was))
     }
   }
 
-  if Survey(full) returns before and Survey(cleared) returns after {
+  if Survey(full, unit) returns before and Survey(cleared, unit) returns after {
     // Nothing stops the old width on the full floor.
-    width_is_the_widest(full, before, destination)
+    width_is_the_widest(full, before, destination, unit)
 
     // Something stops any more than the new width, and it's on the full floor too.
-    width_is_the_widest(cleared, after, destination)
+    width_is_the_widest(cleared, after, destination, unit)
     spec point = before.stops[destination]
     if before.width(destination) is some(was) and after.width(destination) is some(now) {
       trip.fewer_obstacles(
@@ -409,6 +499,8 @@ spec fn Search.trip_to(self, destination: Stop) -> Trip {
 // the unit if that's farther. So the unit only matters where sides that tie in millimeters would
 // print differently, and then the best side is never printed narrower than another.
 fn last_mark(width: Distance, unit: Unit) -> Int {
+  claim result == mark_below(width.micrometers(), unit)
+
   micrometers = width.micrometers()
   micrometers - min(micrometers % 1000, micrometers % unit.tenth)
 }
@@ -416,24 +508,26 @@ fn last_mark(width: Distance, unit: Unit) -> Int {
 // The index of the first arrival that reaches the farthest mark, and any ring that limits it.
 fn Search.best_of(self, arrivals: [Arrival], unit: Unit) -> (Size, List<Step>?) {
   proved require every arrival in arrivals { @can_take(arrival) }
-  claim @is_best(arrivals, arrivals.size, result.0, result.1)
+  claim @is_best(arrivals, arrivals.size, result.0, result.1, unit)
 
   var best: Size = 0, best_ring = @ring_before(arrivals[0])
+  var to_beat = last_mark(@width_of(arrivals[0], best_ring), unit)
+  proof trip.open_to_just(@trip_to(arrivals[0].stop), @width_of(arrivals[0], best_ring))
   for index in 1..arrivals.size {
-    // No arrival so far is wider than the best, and no earlier one is as wide.
-    invariant @is_best(arrivals, index, best, best_ring)
+    // No arrival so far reaches a farther mark than the best, and no earlier one the same.
+    invariant @is_best(arrivals, index, best, best_ring, unit)
+    invariant to_beat == mark_below(@width_of(arrivals[best], best_ring).micrometers(), unit)
 
     proof end_stops_wider(
       arrivals[index].limit,
       arrivals[index].width,
       @trip_to(arrivals[index].stop),
     )
-    to_beat = last_mark(@width_of(arrivals[best], best_ring), unit)
     if last_mark(arrivals[index].width, unit) <= to_beat { continue }
     ring = @ring_before(arrivals[index])
-    if last_mark(@width_of(arrivals[index], ring), unit) > to_beat {
-      (best, best_ring) = (index, ring)
-    }
+    mark = last_mark(@width_of(arrivals[index], ring), unit)
+    proof trip.open_to_just(@trip_to(arrivals[index].stop), @width_of(arrivals[index], ring))
+    if mark > to_beat { (best, best_ring, to_beat) = (index, ring, mark) }
   }
 
   (best, best_ring)

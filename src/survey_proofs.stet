@@ -215,7 +215,8 @@ proof fn tighter_end(
 
 proof fn end_stops_wider(limit: Limit, width: Distance, route: Trip) {
   require is_tighter_end(limit, width, route)
-  claim route.stops(width.rounded_down() + 1)
+  claim route.is_shut_above(width.square())
+  claim route.stops(width.micrometers() + 1)
 
   // Whichever end sets the limit has no room for a wider footprint.
   if limit is :entrance_room(room) { no_room_to_spare(room, route.entrance, route) }
@@ -223,7 +224,7 @@ proof fn end_stops_wider(limit: Limit, width: Distance, route: Trip) {
     no_room_to_spare(room, point, route)
   }
 
-  trip.stops_next_millimeter(route, width)
+  trip.stops_next_micrometer(route, width)
 }
 
 spec fn Search.can_take(self, arrival: Arrival) -> Bool {
@@ -241,11 +242,9 @@ spec fn Search.is_tightest(self, arrival: Arrival, found: List<Step>?) -> Bool {
     and route.passes_every_fence(@gaps[ring[0].link].width.square())
 }
 
-// So the trip is open to the width in whole millimeters, and to no more.
+// So the trip is open to the width, and to no more.
 spec fn Search.is_outcome(self, arrival: Arrival, found: List<Step>?) -> Bool {
-  @is_tightest(arrival, found)
-    and not @trip_to(arrival.stop).stops(@width_of(arrival, found).rounded_down())
-    and @trip_to(arrival.stop).stops(@width_of(arrival, found).rounded_down() + 1)
+  @is_tightest(arrival, found) and @trip_to(arrival.stop).is_just_open_to(@width_of(arrival, found))
 }
 
 proof fn ring_is_the_outcome(search: Search, arrival: Arrival, found: List<Step>?) {
@@ -254,9 +253,18 @@ proof fn ring_is_the_outcome(search: Search, arrival: Arrival, found: List<Step>
 
   spec route = search.trip_to(arrival.stop)
   spec width = search.width_of(arrival, found)
-  trip.open_to_whole_millimeters(route, width)
   end_stops_wider(arrival.limit, arrival.width, route)
-  if found is not none { trip.stops_next_millimeter(route, width) }
+  prove route.is_open_to(width.square())
+  prove route.is_shut_above(width.square())
+}
+
+proof fn marks_keep_order(a: Size, b: Size, unit: Unit) {
+  about mark_below(a, unit), mark_below(b, unit)
+  claim if mark_below(a, unit) <= mark_below(b, unit) {
+    mark_above(a, unit) <= mark_above(b, unit)
+  } else {
+    mark_above(b, unit) <= mark_below(a, unit)
+  }
 }
 
 // Among the first `count` arrivals.
@@ -266,11 +274,13 @@ spec fn Search.is_best(
   count: Int,
   best: Size,
   found: List<Step>?,
+  unit: Unit,
 ) -> Bool {
   if not (best < count <= arrivals.size and @is_outcome(arrivals[best], found)) { return false }
-  shown = @width_of(arrivals[best], found).rounded_down()
-  every index in 0..count {
-    @trip_to(arrivals[index].stop).stops(if index < best { shown } else { shown + 1 })
+  width = @width_of(arrivals[best], found).micrometers()
+  not @trip_to(arrivals[best].stop).stops(width) and every index in 0..count {
+    @trip_to(arrivals[index].stop)
+      .stops(if index < best { mark_below(width, unit) } else { mark_above(width, unit) })
   }
 }
 
@@ -281,40 +291,114 @@ proof fn best_serves(
   arrivals: [Arrival],
   best: Size,
   found: List<Step>?,
+  unit: Unit,
 ) {
   require Start(search.entrance, search.shapes) returns _
     and Start(search.entrance, search.shapes) == start
-  require start.leads_to(goal, arrivals) and search.is_best(arrivals, arrivals.size, best, found)
-  claim serves(search.trip_to(arrivals[best].stop), goal)
+  require start.leads_to(goal, arrivals)
+    and search.is_best(arrivals, arrivals.size, best, found, unit)
+  claim serves(search.trip_to(arrivals[best].stop), goal, unit)
 
   if goal is :table(obstacle, sides) {
-    spec shown = search.width_of(arrivals[best], found).rounded_down()
+    spec width = search.width_of(arrivals[best], found).micrometers()
     prove every index, side in sides {
       berth_for(obstacle, side, search.shapes, search.entrance) is some(berth)
         and arrivals[index].stop == :berth(berth)
     }
 
-    prove is_best_side(search.trip_to(arrivals[best].stop), obstacle, sides, best, shown)
+    prove is_best_side(search.trip_to(arrivals[best].stop), obstacle, sides, best, width, unit)
   }
 }
 
-// What stops the best of more ways stops the best of fewer.
-proof fn best_of_more(first: Trip, second: Trip, narrow: Goal, wide: Goal, millimeters: Size) {
+// A mark that stops the best of more ways stops the best of fewer.
+proof fn best_of_more(
+  first: Trip,
+  second: Trip,
+  narrow: Goal,
+  wide: Goal,
+  first_unit: Unit,
+  unit: Unit,
+  reached: Size,
+) {
+  spec mark = mark_above(reached, unit)
+
   require first.shapes == second.shapes and first.entrance == second.entrance
-  require serves(first, narrow) and serves(second, wide) and allows_all_of(wide, narrow)
-  require second.stops(millimeters)
-  claim first.stops(millimeters)
+  require serves(first, narrow, first_unit)
+    and serves(second, wide, unit)
+    and allows_all_of(wide, narrow)
+  require second.stops(reached + 1)
+
+  claim first.stops(mark)
 
   if narrow is :table(obstacle, sides) and wide is :table(_, more) {
     prove every side in more {
       berth_for(obstacle, side, second.shapes, second.entrance) is some(berth)
-        and Trip { ..second, destination: :berth(berth) }.stops(millimeters)
+        and Trip { ..second, destination: :berth(berth) }.stops(mark)
     }
 
     prove any side in sides {
       berth_for(obstacle, side, first.shapes, first.entrance) is some(berth)
         and first == Trip { ..second, destination: :berth(berth) }
     }
+  }
+}
+
+proof fn same_side_or_wider(
+  usual: Trip,
+  found: Trip,
+  goal: Goal,
+  unit: Unit,
+  was: Size,
+  now: Size,
+) {
+  require usual.shapes == found.shapes and usual.entrance == found.entrance
+  require serves(usual, goal, :centimeters) and serves(found, goal, unit)
+  require not usual.stops(was) and found.stops(now + 1)
+  claim found.destination == usual.destination or was / unit.tenth < now / unit.tenth
+
+  if goal is :table(obstacle, sides) {
+    prove every a: Int, b: Int, x: Size, y: Size {
+      if is_best_side(usual, obstacle, sides, a, x, :centimeters)
+          and is_best_side(found, obstacle, sides, b, y, unit) {
+        found.destination == usual.destination or was / unit.tenth < now / unit.tenth
+      }
+    } by {
+      stops_other_best(usual, found, obstacle, sides, a, b, x, y, :centimeters, unit)
+      stops_other_best(found, usual, obstacle, sides, b, a, y, x, unit, :centimeters)
+      prove y <= now
+      prove x < mark_above(y, unit) and y < mark_above(x, :centimeters)
+      prove if b < a { y < mark_below(x, :centimeters) }
+      prove if a < b { was < mark_below(y, unit) and x < mark_below(y, unit) }
+      marks_in_a_millimeter(x, y, was, now, unit)
+    }
+  }
+}
+
+// The side that's best in one unit is among those that the best in another was chosen from.
+proof fn stops_other_best(
+  one: Trip,
+  other: Trip,
+  obstacle: Size,
+  sides: [Side],
+  a: Int,
+  b: Int,
+  x: Size,
+  y: Size,
+  unit: Unit,
+  other_unit: Unit,
+) {
+  require one.shapes == other.shapes and one.entrance == other.entrance
+  require is_best_side(one, obstacle, sides, a, x, unit)
+  require is_best_side(other, obstacle, sides, b, y, other_unit)
+  claim one.stops(if a < b { mark_below(y, other_unit) } else { mark_above(y, other_unit) })
+  claim if a == b { one.destination == other.destination }
+}
+
+proof fn marks_in_a_millimeter(x: Size, y: Size, was: Size, now: Size, unit: Unit) {
+  require x < mark_above(y, unit) and y < mark_above(x, :centimeters) and y <= now
+  claim y >= mark_below(x, :centimeters)
+  claim if was < mark_below(y, unit) and x < mark_below(y, unit) {
+    was / unit.tenth < now / unit.tenth
   }
 }
 

@@ -120,10 +120,15 @@ pub spec fn Trip.is_shut_above(self, width: Ratio) -> Bool {
     or any fence: [Size] { @is_held_to(fence, width) }
 }
 
-// Something stops a footprint of this many millimeters.
-pub spec fn Trip.stops(self, millimeters: Int) -> Bool {
+pub spec fn Trip.is_just_open_to(self, width: Distance) -> Bool {
   opaque
-  not @is_open_to(Ratio.of(millimeters))
+  @is_open_to(width.square()) and @is_shut_above(width.square())
+}
+
+// Something stops a footprint of this many micrometers.
+pub spec fn Trip.stops(self, micrometers: Int) -> Bool {
+  opaque
+  not @is_open_to(Ratio.of_micrometers(micrometers))
 }
 
 pub proof fn open_to_narrower(route: Trip, narrow: Ratio, wide: Ratio) {
@@ -135,21 +140,31 @@ pub proof fn stops_wider(route: Trip, narrow: Int, wide: Int) {
   about route.stops(narrow), route.stops(wide)
   claim if 0 <= narrow <= wide and route.stops(narrow) { route.stops(wide) }
 
-  if 0 <= narrow <= wide { open_to_narrower(route, Ratio.of(narrow), Ratio.of(wide)) }
+  if 0 <= narrow <= wide {
+    open_to_narrower(route, Ratio.of_micrometers(narrow), Ratio.of_micrometers(wide))
+  }
 }
 
-pub proof fn open_to_whole_millimeters(route: Trip, width: Distance) {
+pub proof fn open_to_whole_micrometers(route: Trip, width: Distance) {
   require route.is_open_to(width.square())
-  claim not route.stops(width.rounded_down())
+  claim not route.stops(width.micrometers())
 
-  open_to_narrower(route, Ratio.of(width.rounded_down()), width.square())
+  open_to_narrower(route, Ratio.of_micrometers(width.micrometers()), width.square())
 }
 
-pub proof fn stops_next_millimeter(route: Trip, width: Distance) {
+pub proof fn stops_next_micrometer(route: Trip, width: Distance) {
   require route.is_shut_above(width.square())
-  claim route.stops(width.rounded_down() + 1)
+  claim route.stops(width.micrometers() + 1)
 
-  prove width.square().is_under(Ratio.of(width.rounded_down() + 1))
+  prove width.square().is_under(Ratio.of_micrometers(width.micrometers() + 1))
+}
+
+pub proof fn open_to_just(route: Trip, width: Distance) {
+  require route.is_just_open_to(width)
+  claim not route.stops(width.micrometers()) and route.stops(width.micrometers() + 1)
+
+  open_to_whole_micrometers(route, width)
+  stops_next_micrometer(route, width)
 }
 
 pub spec fn Trip.stays_outside(self, bounds: Bounds) -> Bool {
