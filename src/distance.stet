@@ -102,6 +102,7 @@ pub fn Distance.is_at_least(self, length: Length) -> Bool {
   // The verdict agrees with the width that's printed beside it.
   claim result == (@rounded_down_to(length.unit).tenths >= length.tenths)
 
+  // Whole micrometers decide it either way, since the length is a whole number of them.
   proof squares_keep_order(needed, @micrometers(), @denominator)
   proof squares_keep_order(@micrometers() + 1, needed, @denominator)
   @micrometers() >= i128(length.tenths) * length.unit.tenth

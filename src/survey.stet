@@ -194,7 +194,6 @@ pub fn Survey.new(plan: Plan, unit: Unit = :centimeters) -> Survey {
 
   start = Start(plan.entrance, shapes)
   options = plan.destinations.map(destination => start.arrivals_at(destination.goal))
-  prove every index, arrivals in options { start.leads_to(plan.destinations[index].goal, arrivals) }
   search = Search(shapes, plan.entrance, widest_reach(options))
   var survey = Survey { limits: [], stops: [], barriers: [] }
   var barrier_numbers = Map<List<Step>, Size>()
@@ -319,7 +318,6 @@ pub proof fn more_sides_never_narrow(
         unit,
         now.micrometers(),
       )
-      prove was.micrometers() < mark_above(now.micrometers(), unit)
     }
   }
 }
@@ -350,7 +348,6 @@ pub proof fn unit_keeps_the_side(plan: Plan, row: Size, unit: Unit) {
 
   if Survey(plan, :centimeters) returns usual and Survey(plan, unit) returns found {
     width_is_the_widest(plan, usual, row, :centimeters)
-    width_is_the_widest(plan, found, row, unit)
     if usual.width(row) is some(was) and found.width(row) is some(now) {
       spec (first, second) = (trip_in(plan, usual.stops[row]), trip_in(plan, found.stops[row]))
       trip.open_to_whole_micrometers(first, was)

@@ -251,11 +251,7 @@ proof fn ring_is_the_outcome(search: Search, arrival: Arrival, found: List<Step>
   require search.can_take(arrival) and search.is_tightest(arrival, found)
   claim search.is_outcome(arrival, found)
 
-  spec route = search.trip_to(arrival.stop)
-  spec width = search.width_of(arrival, found)
-  end_stops_wider(arrival.limit, arrival.width, route)
-  prove route.is_open_to(width.square())
-  prove route.is_shut_above(width.square())
+  end_stops_wider(arrival.limit, arrival.width, search.trip_to(arrival.stop))
 }
 
 proof fn marks_keep_order(a: Size, b: Size, unit: Unit) {
@@ -335,11 +331,6 @@ proof fn best_of_more(
       berth_for(obstacle, side, second.shapes, second.entrance) is some(berth)
         and Trip { ..second, destination: :berth(berth) }.stops(mark)
     }
-
-    prove any side in sides {
-      berth_for(obstacle, side, first.shapes, first.entrance) is some(berth)
-        and first == Trip { ..second, destination: :berth(berth) }
-    }
   }
 }
 
@@ -365,11 +356,10 @@ proof fn same_side_or_wider(
     } by {
       stops_other_best(usual, found, obstacle, sides, a, b, x, y, :centimeters, unit)
       stops_other_best(found, usual, obstacle, sides, b, a, y, x, unit, :centimeters)
-      prove y <= now
-      prove x < mark_above(y, unit) and y < mark_above(x, :centimeters)
+
+      // Whichever side comes first was passed over for missing a mark that the other reaches.
       prove if b < a { y < mark_below(x, :centimeters) }
       prove if a < b { was < mark_below(y, unit) and x < mark_below(y, unit) }
-      marks_in_a_millimeter(x, y, was, now, unit)
     }
   }
 }
@@ -392,14 +382,6 @@ proof fn stops_other_best(
   require is_best_side(other, obstacle, sides, b, y, other_unit)
   claim one.stops(if a < b { mark_below(y, other_unit) } else { mark_above(y, other_unit) })
   claim if a == b { one.destination == other.destination }
-}
-
-proof fn marks_in_a_millimeter(x: Size, y: Size, was: Size, now: Size, unit: Unit) {
-  require x < mark_above(y, unit) and y < mark_above(x, :centimeters) and y <= now
-  claim y >= mark_below(x, :centimeters)
-  claim if was < mark_below(y, unit) and x < mark_below(y, unit) {
-    was / unit.tenth < now / unit.tenth
-  }
 }
 
 proof fn end_is_the_limit(limit: Limit, width: Distance, barriers: [Barrier], route: Trip) {
