@@ -24,6 +24,12 @@ timeout 45 "$PROGRAM" hall --tables --failures > out || code=$?
 grep -qx 'A footprint of 91.5 cm reaches 4,900 of 4,901 destinations.' out
 grep -qx 'table Staff  80.0 cm  FAIL     side 1: barrier A' out
 
+code=0
+timeout 45 "$PROGRAM" hall --tables --failures --width 36in > out || code=$?
+[ "$code" = 1 ] || { echo "exit code $code (124 if it ran out of time)"; exit 1; }
+grep -qx 'A footprint of 36.0 in reaches 4,900 of 4,901 destinations.' out
+grep -qx 'table Staff  31.4 in  FAIL     side 1: barrier A' out
+
 echo 'entrance: -25000,300' | cat - tables > field
 timeout 45 "$PROGRAM" field --tables > out || { echo "exit code $? (124 if it ran out of time)"; exit 1; }
 grep -qx 'table 35-35  *150.0 cm  pass  *side 2: room up to table 36-35' out
