@@ -6,10 +6,11 @@ destination once the chairs are pulled out. It names the gaps that set each limi
     stet build
     tmp/main examples/hall.txt
     tmp/main examples/hall.txt --width 80 --no-maps
+    tmp/main examples/hall.txt --width 36in
     tmp/main examples/hall.txt --tables --failures
 
-`--width` is the required width in centimeters, which is 91.5 by default. `--tables` makes every
-table that has chairs a destination. `--failures` prints only the first line, the rows that fail and
+`--width` is the required width, in centimeters or inches. It's 91.5 cm by default. `--tables` makes
+every table that has chairs a destination. `--failures` prints only the first line, the rows that fail and
 their barriers. With no file, it reads standard input. It exits with 0 if every destination passes, 1
 if any fails, 2 for a bad plan or option, and 3 if output was lost, or 141 if its reader went away. The
 first run above prints this, among more:
@@ -57,6 +58,16 @@ first run above prints this, among more:
 
 Every route to the destination goes through one of its barrier's gaps, so widening any one of them
 opens that barrier. Run it again afterward, since there may be another behind it.
+
+## Inches
+
+A bare width is in centimeters. For inches, put `in` straight after the number, as in `--width 36in` or
+`-w 32.5in`. It has at most one decimal, and runs from 0.1 to 100000. An inch is 2.54 cm.
+
+The report then gives its widths and distances in inches, rounded down to a tenth, as in `36.0 in`. The
+plan is still in centimeters, and so are the gaps' positions and the maps. A row names the same side
+and limit in either unit, with one exception: if a table's sides print alike in centimeters but not in
+inches, it names the wider, so that the table doesn't fail for a width that it has.
 
 ## The plan
 
@@ -121,10 +132,12 @@ that's just too wide for the entrance if that's narrower.
 - What's named as the limit is that end, with all the obstacles that limit it, or such a fence. The
   entrance wins any tie, and the destination wins one with a fence.
 - Removing a table, or a part of a wall, never reduces a point destination's width.
-- A table's row has an allowed side. No allowed side is wider in whole millimeters, and no earlier one
-  is as wide.
-- Allowing more sides never reduces a table's printed width, and no row's printed width or verdict
-  depends on what other rows are asked for.
+- A table's row has an allowed side. No allowed side is wider in whole millimeters or in tenths of the
+  report's unit, and no earlier one is as wide in both. It's the same side in inches as in centimeters,
+  unless that one would print narrower.
+- In either unit, allowing more sides never reduces a table's printed width, and no row's printed width
+  or verdict depends on what other rows are asked for.
+- Two ways of writing one width, such as `50in` and `127`, give each row the same verdict.
 - A side's spot is level with the farthest corner of the table's obstacle. The side is blocked exactly
   if another obstacle's outline touches its line, or has the side's middle inside it, and all of those
   are listed. Otherwise no outline passes through a footprint as wide as its room, and those that are
@@ -134,12 +147,12 @@ that's just too wide for the entrance if that's narrower.
   are nearer. It's 0 if one has the other's first corner inside it. Measuring it never overflows.
 - Two distances are compared exactly. A destination passes exactly if its width is at least the required
   width, and the failures are counted exactly.
-- A width is rounded down to a whole millimeter for printing, and the remark "sets the limit" is given
-  by comparing exact widths.
+- A width is rounded down to a tenth of the report's unit for printing, and the remark "sets the limit"
+  is given by comparing exact widths.
 - A table's obstacle takes in every corner of the table, and of the strips that its chairs sweep.
 
 **Checked on every run:** the chain that the search comes up with is a fence, and has no gap wider than
-the one that sets the limit. The first five points above rely on that check. If it ever failed, the
+the one that sets the limit. The first six points above rely on that check. If it ever failed, the
 tool would stop with a panic and print no report. That it doesn't is only tested.
 
 **Where the proofs stop.** These are only tested:
@@ -153,9 +166,10 @@ tool would stop with a panic and print no report. That it doesn't is only tested
 - Everything between the plan's text and its obstacles, and between the survey and the printed report.
   That includes which tables and sides are asked for, which way a side faces, the order of every list,
   the list of a barrier's gaps, how numbers are written and which go in which row, `--failures`, and
-  the exit code. Hundreds of generated plans, from 12 mm to 14 km across, are run through the command
-  and held word for word to an exact model that shares no code with it. The model leaves open which of
-  two tied barriers is named, and it checks a gap's position to within its rounding.
+  the exit code. It also includes reading `--width`, and which unit is used. Hundreds of generated plans,
+  from 12 mm to 14 km across, are run through the command in both units, and held word for word to an
+  exact model that shares no code with it. The model leaves open which of two tied barriers is named,
+  and it checks a gap's position to within its rounding.
 - That a table's obstacle is no larger than the convex outline around it and its chairs, rounded outward.
 - That mirroring, reordering or moving a plan changes no point destination's width, and enlarging it
   scales each exactly.
