@@ -121,57 +121,75 @@ as roomy adds a fifth of a second.
 
 ## What's proved, and what isn't
 
+The proofs begin once the plan and the options have been read, and end before the report is written out.
+
 An *obstacle* is a table with its chairs, or one straight part of a wall. A *fence* is a closed chain
-of obstacles with the entrance on one side and the destination on the other. src/trip.stet defines it.
-For a side of a table, the destination is where the middle of its widest footprint stands, or of one
-that's just too wide for the entrance if that's narrower.
+of obstacles with the entrance on one side and the destination on the other. Its width is that of its
+widest gap. src/trip.stet defines it.
 
-**Proved**, for every call that returns:
+### Proved
+
+**Widths and verdicts**
 - A destination's width is exactly the least of three things: the room at the entrance, the room at the
-  destination, and the widest gap of the tightest fence. No obstacle, gap or fence is overlooked.
-- What's named as the limit is that end, with all the obstacles that limit it, or such a fence. The
-  entrance wins any tie, and the destination wins one with a fence.
+  destination, and the width of the narrowest fence. No obstacle, gap or fence is overlooked.
+- The limit that's found is the one that sets the width. Ties go to the entrance, and then to the
+  destination. For an end, all the obstacles that limit it are found. For a barrier, the obstacles
+  form such a fence, but the list of gaps that's printed for it is only tested.
+- A destination passes exactly if its width is at least the required width, and the failures are counted
+  exactly.
 - Removing a table, or a part of a wall, never reduces a point destination's width.
-- A table's row has an allowed side. No allowed side is wider in whole millimeters or in tenths of the
-  report's unit, and no earlier one is as wide in both. It's the same side in inches as in centimeters,
-  unless that one would print narrower.
-- In either unit, allowing more sides never reduces a table's printed width, and no row's printed width
-  or verdict depends on what other rows are asked for.
+- No row's printed width or verdict depends on what other rows are asked for.
+
+**Pulling up to a table**
+- A table's row has the best of its allowed sides. Sides tie if their widths would print alike both in
+  centimeters and in the report's unit, and then the first is taken.
+- Allowing more sides never reduces a table's printed width.
+- A side's spot is level with the farthest that the table and its chairs extend.
+- A side is blocked exactly if another obstacle touches the line from its middle to its spot, and all
+  such obstacles are found. Only that thin line has to be clear, so a table can pass behind a narrow
+  opening if its chairs reach that far.
+- At a side that isn't blocked, a footprint as wide as its room fits. If the room sets the limit, one
+  that's 1 mm wider doesn't, and all that it would overlap is found. On a slanted side, both footprints
+  are taken as up to 0.71 mm wider than they are.
+
+**Units**
+- A width is rounded down to a tenth of the report's unit for printing.
 - Two ways of writing one width, such as `50in` and `127`, give each row the same verdict.
-- A side's spot is level with the farthest corner of the table's obstacle. The side is blocked exactly
-  if another obstacle's outline touches its line, or has the side's middle inside it, and all of those
-  are listed. Otherwise no outline passes through a footprint as wide as its room, and those that are
-  listed are just the ones that pass through one that's 1 mm wider. There's at least one if the room
-  sets the limit. On a slanted side, both footprints are rounded up, by under 0.71 mm.
-- A gap is the true length of a line from one obstacle to the other, and no two points of their outlines
-  are nearer. It's 0 if one has the other's first corner inside it. Measuring it never overflows.
-- Two distances are compared exactly. A destination passes exactly if its width is at least the required
-  width, and the failures are counted exactly.
-- A width is rounded down to a tenth of the report's unit for printing, and the remark "sets the limit"
-  is given by comparing exact widths.
-- A table's obstacle takes in every corner of the table, and of the strips that its chairs sweep.
+- A table's row has the same side in inches as in centimeters, unless another side prints wider in inches.
 
-**Checked on every run:** the chain that the search comes up with is a fence, and has no gap wider than
-the one that sets the limit. The first six points above rely on that check. If it ever failed, the
-tool would stop with a panic and print no report. That it doesn't is only tested.
+**Measuring**
+- A gap is the exact shortest distance between two obstacles, or 0 if they touch or overlap. Measuring it
+  never overflows.
+- Distances are compared exactly, before any rounding. So is a gap with its barrier's width, for the
+  remark "sets the limit".
+- A table's obstacle takes in the whole table, and the strips that its chairs sweep.
 
-**Where the proofs stop.** These are only tested:
-- That a real footprint gets through unless an end or a fence stops it, and that a fence does stop it.
-  This is a fact about the plane. On 700 generated floors, 200 of them with chairs and up to 14 km
-  across, the widths agree with a footprint that's pushed over a grid, to within 1.5 of its steps. On
-  400 more, closing a barrier's gaps seals its destinations off.
-- That a narrower footprint, which stands nearer to a side's spot, meets the same fences as the widest.
-  So it's only tested that removing another table never reduces a table's width. The exact model below
-  moves the footprint for each width that it tries.
-- Everything between the plan's text and its obstacles, and between the survey and the printed report.
-  That includes which tables and sides are asked for, which way a side faces, the order of every list,
-  the list of a barrier's gaps, how numbers are written and which go in which row, `--failures`, and
-  the exit code. It also includes reading `--width`, and which unit is used. Hundreds of generated plans,
-  from 12 mm to 14 km across, are run through the command in both units, and held word for word to an
-  exact model that shares no code with it. The model leaves open which of two tied barriers is named,
-  and it checks a gap's position to within its rounding.
+### Checked on every run
+
+When the search comes up with a barrier, the tool checks that it's a fence, and has no gap wider than
+the one that sets the limit. What's proved of a row's width, limit, verdict and best side relies on that
+check. If it ever failed, the tool would stop with a panic and print no report.
+
+### Only tested
+
+- **That real footprints behave as fences say:** one gets through unless an end or a fence stops it, and
+  a fence does stop it. On 700 generated floors, 200 of them with chairs and up to 14 km across, the
+  widths agree with a footprint that's pushed over a grid, to within 1.5 of its steps. On 400 more,
+  closing a barrier's gaps seals its destinations off.
+- **That removing another table never reduces a table's width.** The proofs find a side's fences for just
+  one footprint: the widest that fits there, or one just too wide for the entrance if that's narrower.
+  That a narrower one, which stands nearer to the spot, meets the same fences is only tested.
+- **Reading the plan and the options.** That includes which tables and sides are asked for, which way a
+  side faces, the required width and its unit, and refusing a mistake with its line.
+- **That an inch is 2.54 cm.** The proofs take that number from the program.
+- **Writing the report.** That includes each barrier's gaps and their widths, which number goes in which
+  row and in which unit, the order of every list, `--failures`, the exit code and the maps.
 - That a table's obstacle is no larger than the convex outline around it and its chairs, rounded outward.
 - That mirroring, reordering or moving a plan changes no point destination's width, and enlarging it
   scales each exactly.
-- That a mistake in a plan is refused with its line, and that no plan causes a panic.
-- The maps.
+- That no plan causes a panic, by failing the check above or in any other way.
+
+The main test runs hundreds of generated plans, from 12 mm to 14 km across, through the command in both
+units. It holds each report, without its maps, word for word to an exact model that shares no code with
+the program, and that moves the footprint for each width that it tries. The model leaves open which of
+two tied barriers is named, and it checks a gap's position to within its rounding.
