@@ -48,3 +48,48 @@ Each of these follows NOTES.md, but could hurt a user. The worst is first.
        table a: 0,0 200,0 200,75 0,75
        entrance: -900,150
        reach a: 1 3
+
+## 2027-01-08, at 792180c
+
+**No bug was found.** This review looked where the one above didn't.
+
+### What was tried
+- 3,000 random plans, from 60 cm to 10 km across, with slanted tables, uneven chairs and crossing walls:
+  - In centimeters, each printed exactly what f1bf0a4, from before inches, prints.
+  - Removing a table or allowing more sides never reduced a width, in either unit. Asking for tables never
+    changed another row's width or verdict.
+  - In 2,848 barriers, every gap had the right width and position, and every E, X and number that was drawn
+    was in its place. The maps were the same in inches.
+  - 3,575 rows were held to a footprint that's pushed over a 2 cm grid, with no fences, and all but one
+    agreed to 4 cm. In that one, another table's corner stood under 1 mm out from a slanted side, and the
+    outward rounding of chairs, which NOTES.md allows, put the spot beyond it.
+- 22 odd command lines, against f1bf0a4. Only two error messages differ, and both are due to inches.
+- The example plan cut short at every byte, mistyped `chairs` and `reach` lines, and names in Persian,
+  Hebrew and Japanese. Nothing panicked.
+- Other large plans, with `--tables` and maps. A curved wall of 3,600 parts, 1,000 tables on one spot, and
+  4,900 tables that were turned 45°, set end to end or lined up in one corridor each took 5 s or less.
+  4,900 walled booths took 14 s. Round tables inside a distant fence took 3 s for 400, and 100 s and
+  536 MB for 4,900, which README.md warns of.
+
+### For the owner to decide
+Both follow README.md or NOTES.md, but give a pass that could mislead. The worse is first.
+
+1. **A destination can pass by a route that leaves the building.** Here the entrance and the stage are both
+   indoors, and the aisles between them are 40 cm wide. The stage passes at 120.0 cm, by going out of one
+   door, around the outside and in at the other. The report doesn't say so, and `--failures` hides its
+   barrier. The plan has to draw a wall across each fire exit or loading door, and then this one fails.
+
+       wall north: 0,140 0,0 800,0 800,140
+       wall south: 0,260 0,400 800,400 800,260
+       table Dice: 350,40 450,40 450,360 350,360
+       entrance: 150,200
+       destination Stage: 650,200
+
+2. **A side that's written `#1` allows every side,** since `#` begins a comment there. A user whose tables
+   are called #4 might well write it. This passes at 285.0 cm by side 3, and exits with 0. With
+   `reach Dice: 1` it fails at 40.0 cm.
+
+       wall hall: 0,0 800,0 800,400 0,400 0,0
+       table Dice: 300,40 500,40 500,115 300,115
+       entrance: 150,250
+       reach Dice: #1
