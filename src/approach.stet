@@ -29,6 +29,11 @@ pub fn Berth.new(side: Side, own: Size, shapes: [Shape], enough: Width) -> Berth
   claim result.is_true(side, own, shapes, enough)
   claim result.in_the_way.size > 0 or result.room == enough
 
+  // Nothing else stands between the side and any part of the footprint.
+  claim every index, shape in shapes {
+    index == own or result.approach.has_lane_clear_of(result.approach.radius_of(result.room), shape)
+  }
+
   approach = Approach(side.edge, shapes[own])
   blockers = approach.blockers(shapes, own)
   is_blocked = not blockers.is_empty()

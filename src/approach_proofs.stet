@@ -29,6 +29,17 @@ spec fn is_in_circle(from: Offset, to: Offset, at: Portion, radius: Int) -> Bool
     and aside * aside + (ahead - reach) * (ahead - reach) < reach * reach
 }
 
+// The lane is as wide as the footprint, and runs from the side to level with the footprint's
+// middle. Its edges aren't in it.
+spec fn is_in_lane(from: Offset, to: Offset, at: Portion, radius: Int, depth: Int) -> Bool {
+  (aside, ahead) = offset_at(from, to, at)
+  reach = radius * at.whole
+  0 <= at.part <= at.whole
+    and at.whole > 0
+    and -reach < aside < reach
+    and -depth * at.whole < ahead < reach
+}
+
 spec fn has_point_on_line(from: Offset, to: Offset, depth: Int) -> Bool {
   opaque
   any at: Portion { is_on_line(from, to, at, depth) }
@@ -37,6 +48,18 @@ spec fn has_point_on_line(from: Offset, to: Offset, depth: Int) -> Bool {
 spec fn has_point_in_circle(from: Offset, to: Offset, radius: Int) -> Bool {
   opaque
   any at: Portion { is_in_circle(from, to, at, radius) }
+}
+
+spec fn has_point_in_lane(from: Offset, to: Offset, radius: Int, depth: Int) -> Bool {
+  opaque
+  any at: Portion { is_in_lane(from, to, at, radius, depth) }
+}
+
+spec fn Approach.has_lane_clear_of(self, radius: Radius, shape: Shape) -> Bool {
+  every index in 0..shape.corners.size {
+    side = shape.side(index)
+    not has_point_in_lane(@offset_of(side.from), @offset_of(side.to), radius, @depth)
+  }
 }
 
 spec fn Approach.is_crossed_by(self, side: Segment) -> Bool {

@@ -2,7 +2,7 @@
 // another way: it stays in the plan's own axes, looks for a line between two things to tell that
 // they're apart, and moves the footprint to where it stands for each width that it tries.
 import big { Integer }
-import ./drawn_hall { Hall, Place, Reach, Spot, cross, sides }
+import ./drawn_hall { Hall, Item, Place, Reach, Spot, cross, sides }
 import ./exact_model { Answer, Length, Pair, clearance_at, cuts_off }
 
 data Vector { x: Integer, y: Integer }
@@ -16,6 +16,7 @@ fn Vector.times(self, factor: Int) -> Vector {
 fn Vector.plus(self, other: Vector) -> Vector { Vector { x: @x.add(other.x), y: @y.add(other.y) } }
 fn Vector.minus(self, other: Vector) -> Vector { Vector { x: @x.sub(other.x), y: @y.sub(other.y) } }
 fn Vector.dot(self, other: Vector) -> Integer { @x.mul(other.x).add(@y.mul(other.y)) }
+fn Vector.turned(self) -> Vector { Vector { x: @y, y: @x.neg() } }
 
 // Away from an outline that makes positive turns.
 fn outward(from: Spot, to: Spot) -> Vector { vector(to.y - from.y, from.x - to.x) }
@@ -38,11 +39,14 @@ fn line_of(hall: Hall, reach: Reach, number: Int) -> Line {
 
 fn Line.scaled(self, spot: Spot) -> Vector { vector(spot.x, spot.y).times(@scale) }
 
-fn Line.touches(self, outline: [Spot]) -> Bool {
-  across = Vector { x: @normal.y, y: @normal.x.neg() }
-  directions = [@normal, @normal.times(-1), across, across.times(-1)]
+// If an outline is apart from the line or from a lane, it's apart in one of these directions.
+fn Line.directions(self, outline: [Spot]) -> List<Vector> {
+  [@normal, @normal.times(-1), @normal.turned(), @normal.turned().times(-1)]
     + sides(outline).map(((from, to)) => outward(from, to))
-  not directions.any(direction => {
+}
+
+fn Line.touches(self, outline: [Spot]) -> Bool {
+  not @directions(outline).any(direction => {
     outline.all(corner => {
       [@middle, @spot].all(end => end.minus(@scaled(corner)).dot(direction).sign() > 0)
     })
@@ -80,6 +84,23 @@ fn Line.overlaps(self, width: Int, outline: [Spot]) -> Bool {
   true
 }
 
+// The lane is a rectangle as wide as the footprint, from the side to the footprint's middle.
+fn Line.lane_overlaps(self, width: Int, outline: [Spot]) -> Bool {
+  radius = @radius(width)
+  lane = [@middle, @spot.plus(radius)].flat_map(end => [
+    end.plus(radius.turned()),
+    end.minus(radius.turned()),
+  ])
+  width > 0 and not @directions(outline).any(direction => {
+    outline.all(corner => lane.all(end => end.minus(@scaled(corner)).dot(direction).sign() >= 0))
+  })
+}
+
+// The lane runs through the chairs of its own table, which is called `own`.
+fn Line.is_hindered_by(self, width: Int, item: Item, own: Str) -> Bool {
+  @overlaps(width, item.outline) or (item.label != own and @lane_overlaps(width, item.outline))
+}
+
 // More than any entrance has.
 const endless_room = 1 << 27
 
@@ -89,8 +110,8 @@ fn answer_for_side(hall: Hall, pairs: [Pair], reach: Reach, number: Int) -> Answ
   blockers = hall.items.filter(item => item.label != name and line.touches(item.outline))
   var room = if blockers.is_empty() { endless_room } else { 0 }
   for item in hall.items {
-    if line.overlaps(room, item.outline) {
-      room = room.partition_point(width => not line.overlaps(width + 1, item.outline))
+    if line.is_hindered_by(room, item, name) {
+      room = room.partition_point(width => not line.is_hindered_by(width + 1, item, name))
     }
   }
 
@@ -119,7 +140,7 @@ fn answer_for_side(hall: Hall, pairs: [Pair], reach: Reach, number: Int) -> Answ
     return Answer { ..answer, cause: :blocked(blockers.map(item => item.label)) }
   }
 
-  in_the_way = hall.items.filter(item => line.overlaps(room + 1, item.outline))
+  in_the_way = hall.items.filter(item => line.is_hindered_by(room + 1, item, name))
   Answer { ..answer, cause: :room(in_the_way.map(item => item.label)) }
 }
 

@@ -1,4 +1,5 @@
 // Holds tables to the rules in NOTES.md that must always hold, on drawn halls.
+import random
 import ./drawn_hall { Hall, Place, Table, cross, distance, draw_hall, draw_reaches, sides }
 import ./geometry { Point }
 import ./plan { Destination, Plan }
@@ -110,4 +111,45 @@ test "nobody reaches a table that's walled in, however close its chairs come to 
     """)
 
   expect widths_in(floor)["table Dice"] == 0
+}
+
+// Points as a plan has them, turned and stretched so that a step to the right becomes `step`.
+fn turned_text(step: (Int, Int), points: [(Int, Int)]) -> Text {
+  points
+    .map(((x, y)) => [x * step.0 - y * step.1, x * step.1 + y * step.0])
+    .map(parts => parts.map(drawn_hall.in_centimeters).join(","))
+    .join(" ")
+}
+
+// Booths face any way, their fronts are walls or tables, and their chairs may reach past the door.
+test "a table in a booth is never wider than its door, nor narrower than the way straight in" {
+  for seed in 0..2000 {
+    var rng = random.new(u64(seed))
+    step = (rng.between(1, 3) * (2 * rng.below(2) - 1), rng.between(-3, 3))
+    (left, right) = (rng.between(-900, 100), rng.between(101, 900))
+    (back, thickness) = (rng.between(1, 900), rng.below(2) * rng.between(1, 300))
+    front = [("left", -1500, left), ("right", right, 1500)].map(((name, from, to)) => {
+      corners = [(from, 0), (to, 0), (to, -thickness), (from, -thickness)]
+      if thickness == 0 {
+        "wall {name}: {turned_text(step, corners[..2])}"
+      } else {
+        "table {name}: {turned_text(step, corners)}"
+      }
+    })
+
+    top = turned_text(step, [(-500, back), (500, back), (500, back + 400), (-500, back + 400)])
+    floor = plan.parse("""
+      wall booth: {turned_text(step, [(-1500, 0), (-1500, 2000), (1500, 2000), (1500, 0)])}
+      {front.join("\n")}
+      table Dice: {top} chairs {rng.below(200)} 0 {rng.below(200)} 0
+      entrance: {turned_text(step, [(0, -9000)])}
+      reach Dice:
+      """)
+
+    (width, stretch) = (F64(widths_in(floor)["table Dice"]), F64(step.0).hypot(F64(step.1)))
+    expect width <= stretch * F64(right - left)
+
+    // Whole millimeters cost up to 1 mm, and a slant up to 0.71 mm more.
+    expect width >= stretch * F64(2 * min(-left, right)) - 1.71
+  }
 }
