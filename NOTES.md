@@ -9,8 +9,8 @@
 
 ## Rules that must always hold
 1. A reported width is the widest round footprint that can really get from the entrance to the
-   destination. A table's is the widest, to the millimeter below, that can get there and pull up at
-   an allowed side.
+   destination. A table's is the widest, to the millimeter below, that can get from the entrance and
+   stand at an allowed side with its lane clear.
 2. Gaps are compared exactly, diagonal ones too. Rounding never makes a gap look wider than it is.
 3. A destination fails if its width is under the required width, and passes if it's equal or over.
 4. The barrier that's named really cuts the destination off, and its widest gap is the reported width.
@@ -46,7 +46,8 @@
   extend that way. The footprint stands just beyond the spot, touching it, with its middle on that line.
 - A side is blocked, with a width of 0, if a wall or another table or its chairs touches the line from
   its middle to its spot, ends included. Otherwise its room is the widest footprint, in whole
-  millimeters, that can stand there. Touching things is allowed.
+  millimeters, that can stand there with its lane clear. Touching things is allowed, so something
+  that's only level with the side doesn't count.
 - A side's width is the least of its room, the entrance's and the tightest barrier, and ties go to the
   entrance, then the side. So if a side and the entrance are both blocked, the entrance is named.
 - One side's limits are compared exactly, with its room in whole millimeters. So a room of 100.0 cm is
@@ -54,7 +55,8 @@
 - A table's width is its best side's, or the lowest-numbered of those that print alike in centimeters.
   In a report in inches, they have to print alike in inches too.
 - On a slanted side, the footprint may be taken as up to 0.71 mm wider than it is, which moves its
-  middle out by half that. On a side of 50 cm, it's at most 0.002 mm. It's never taken as narrower.
+  middle out by half that. On a side of 50 cm, it's at most 0.002 mm. Its lane goes by the same width.
+  Neither is ever taken as narrower.
 - A `reach` line is refused for an unknown table, a table that already has one, and a side that's
   repeated or that the table lacks. Its name is matched as names are compared below, and its row is
   spelled as the table's own line has it.

@@ -95,17 +95,32 @@ inches, it names the wider, so that the table doesn't fail for a width that it h
 
 Go straight out from the middle of a side until you're level with the farthest that the table and its
 chairs extend. That's the side's *spot*, where a map has its X. The footprint stands just beyond it,
-touching it. A table's row gives its best allowed side, or the lowest of those that print alike, and
-what limits that side:
+touching it.
+
+The footprint also needs a clear *lane* to the table. That's a rectangle as wide as the footprint,
+centered on the line from the side to its spot, from the side out to level with the footprint's middle.
+No wall or other table, chairs included, may overlap it. Touching its edges is allowed, so something
+that's only level with the side doesn't count. A side's *room* is the widest footprint, in whole
+millimeters, that can stand at the spot with its lane clear.
+
+A table's row gives its best allowed side, or the lowest of those that print alike, and what limits
+that side:
 
     table Dice    160.0 cm  pass     side 1: barrier A
     table Cards   120.0 cm  pass     side 2: the entrance being 60.0 cm from wall hall (part 4)
     table Minis    80.4 cm  FAIL     side 3: room up to table Pillar
     table Snacks    0.0 cm  FAIL     side 3: blocked by wall hall (part 3)
 
-"Room up to" lists what a footprint 1 mm wider would overlap there. "Blocked by" lists what touches the
-line from the side to its spot. Level and upright sides are exact. On a slanted one the footprint may be
-taken as a hair wider than it is, which can cost a millimeter.
+"Room up to" lists what a footprint 1 mm wider, or its lane, would overlap. "Blocked by" lists what
+touches the line from the side to its spot. Level and upright sides are exact. On a slanted one the
+footprint and its lane may be taken as a hair wider than they are, which can cost a millimeter.
+
+The lane has its limits:
+- It's straight and centered, so a door that's off to one side counts for less than its width. If the
+  lane goes through a door of 120 cm, with one post 30 cm from its center, the room is 60 cm.
+- It begins at the side, so a table that's set flush in a hatch is reached from outside it, however
+  narrow the hatch is. Flush means exactly: a wall or a neighbor that's even 1 mm in front of the side
+  narrows the lane.
 
 ## Speed
 
@@ -146,11 +161,11 @@ widest gap. src/trip.stet defines it.
 - Allowing more sides never reduces a table's printed width.
 - A side's spot is level with the farthest that the table and its chairs extend.
 - A side is blocked exactly if another obstacle touches the line from its middle to its spot, and all
-  such obstacles are found. Only that thin line has to be clear, so a table can pass behind a narrow
-  opening if its chairs reach that far.
-- At a side that isn't blocked, a footprint as wide as its room fits. If the room sets the limit, one
-  that's 1 mm wider doesn't, and all that it would overlap is found. On a slanted side, both footprints
-  are taken as up to 0.71 mm wider than they are.
+  such obstacles are found.
+- At a side that isn't blocked, a footprint as wide as its room fits, and no other obstacle overlaps its
+  lane. If the room sets the limit, one that's 1 mm wider or its lane overlaps something, and all that
+  they would overlap is found. On a slanted side, both footprints and their lanes are taken as up to
+  0.71 mm wider than they are.
 
 **Units**
 - A width is rounded down to a tenth of the report's unit for printing.
@@ -179,6 +194,8 @@ check. If it ever failed, the tool would stop with a panic and print no report.
 - **That removing another table never reduces a table's width.** The proofs find a side's fences for just
   one footprint: the widest that fits there, or one just too wide for the entrance if that's narrower.
   That a narrower one, which stands nearer to the spot, meets the same fences is only tested.
+- **That a table in a booth is never wider than the booth's only door.** It holds in 2,000 generated
+  booths that face any way, with the table parallel to the front and behind it.
 - **Reading the plan and the options.** That includes which tables and sides are asked for, which way a
   side faces, the required width and its unit, and refusing a mistake with its line.
 - **That an inch is 2.54 cm.** The proofs take that number from the program.

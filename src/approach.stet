@@ -2,7 +2,9 @@
 //
 // The side's line runs straight out from its middle to its spot, which is level with the farthest
 // that the table and its chairs extend. A footprint stands beyond the spot and touches it, so it
-// covers all the floor that a narrower one would.
+// covers all the floor that a narrower one would. So does its lane, which is a rectangle as wide as
+// the footprint, from the side to level with the footprint's middle. Only the side's own table may
+// overlap that.
 import ./geometry { ExactPoint, Point, Portion, Segment, is_product_less, turn }
 import ./plan { Side }
 import ./shape { Bounds, Shape, side_of }
@@ -34,10 +36,14 @@ pub fn Berth.new(side: Side, own: Size, shapes: [Shape], enough: Width) -> Berth
     index == own or result.approach.has_lane_clear_of(result.approach.radius_of(result.room), shape)
   }
 
+  // The lane runs through the table's own chairs, but the footprint doesn't.
+  claim result.approach.stands_clear_of(result.approach.radius_of(result.room), shapes[own])
+
   approach = Approach(side.edge, shapes[own])
   blockers = approach.blockers(shapes, own)
   is_blocked = not blockers.is_empty()
-  (room, in_the_way) = if is_blocked { (0, blockers) } else { approach.room(shapes, enough) }
+  (room, in_the_way) = if is_blocked { (0, blockers) } else { approach.room(shapes, own, enough) }
+  proof own_table_is_behind(approach, approach.radius_of(room), shapes[own])
   Berth {
     side: side.number,
     middle: approach.middle_of(room),
@@ -122,7 +128,7 @@ fn Approach.middle_of(self, width: Width) -> ExactPoint {
 fn Approach.blockers(self, shapes: [Shape], own: Size) -> List<Size> {
   claim @lists_blockers(result, shapes, own)
 
-  @nearby(0, shapes).filter(index => index != own and @touches(shapes[index]))
+  @nearby(0, shapes, own).filter(index => @touches(shapes[index]))
 }
 
 fn Approach.touches(self, shape: Shape) -> Bool {
@@ -157,45 +163,46 @@ fn meets_line(from: Offset, to: Offset, depth: Depth) -> Bool {
   -depth * run <= ahead <= 0
 }
 
-// The widest footprint that can stand at the spot, and what one that's 1 mm wider would overlap.
-// The search stops at `enough`, and then lists nothing. The line mustn't be blocked.
-fn Approach.room(self, shapes: [Shape], enough: Width) -> (Width, List<Size>) {
-  claim @has_room(result.0, result.1, shapes, enough)
+// The widest footprint that can stand at the spot with its lane clear, and what one that's 1 mm
+// wider or its lane would overlap. The search stops at `enough`, and then lists nothing. The line
+// mustn't be blocked.
+fn Approach.room(self, shapes: [Shape], own: Size, enough: Width) -> (Width, List<Size>) {
+  claim @has_room(result.0, result.1, shapes, own, enough)
 
   // Most footprints meet something within a few meters, so few shapes are ever looked at closely.
   var too_wide: Width = min(enough, 2000)
-  var suspects = @overlapped(too_wide, shapes)
+  var suspects = @overlapped(too_wide, shapes, own)
   while suspects.is_empty() {
-    invariant too_wide <= enough and @lists_overlaps(suspects, shapes, @radius_of(too_wide))
+    invariant too_wide <= enough and @lists_overlaps(suspects, shapes, own, @radius_of(too_wide))
 
     if too_wide == enough { return (enough, []) }
     too_wide = min(enough, 2 * too_wide)
-    suspects = @overlapped(too_wide, shapes)
+    suspects = @overlapped(too_wide, shapes, own)
   }
 
   var room: Width = 0
-  proof nothing_in_a_point(self, shapes)
+  proof nothing_in_a_point(self, shapes, own)
   while room + 1 < too_wide {
     // `room` overlaps nothing, and `too_wide` overlaps just the suspects.
-    invariant room < too_wide <= enough and @lists_overlaps([], shapes, @radius_of(room))
-    invariant suspects.size > 0 and @lists_overlaps(suspects, shapes, @radius_of(too_wide))
+    invariant room < too_wide <= enough and @lists_overlaps([], shapes, own, @radius_of(room))
+    invariant suspects.size > 0 and @lists_overlaps(suspects, shapes, own, @radius_of(too_wide))
 
     width = (room + too_wide) / 2
     radius = @radius_of(width)
     proof radius_grows(self, width, too_wide)
     remaining = @overlapped_among(radius, suspects, shapes)
-    proof fewer_overlaps(self, radius, @radius_of(too_wide), remaining, suspects, shapes)
+    proof fewer_overlaps(self, radius, @radius_of(too_wide), remaining, suspects, shapes, own)
     if remaining.is_empty() { room = width } else { (too_wide, suspects) = (width, remaining) }
   }
 
   (room, suspects)
 }
 
-fn Approach.overlapped(self, width: Width, shapes: [Shape]) -> List<Size> {
-  claim @lists_overlaps(result, shapes, @radius_of(width))
+fn Approach.overlapped(self, width: Width, shapes: [Shape], own: Size) -> List<Size> {
+  claim @lists_overlaps(result, shapes, own, @radius_of(width))
 
   radius = @radius_of(width)
-  @overlapped_among(radius, @nearby(radius, shapes), shapes)
+  @overlapped_among(radius, @nearby(radius, shapes, own), shapes)
 }
 
 fn Approach.overlapped_among(
@@ -209,15 +216,16 @@ fn Approach.overlapped_among(
   suspects.filter(index => @overlaps(radius, shapes[index]))
 }
 
-// Whether the shape's outline passes through a footprint. One that's all around the footprint would
-// block the line.
+// Whether the shape's outline passes through a footprint or its lane. One that's all around them
+// would block the line.
 fn Approach.overlaps(self, radius: Radius, shape: Shape) -> Bool {
   claim result == @is_overlapped_by(radius, shape)
 
   for index in 0..shape.corners.size {
     side = side_of(shape.corners, index)
     prove side == shape.side(index)
-    if enters_circle(@offset_of(side.from), @offset_of(side.to), radius) { return true }
+    (from, to) = (@offset_of(side.from), @offset_of(side.to))
+    if enters_lane(from, to, radius, @depth) or enters_circle(from, to, radius) { return true }
   }
 
   false
@@ -239,14 +247,63 @@ fn enters_circle(from: Offset, to: Offset, radius: Radius) -> Bool {
   is_product_less(across, across, square, squared_length)
 }
 
-// The shapes that may be near enough to meet the line, or a footprint of this radius.
-fn Approach.nearby(self, radius: Radius, shapes: [Shape]) -> List<Size> {
-  claim every index in result { index < shapes.size }
-  claim every index, shape in shapes {
-    if @is_blocked_by(shape) or @is_overlapped_by(radius, shape) { result.has(index) }
+// Whether a segment has a point that's strictly inside the lane of a footprint.
+fn enters_lane(from: Offset, to: Offset, radius: Radius, depth: Depth) -> Bool {
+  claim result == has_point_in_lane(from, to, radius, depth)
+
+  // Most segments are off to one side, which is quicker to see.
+  proof ends_outside_lane(from, to, radius, depth)
+  if min(from.aside, to.aside) >= radius or max(from.aside, to.aside) <= -radius { return false }
+
+  across = Stretch(from.aside, to.aside, -radius, radius)
+  along = Stretch(from.ahead, to.ahead, -depth, radius)
+  prove every at: Portion {
+    is_in_lane(from, to, at, radius, depth) == (across.has(at) and along.has(at))
   }
 
-  // Neither is ever farther than this from the start of the edge.
+  across.meets(along)
+}
+
+// The places that are strictly between `first / whole` and `last / whole` of the way along a
+// segment. They may run past its ends.
+data Stretch { first: Int, last: Int, whole: Int } where whole > 0
+
+// Where a number that goes from `start` to `end` is strictly between `low` and `high`.
+fn Stretch.new(start: Int, end: Int, low: Int, high: Int) -> Stretch {
+  claim every at: Portion { result.has(at) == is_between_at(start, end, at, low, high) }
+
+  if start < end {
+    return Stretch { first: low - start, last: high - start, whole: end - start }
+  }
+
+  if start > end {
+    return Stretch { first: start - high, last: start - low, whole: start - end }
+  }
+
+  Stretch { first: -1, last: if low < start < high { 2 } else { -1 }, whole: 1 }
+}
+
+// Whether some place on the segment is in both.
+fn Stretch.meets(self, other: Stretch) -> Bool {
+  claim result == any at: Portion { @has(at) and other.has(at) }
+
+  proof overlap_decides(self, other)
+  first = max(i128(@first) * other.whole, i128(other.first) * @whole)
+  last = min(i128(@last) * other.whole, i128(other.last) * @whole)
+  max(first, 0) < min(last, i128(@whole) * other.whole)
+}
+
+// The other shapes that may be near enough to meet the line, a footprint of this radius or its
+// lane.
+fn Approach.nearby(self, radius: Radius, shapes: [Shape], own: Size) -> List<Size> {
+  claim every index in result { index < shapes.size and index != own }
+  claim every index, shape in shapes {
+    if @is_blocked_by(shape) or @is_overlapped_by(radius, shape) {
+      index == own or result.has(index)
+    }
+  }
+
+  // None of those is ever farther than this from the start of the edge.
   (aside, ahead) = (i128(radius) + @squared_length(), 2 * i128(radius) + @depth)
   square = (aside * aside + ahead * ahead) / (4 * @squared_length())
 
@@ -255,7 +312,7 @@ fn Approach.nearby(self, radius: Radius, shapes: [Shape]) -> List<Size> {
   for index, shape in shapes {
     proof far_is_clear(self, radius, shape)
     prove start.squared_distance(shape.bounds) <= square or @is_far_from(radius, shape.bounds)
-    if start.squared_distance(shape.bounds) <= square { found.push(index) }
+    if start.squared_distance(shape.bounds) <= square and index != own { found.push(index) }
   }
 
   found

@@ -55,6 +55,13 @@ spec fn has_point_in_lane(from: Offset, to: Offset, radius: Int, depth: Int) -> 
   any at: Portion { is_in_lane(from, to, at, radius, depth) }
 }
 
+spec fn Approach.stands_clear_of(self, radius: Radius, shape: Shape) -> Bool {
+  every index in 0..shape.corners.size {
+    side = shape.side(index)
+    not has_point_in_circle(@offset_of(side.from), @offset_of(side.to), radius)
+  }
+}
+
 spec fn Approach.has_lane_clear_of(self, radius: Radius, shape: Shape) -> Bool {
   every index in 0..shape.corners.size {
     side = shape.side(index)
@@ -69,7 +76,8 @@ spec fn Approach.is_crossed_by(self, side: Segment) -> Bool {
 
 spec fn Approach.is_entered_by(self, radius: Radius, side: Segment) -> Bool {
   opaque
-  has_point_in_circle(@offset_of(side.from), @offset_of(side.to), radius)
+  (from, to) = (@offset_of(side.from), @offset_of(side.to))
+  has_point_in_circle(from, to, radius) or has_point_in_lane(from, to, radius, @depth)
 }
 
 // The shape has the line's start in it, or its outline has a point on the line.
@@ -79,7 +87,7 @@ spec fn Approach.is_blocked_by(self, shape: Shape) -> Bool {
     or any index in 0..shape.corners.size { @is_crossed_by(shape.side(index)) }
 }
 
-// The shape's outline has a point that's strictly inside a footprint of this radius.
+// The shape's outline has a point that's strictly inside a footprint of this radius, or its lane.
 spec fn Approach.is_overlapped_by(self, radius: Radius, shape: Shape) -> Bool {
   opaque
   any index in 0..shape.corners.size { @is_entered_by(radius, shape.side(index)) }
@@ -91,22 +99,31 @@ spec fn Approach.lists_blockers(self, listed: [Size], shapes: [Shape], own: Size
   }
 }
 
-spec fn Approach.lists_overlaps(self, listed: [Size], shapes: [Shape], radius: Radius) -> Bool {
-  (every index in listed { index < shapes.size })
-    and every index, shape in shapes { listed.has(index) == @is_overlapped_by(radius, shape) }
+spec fn Approach.lists_overlaps(
+  self,
+  listed: [Size],
+  shapes: [Shape],
+  own: Size,
+  radius: Radius,
+) -> Bool {
+  (every index in listed { index < shapes.size }) and every index, shape in shapes {
+    listed.has(index) == (index != own and @is_overlapped_by(radius, shape))
+  }
 }
 
-// A footprint of `room` overlaps nothing. If that's under `enough`, a wider one overlaps something.
+// A footprint of `room` and its lane overlap no other shape. If that's under `enough`, wider ones
+// do.
 spec fn Approach.has_room(
   self,
   room: Width,
   listed: [Size],
   shapes: [Shape],
+  own: Size,
   enough: Width,
 ) -> Bool {
-  @lists_overlaps([], shapes, @radius_of(room))
+  @lists_overlaps([], shapes, own, @radius_of(room))
     and if room < enough {
-      listed.size > 0 and @lists_overlaps(listed, shapes, @radius_of(room + 1))
+      listed.size > 0 and @lists_overlaps(listed, shapes, own, @radius_of(room + 1))
     } else {
       room == enough and listed.is_empty()
     }
@@ -121,7 +138,7 @@ pub spec fn Berth.is_true(self, side: Side, own: Size, shapes: [Shape], enough: 
       @room == 0 and @in_the_way.size > 0 and @approach.lists_blockers(@in_the_way, shapes, own)
     } else {
       @approach.lists_blockers([], shapes, own)
-        and @approach.has_room(@room, @in_the_way, shapes, enough)
+        and @approach.has_room(@room, @in_the_way, shapes, own, enough)
     }
 }
 
@@ -207,18 +224,39 @@ proof fn fewer_overlaps(
   kept: [Size],
   suspects: [Size],
   shapes: [Shape],
+  own: Size,
 ) {
-  require narrow <= wide and approach.lists_overlaps(suspects, shapes, wide)
+  require narrow <= wide and approach.lists_overlaps(suspects, shapes, own, wide)
   require approach.keeps_overlaps(kept, suspects, shapes, narrow)
-  claim approach.lists_overlaps(kept, shapes, narrow)
+  claim approach.lists_overlaps(kept, shapes, own, narrow)
 
   prove every shape in shapes {
     if approach.is_overlapped_by(narrow, shape) { approach.is_overlapped_by(wide, shape) }
   }
 }
 
-proof fn nothing_in_a_point(approach: Approach, shapes: [Shape]) {
-  claim approach.lists_overlaps([], shapes, approach.radius_of(0))
+proof fn nothing_in_a_point(approach: Approach, shapes: [Shape], own: Size) {
+  claim approach.lists_overlaps([], shapes, own, approach.radius_of(0))
+}
+
+proof fn own_table_is_behind(approach: Approach, radius: Radius, taken: Shape) {
+  require approach.is_to(approach.edge, taken)
+  claim approach.stands_clear_of(radius, taken)
+
+  prove every index in 0..taken.corners.size {
+    side = taken.side(index)
+    not has_point_in_circle(approach.offset_of(side.from), approach.offset_of(side.to), radius)
+  } by {
+    behind_is_clear(
+      approach.offset_of(taken.side(index).from),
+      approach.offset_of(taken.side(index).to),
+      radius,
+    )
+  }
+}
+
+proof fn behind_is_clear(from: Offset, to: Offset, radius: Radius) {
+  claim if from.ahead <= 0 and to.ahead <= 0 { not has_point_in_circle(from, to, radius) }
 }
 
 // No place along the segment is in the circle unless the nearest one is.
@@ -365,6 +403,59 @@ proof fn ends_decide(from: Offset, to: Offset, depth: Depth) {
   }
 }
 
+spec fn is_between_at(start: Int, end: Int, at: Portion, low: Int, high: Int) -> Bool {
+  0 <= at.part <= at.whole
+    and at.whole > 0
+    and low * at.whole < start * at.whole + (end - start) * at.part < high * at.whole
+}
+
+spec fn Stretch.has(self, at: Portion) -> Bool {
+  0 <= at.part <= at.whole
+    and at.whole > 0
+    and @first * at.whole < at.part * @whole < @last * at.whole
+}
+
+// If two stretches overlap on the segment, the middle of that overlap is in both.
+proof fn overlap_decides(one: Stretch, other: Stretch) {
+  spec whole = one.whole * other.whole
+  spec first = max(max(one.first * other.whole, other.first * one.whole), 0)
+  spec last = min(min(one.last * other.whole, other.last * one.whole), whole)
+
+  claim (first < last) == any at: Portion { one.has(at) and other.has(at) }
+
+  spec middle = Portion { part: first + last, whole: 2 * whole }
+  prove if first < last { one.has(middle) and other.has(middle) }
+  prove every at: Portion {
+    if one.has(at) and other.has(at) { first < last }
+  } by {
+    starts_before_end(one, other, at)
+    starts_before_end(other, one, at)
+  }
+}
+
+proof fn starts_before_end(one: Stretch, other: Stretch, at: Portion) {
+  claim if one.has(at) and other.has(at) {
+    one.first * other.whole < other.last * one.whole
+      and one.first < one.last
+      and one.first < one.whole
+      and one.last > 0
+  }
+}
+
+proof fn ends_outside_lane(from: Offset, to: Offset, radius: Radius, depth: Depth) {
+  claim if min(from.aside, to.aside) >= radius or max(from.aside, to.aside) <= -radius {
+    not has_point_in_lane(from, to, radius, depth)
+  }
+
+  prove every at: Portion {
+    if min(from.aside, to.aside) >= radius or max(from.aside, to.aside) <= -radius {
+      not is_in_lane(from, to, at, radius, depth)
+    }
+  } by {
+    stays_between(from.aside, to.aside, min(from.aside, to.aside), max(from.aside, to.aside), at)
+  }
+}
+
 proof fn stays_between(start: Int, end: Int, low: Int, high: Int, at: Portion) {
   require low <= start <= high and low <= end <= high
   claim if 0 <= at.part <= at.whole {
@@ -372,7 +463,8 @@ proof fn stays_between(start: Int, end: Int, low: Int, high: Int, at: Portion) {
   }
 }
 
-// The bounds are farther from the start of the edge than any of the line or the footprint is.
+// The bounds are farther from the start of the edge than any of the line, the footprint or its
+// lane is.
 spec fn Approach.is_far_from(self, radius: Radius, bounds: Bounds) -> Bool {
   opaque
   (aside, ahead) = (radius + @squared_length(), 2 * radius + @depth)
@@ -440,7 +532,9 @@ proof fn far_side_is_clear(approach: Approach, radius: Radius, bounds: Bounds, s
 
   spec (from, to) = (approach.offset_of(side.from), approach.offset_of(side.to))
   prove every at: Portion {
-    not is_on_line(from, to, at, approach.depth) and not is_in_circle(from, to, at, radius)
+    not is_on_line(from, to, at, approach.depth)
+      and not is_in_circle(from, to, at, radius)
+      and not is_in_lane(from, to, at, radius, approach.depth)
   } by {
     if 0 <= at.part <= at.whole and at.whole > 0 {
       far_place_is_clear(approach, radius, bounds, side, at)
@@ -461,6 +555,7 @@ proof fn far_place_is_clear(
   require 0 <= at.part <= at.whole and at.whole > 0
 
   claim not is_on_line(from, to, at, approach.depth) and not is_in_circle(from, to, at, radius)
+  claim not is_in_lane(from, to, at, radius, approach.depth)
 
   spec (start, length, whole) = (approach.edge.from, approach.squared_length(), at.whole)
   spec x = side.from.x * whole + (side.to.x - side.from.x) * at.part
