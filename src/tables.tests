@@ -108,6 +108,37 @@ fn refusal(message: Str) -> CommandResult {
   CommandResult { exit_code: 2, stderr: "aisles: {message}\n" }
 }
 
+// The table's first side has 40 cm, and its third has plenty.
+fn tight_hall(name: Str) -> Text {
+  """
+    wall hall: 0,0 800,0 800,400 0,400 0,0
+    table {name}: 300,40 500,40 500,115 300,115
+    entrance: 150,250
+
+    """
+}
+
+test "a side that's written #1 is refused, with its line" with scenarios {
+  expect_run(
+    "",
+    tight_hall("Dice") + "reach Dice: #1\n",
+    refusal("line 4: write sides without '#', which begins a comment"),
+  )
+}
+
+test "a table can be called #4, and other comments may have digits" with scenarios {
+  expected = """
+    A footprint of 91.5 cm reaches 0 of 1 destination.
+
+    Destination    Width  Verdict  Limited by
+    table #4     40.0 cm  FAIL     side 1: room up to wall hall (part 1)
+
+    """
+
+  plan = tight_hall("#4") + "#2 was taken away\nreach #4: 1 # 3 is for staff, as at #2\n"
+  expect_run("", plan, CommandResult { exit_code: 1, stdout: expected })
+}
+
 const curtained_hall = """
   wall hall: 0,220 0,0 1200,0 1200,600 0,600 0,380
   wall screen: 800,220 800,0
