@@ -67,6 +67,7 @@
   Capitals count, but the kind of space and how an accent is encoded don't. A wall with several parts
   also takes up the names that a report gives them, such as "hall (part 2)".
 - `#` begins a comment at the start of a line or anywhere after the colon, so a table can be called #4.
+  A `reach` line is refused if that `#` has a digit, of any script, straight after it.
 - A line ends with LF or CR LF. One with any other line break in the middle, such as a lone carriage
   return, a form feed or U+2028, is refused, even in a comment.
 - A floor that's too large to draw at 30 cm a column is cropped to the barrier's gaps and destinations.

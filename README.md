@@ -88,8 +88,9 @@ inches, it names the wider, so that the table doesn't fail for a width that it h
 - The **entrance** and each **destination** are where the middle of the footprint stands, so put them in
   open floor. One that's 30 cm from a table limits the width to 60 cm, and the report says so.
 - A **reach** line makes a table a destination, by the sides that it lists, or by any if it lists none.
-  Sides are numbered from 1, as for chairs. The line may come before its table's. `--tables` adds each
-  table that has a chair allowance above 0 and no such line, after the other rows.
+  Sides are numbered from 1, as for chairs. Write them without `#`, which begins a comment:
+  `reach Dice: #1` is refused. The line may come before its table's. `--tables` adds each table that has
+  a chair allowance above 0 and no such line, after the other rows.
 
 ## Pulling up to a table
 

@@ -53,6 +53,7 @@ pub table Problem    | message: Str {
   unknown_table      | "there's no table with that name"
   second_reach       | "that table already has a reach line"
   bad_side           | "expected side numbers, from 1 up to the number of the table's corners"
+  side_as_comment    | "write sides without '#', which begins a comment"
   repeated_side      | "a side is listed twice"
   named_like_table   | "that name is taken by a table's row"
   no_entrance        | "the plan has no entrance"
@@ -107,7 +108,8 @@ fn Draft.add_line(edit self, bytes: [u8], line_number: Int) {
 
   // A comment can only begin after the colon, so that a table can be called #4.
   (heading, some(rest)) = line.cut(':') else fail Problem.unknown_line
-  values = rest.cut('#').0.words().list()
+  (content, comment) = rest.cut('#')
+  values = content.words().list()
   words = unicode.words(heading)
   keyword = words.first() else fail Problem.unknown_line
   name = words[1..].join(" ")
@@ -126,6 +128,9 @@ fn Draft.add_line(edit self, bytes: [u8], line_number: Int) {
     }
     "reach" => {
       check_name(name)
+
+      // Skipping a side that's written as #1 could allow every side.
+      if starts_with_digit(comment else "") { fail Problem.side_as_comment }
       key = table_key(name)
       if not @tables_with_rows.add(key) { fail Problem.second_reach }
       @requests.push(Request { line_number, target: :table(key, parse_side_numbers(values)) })
@@ -177,6 +182,10 @@ fn table_key(name: Str) -> Text { unicode.nfc("table {name}") }
 
 // LF, the vertical tab, the form feed, CR, and Unicode's next line, line and paragraph separators.
 fn is_line_break(char: Char) -> Bool { char is '\n'..='\r' | '\u{85}' | '\u{2028}' | '\u{2029}' }
+
+fn starts_with_digit(text: Str) -> Bool {
+  text.char_list().first() is some(char) and unicode.is_digit(char)
+}
 
 fn check_name(name: Str) {
   if name.is_empty() { fail Problem.no_name }
