@@ -173,21 +173,30 @@ fn refusal(message: Str) -> CommandResult {
 
 test "refuses another unit or spelling, or too fine a number" with scenarios {
   width = each("3ft", "36IN", "'36 in'", "36.25in", "91.55", "90cm", "in", "36inin", "36inch")
-  expect run_on(dice_hall, "--width {width}")
-    == refusal("--width has to be a number with at most 1 decimal places")
+  expect run_on(dice_hall, "--width {width}") == refusal(
+    "--width has to be centimeters with no unit, or inches as in 36in, with at most one decimal"
+  )
 }
 
-test "a space before the unit is a bad width, unless the plan is called in" with scenarios {
+const loose_unit = "--width takes centimeters with no unit, or inches with no space, as in 36in"
+
+test "a space before the unit is a bad width, even if there's a plan called in" with scenarios {
   scenarios.run(
     main.main,
     autostart: false,
     files: [("hall", dice_hall), ("in", dice_hall)],
     () => {
       for line in ["hall --width 36 in", "-w 36 in hall", "hall --width=36 in", "hall -w36 in"] {
-        expect run_command(line) == refusal("--width takes inches with no space, as in 36in")
+        expect run_command(line) == refusal(loose_unit)
       }
 
-      expect run_command("--width 36 in").stdout.starts_with("A footprint of 36.0 cm ")
+      for line in [
+        "--width 36 in", "--width 36 cm", "hall -w 36 IN", "hall -w 3 ft", "hall -w 3 FT",
+      ] {
+        expect run_command(line, input: dice_hall) == refusal(loose_unit)
+      }
+
+      expect run_command("--width 36 ./in").stdout.starts_with("A footprint of 36.0 cm ")
       expect run_command("--width 36 hall in")
         == refusal("too many arguments for [PLAN]: expected at most 1")
     },
