@@ -203,6 +203,49 @@ test "a space before the unit is a bad width, even if there's a plan called in" 
   )
 }
 
+const unit_words: List<Text> = [
+  "in", "IN", "In", "iN", "ft", "FT", "Ft", "fT", "cm", "CM", "Cm", "cM",
+]
+
+const width_options: List<Text> = ["-w ", "-w", "--width ", "--width="]
+
+test "no word for a unit after a bare width is taken for a plan, whatever files exist"
+    with scenarios {
+  (option, has_files) = (each(width_options), each(false, true))
+  names = ["hall"] + unit_words.filter(_ => has_files)
+  scenarios.run(main.main, autostart: false, files: names.map(name => (name, dice_hall)), () => {
+    for unit in unit_words {
+      for number in ["36", "32.5", "36.", "0", "36.25"] {
+        width = "{option}{number} {unit}"
+        for line in [width, "hall {width}", "--tables {width} hall", "{width} -w 36in"] {
+          expect run_command(line, input: dice_hall) == refusal(loose_unit)
+        }
+      }
+    }
+  })
+}
+
+test "anywhere else, such a word is a plan's name" with scenarios {
+  option = each(width_options)
+  scenarios.run(
+    main.main,
+    autostart: false,
+    files: unit_words.map(name => (name, dice_hall)),
+    () => {
+      (metric, inches) =
+        (run_command("-w 36", input: dice_hall), run_command("-w 36in", input: dice_hall))
+      for name in unit_words {
+        for line in ["{name} {option}36", "{option}36 ./{name}", "{option}36 -- {name}"] {
+          expect run_command(line) == metric
+        }
+
+        expect run_command("{option}36in {name}") == inches
+        expect run_command("-- {option}36 {name}").stderr.contains("too many arguments")
+      }
+    },
+  )
+}
+
 test "inches run from 0.1 to 100000" with scenarios {
   expect run_on(dice_hall, "-w 0.1in").stdout.starts_with("A footprint of 0.1 in reaches 2 ")
   expect run_on(dice_hall, "-w 100000in").stdout
@@ -213,7 +256,7 @@ test "inches run from 0.1 to 100000" with scenarios {
 }
 
 test "the help mentions inches" with scenarios {
-  help = run_on("", "--help").stdout
+  help = run_on("", each("--help", "-w 36 in --help")).stdout
   expect help.contains("inches as in 36in") and help.contains("(91.5 by default)")
 }
 
