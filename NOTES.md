@@ -31,8 +31,8 @@
 - A width in inches is exact, so `36in` is 91.44 cm, and a diagonal gap of 91.45 cm passes. A length is
   printed in inches by rounding its exact value down to a tenth. A side's room is still in whole
   millimeters, so it takes 91.5 cm of that to pass `36in`.
-- `--width 36 in` is refused as a bad width, unless it's unquoted and no other plan is named. Then `in`
-  is the plan's file, and the width is 36 cm.
+- A plan can be called `in`, `ft` or `cm` anywhere but straight after a width with no unit, so
+  `--width 36in in` and `--width 36 -- in` both read the file `in`.
 - Chairs on a slanted side are rounded outward to whole millimeters, which adds under 1.5 mm.
 - Tables, chairs and walls may touch or overlap. Such a joint closes a barrier, and isn't listed as a gap.
 - An entrance or a destination that's on a wall, on a table or among its chairs has a width of 0. It

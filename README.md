@@ -64,6 +64,9 @@ opens that barrier. Run it again afterward, since there may be another behind it
 A bare width is in centimeters. For inches, put `in` straight after the number, as in `--width 36in` or
 `-w 32.5in`. It has at most one decimal, and runs from 0.1 to 100000. An inch is 2.54 cm.
 
+A bare width that's followed by `in`, `ft` or `cm`, in any capitals, is refused, as in `--width 36 in`.
+If that's the name of your plan, write `./in`.
+
 The report then gives its widths and distances in inches, rounded down to a tenth, as in `36.0 in`. The
 plan is still in centimeters, and so are the gaps' positions and the maps. A row names the same side
 and limit in either unit, with one exception: if a table's sides print alike in centimeters but not in

@@ -67,28 +67,38 @@ fn report_error(exit_code: u8, message: Str) -> u8 {
   io.report(exit_code, "aisles: {system.unquoted_line(message)}")
 }
 
-// Whether the width has a space before its "in", which makes that look like a second PLAN.
-fn has_loose_inches() -> Bool {
+// A unit that's apart from its width would otherwise be taken for a PLAN.
+fn refuse_loose_unit() {
   words = Env.args()
   for index in 1..words.size {
-    if words[index] != "in" { continue }
-    is_joined = words[index - 1].starts_with("-w") or words[index - 1].starts_with("--width=")
+    previous = words[index - 1]
+    if previous == "--" { return }
+    is_joined = previous.starts_with("-w") or previous.starts_with("--width=")
     is_apart = index >= 2 and (words[index - 2] == "-w" or words[index - 2] == "--width")
-    if is_joined or is_apart { return true }
+    has_unit = previous.bytes.last() is some(byte) and byte.is_letter()
+    if (is_joined or is_apart)
+        and not has_unit
+        and words[index].lower_ascii() is "in" | "ft" | "cm" {
+      fail cli.invalid(
+        "aisles",
+        "--width takes centimeters with no unit, or inches with no space, as in 36in",
+      )
+    }
+  }
+}
+
+fn read_options() -> Options {
+  options = cli.read<Options>("aisles") catch e {
+    refuse_loose_unit()  // It may be why there are too many arguments.
+    fail e
   }
 
-  false
+  refuse_loose_unit()
+  options
 }
 
 fn main() -> u8 {
-  options = cli.read<Options>("aisles") catch e {
-    if e.reason is :too_many and has_loose_inches() {
-      return cli.report(cli.invalid("aisles", "--width takes inches with no space, as in 36in"))
-    }
-
-    return cli.report(e)
-  }
-
+  options = read_options() catch e { return cli.report(e) }
   all_pass = run(options) catch failure {
     return match failure {
       :bad_input(message) => report_error(2, message)

@@ -24,7 +24,7 @@ pub Length is Shown {
 }
 
 pub Length is FromText {
-  misfit = "has to be a number with at most 1 decimal places"
+  misfit = "has to be centimeters with no unit, or inches as in 36in, with at most one decimal"
 
   fn read(text: Str) -> Length? {
     number = try Number.read(text.strip_suffix("in") else text)
