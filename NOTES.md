@@ -1,11 +1,7 @@
 # Notes
 
 ## Open questions about the spec
-- **May inches name another side, where the usual one would understate the table?** The unit shouldn't
-  change which side a row names. But sides of 91.41 and 91.48 cm tie in centimeters, where the first is
-  named, and are 35.9 and 36.0 in. Naming the first would fail the table at `36in`, though it passes by
-  the second alone, which breaks rule 5. Giving the first the second's width would break rule 4. So in
-  just that case we name the side that prints wider in inches, and its limit.
+None.
 
 ## Rules that must always hold
 1. A reported width is the widest round footprint that can really get from the entrance to the
@@ -29,8 +25,8 @@
   one end of a long edge block a wedge along the rest of it.
 - The required width is 91.5 cm unless the user gives another. Its size changes only the verdicts.
 - A width in inches is exact, so `36in` is 91.44 cm, and a diagonal gap of 91.45 cm passes. A length is
-  printed in inches by rounding its exact value down to a tenth. A side's room is still in whole
-  millimeters, so it takes 91.5 cm of that to pass `36in`.
+  printed in inches by rounding its exact value down to a tenth. A side's room is in whole
+  millimeters in either unit, so it takes 91.5 cm of that to pass `36in`.
 - A plan can be called `in`, `ft` or `cm` anywhere but straight after a width with no unit, so
   `--width 36in in` and `--width 36 -- in` both read the file `in`.
 - Chairs on a slanted side are rounded outward to whole millimeters, which adds under 1.5 mm.
@@ -53,7 +49,8 @@
 - One side's limits are compared exactly, with its room in whole millimeters. So a room of 100.0 cm is
   named before an entrance of 100.04 cm, though both print alike.
 - A table's width is its best side's, or the lowest-numbered of those that print alike in centimeters.
-  In a report in inches, they have to print alike in inches too.
+  Where two print alike only in centimeters, as 91.41 and 91.48 cm do, a report in inches names the
+  wider side, and its limit.
 - On a slanted side, the footprint may be taken as up to 0.71 mm wider than it is, which moves its
   middle out by half that. On a side of 50 cm, it's at most 0.002 mm. Its lane goes by the same width.
   Neither is ever taken as narrower.

@@ -70,7 +70,8 @@ If that's the name of your plan, write `./in`.
 The report then gives its widths and distances in inches, rounded down to a tenth, as in `36.0 in`. The
 plan is still in centimeters, and so are the gaps' positions and the maps. A row names the same side
 and limit in either unit, with one exception: if a table's sides print alike in centimeters but not in
-inches, it names the wider, so that the table doesn't fail for a width that it has.
+inches, it names the wider, so that the table doesn't fail for a width that it has. A side's room is in
+whole millimeters in either unit, so it takes 91.5 cm of room to pass `36in`.
 
 ## The plan
 
@@ -83,7 +84,9 @@ inches, it names the wider, so that the table doesn't fail for a width that it h
 
 - Numbers are centimeters, with at most one decimal, from -1000000 to 1000000. y runs down the page.
 - A **wall** is a line through its points, with no thickness. Repeat the first point to close it, or
-  leave a gap for a door. The floor goes on outside the walls, so a route may use any opening.
+  leave a gap for a door. The floor goes on outside the walls, so a route may use any opening. It may even
+  go out of one door, around the building and in at another, and the report won't say so. **Draw a wall
+  across any door that's not for use,** such as a fire exit or a loading door.
 - A **table** is its corners, in order around a convex outline. So is a pillar or a stage. `chairs` is
   optional, and says how far they're pulled out: one number for all sides, or one for each side,
   beginning with the side from the first corner to the second. The table then takes up the convex

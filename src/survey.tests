@@ -55,6 +55,20 @@ test "a ring around both ends, or around neither, separates nothing" {
   expect limit_in(ring + "entrance: 500,500\ndestination a: -200,500") == (500, "[500]")
 }
 
+test "a route may leave the building, unless a wall is drawn across the door" {
+  two_doors = """
+    wall north: 0,140 0,0 800,0 800,140
+    wall south: 0,260 0,400 800,400 800,260
+    table Dice: 350,40 450,40 450,360 350,360
+    entrance: 150,200
+    destination Stage: 650,200
+
+    """
+
+  expect limit_in(two_doors).0 == 1200
+  expect limit_in(two_doors + "wall fire exit: 800,140 800,260").0 == 400
+}
+
 test "walls that cross seal a destination off" {
   expect limit_in(hall + "wall across: 490,-50 510,650\ndestination far: 850,300") == (0, "[]")
 }
