@@ -446,14 +446,6 @@ proof fn ends_outside_lane(from: Offset, to: Offset, radius: Radius, depth: Dept
   claim if min(from.aside, to.aside) >= radius or max(from.aside, to.aside) <= -radius {
     not has_point_in_lane(from, to, radius, depth)
   }
-
-  prove every at: Portion {
-    if min(from.aside, to.aside) >= radius or max(from.aside, to.aside) <= -radius {
-      not is_in_lane(from, to, at, radius, depth)
-    }
-  } by {
-    stays_between(from.aside, to.aside, min(from.aside, to.aside), max(from.aside, to.aside), at)
-  }
 }
 
 proof fn stays_between(start: Int, end: Int, low: Int, high: Int, at: Portion) {
@@ -498,7 +490,6 @@ proof fn far_from_middle(approach: Approach, radius: Radius, bounds: Bounds) {
 
   spec least = Bounds { low: from, high: from }.squared_distance(bounds)
   spec length = approach.squared_length()
-  shape.square_grows(length, radius + length)
   divides_out(length, least, (radius + length) * (radius + length))
   no_nearer_than_bounds(from, bounds, middle.x, middle.y, 2)
 }
