@@ -65,7 +65,8 @@ A bare width is in centimeters. For inches, put `in` straight after the number, 
 `-w 32.5in`. It has at most one decimal, and runs from 0.1 to 100000. An inch is 2.54 cm.
 
 A bare width that's followed by `in`, `ft` or `cm`, in any capitals, is refused, as in `--width 36 in`.
-If that's the name of your plan, write `./in`.
+If that's the name of your plan, write `./in`. Anywhere else such a word names a plan, so
+`--width 36in in` and `--width 36 -- in` both read the file `in`.
 
 The report then gives its widths and distances in inches, rounded down to a tenth, as in `36.0 in`. The
 plan is still in centimeters, and so are the gaps' positions and the maps. A row names the same side
@@ -102,7 +103,8 @@ whole millimeters in either unit, so it takes 91.5 cm of room to pass `36in`.
 
 Go straight out from the middle of a side until you're level with the farthest that the table and its
 chairs extend. That's the side's *spot*, where a map has its X. The footprint stands just beyond it,
-touching it.
+touching it, with its middle on that line. A side is *blocked*, with a width of 0, if a wall or another
+table or its chairs touches the line from the side's middle to its spot, ends included.
 
 The footprint also needs a clear *lane* to the table. That's a rectangle as wide as the footprint,
 centered on the line from the side to its spot, from the side out to level with the footprint's middle.
