@@ -246,6 +246,27 @@ test "anywhere else, such a word is a plan's name" with scenarios {
   )
 }
 
+test "a plan from Windows can be called in, and spell a name two ways" with scenarios {
+  lines = [
+    "\u{feff}wall hall: 0,0 800,0 800,400 0,400 0,0",
+    "table Le Caf\u{e9}: 300,40 500,40 500,115 300,115",
+    "entrance: 150,250",
+    "reach Le\u{a0}Cafe\u{301}: 1  # 2 is for staff",
+  ]
+
+  expected = """
+    A footprint of 36.0 cm reaches 1 of 1 destination.
+
+    Destination      Width  Verdict  Limited by
+    table Le Caf\u{e9}  40.0 cm  pass     side 1: room up to wall hall (part 1)
+
+    """
+
+  scenarios.run(main.main, autostart: false, files: [("in", lines.join("\r\n") + "\r\n")], () => {
+    expect run_command("-w 36 -- in") == CommandResult { exit_code: 0, stdout: expected }
+  })
+}
+
 test "inches run from 0.1 to 100000" with scenarios {
   expect run_on(dice_hall, "-w 0.1in").stdout.starts_with("A footprint of 0.1 in reaches 2 ")
   expect run_on(dice_hall, "-w 100000in").stdout
@@ -282,6 +303,33 @@ test "a diagonal gap is measured in inches before it's rounded to millimeters" w
     exit_code: 0,
     stdout: "A footprint of 36.0 in reaches 1 of 1 destination.\n",
   }
+}
+
+test "a table passes 36in through a gap of 91.449 cm" with scenarios {
+  plan = """
+    wall hall: 0,0 1200,0 1200,800 0,800 0,0
+    wall a: 400,0 400,100
+    wall b: 401,191.4 401,400
+    wall c: 401,400 401,600
+    wall d: 404,691.4 404,800
+    wall e: 401,400 1200,400
+    table Dice: 800,350 900,350 900,450 800,450
+    entrance: 200,400
+    reach Dice: 1 3
+    """
+
+  expected = """
+    A footprint of 36.0 in reaches 1 of 1 destination.
+
+    Destination    Width  Verdict  Limited by
+    table Dice   36.0 in  pass     side 3: barrier A
+
+    Barrier A, on the way to table Dice, has 1 gap:
+      1  36.0 in  wall c to wall d  at 402.5,645.7  sets the limit
+
+    """
+
+  expect run_on(plan, "--width 36in --no-maps") == CommandResult { exit_code: 0, stdout: expected }
 }
 
 test "sides that print alike only in inches are told apart as in centimeters" with scenarios {

@@ -87,6 +87,58 @@ test "says when there's no limit, no room or no gap" with scenarios {
   })
 }
 
+test "a destination's room is named before a barrier that ties with it" with scenarios {
+  plan = """
+    wall hall: 0,0 1000,0 1000,600 0,600 0,0
+    wall screen: 500,100 500,600
+    entrance: 150,300
+    destination Lobby: 350,300
+    destination Desk: 950,300
+    destination Stage: 949.9,300
+    """
+
+  expected = """
+    A footprint of 91.5 cm reaches 3 of 3 destinations.
+
+    Destination     Width  Verdict  Limited by
+    Lobby        300.0 cm  pass     the entrance being 150.0 cm from wall hall (part 4)
+    Desk         100.0 cm  pass     the destination being 50.0 cm from wall hall (part 2)
+    Stage        100.0 cm  pass     barrier A
+
+    Barrier A, on the way to Stage, has 1 gap:
+      1  100.0 cm  wall hall (part 1) to wall screen  at 500,50  sets the limit
+
+    """
+
+  with_tool(() => {
+    expect run_command("--no-maps", input: plan) == CommandResult { exit_code: 0, stdout: expected }
+  })
+}
+
+test "a barrier with no gap lists what touches, in order around it" with scenarios {
+  plan = """
+    wall store: 400,0 800,0 800,400 400,400
+    table Counter: 350,-20 420,-20 420,420 350,420
+    entrance: 0,200
+    destination Stock: 600,200
+    """
+
+  expected = """
+    A footprint of 91.5 cm reaches 0 of 1 destination.
+
+    Destination   Width  Verdict  Limited by
+    Stock        0.0 cm  FAIL     barrier A
+
+    Barrier A, on the way to Stock, has no gap.
+      These touch all the way around: wall store (part 2), wall store (part 3), table Counter, wall store (part 1)
+
+    """
+
+  with_tool(() => {
+    expect run_command("--no-maps", input: plan) == CommandResult { exit_code: 1, stdout: expected }
+  })
+}
+
 // Runs the tool on a drawn hall, and returns the model's answers. The required width is a
 // destination's own, or a tenth of its unit more, so that a verdict is always close.
 fn expect_exact_report(seed: u64, in_inches: Bool) -> List<Answer> {

@@ -176,6 +176,29 @@ test "needs one entrance and a destination" {
   expect parse("entrance: 0,0") fails Mistake { line_number: none, problem: :no_destination }
 }
 
+test "a bad value is reported before a bad name, except on a reach line" {
+  for name in ["", "\u{1b}"] {
+    expect_refused("table {name}: 0,0", :not_convex)
+    expect_refused("table {name}: 0,0 1,0 0,1 chairs -1", :negative_allowance)
+    expect_refused("wall {name}: 0,0", :short_wall)
+    expect_refused("destination {name}:", :not_one_point)
+    expect_refused("reach {name}: 0 #1", if name.is_empty() { :no_name } else { :unsafe_name })
+  }
+
+  expect_refused("table dice: 0,0", :not_convex)
+  expect_refused("wall hall: 0,0", :short_wall)
+  expect_refused("destination First aid:", :not_one_point)
+}
+
+test "a second entrance or reach line is reported before its values, but after a #1" {
+  expect_refused("entrance: 0", :second_entrance)
+  expect parse("reach a:\nreach a: 0") fails Mistake { line_number: 2, problem: :second_reach }
+  expect parse("reach a:\nreach a: 0 #1") fails Mistake {
+    line_number: 2,
+    problem: :side_as_comment,
+  }
+}
+
 fn refused_line(text: Str) -> Int? {
   _ = parse(text) catch mistake { return mistake.line_number }
   none

@@ -41,6 +41,25 @@ test "a side is limited by its room, or blocked" with scenarios {
   expect_run("--no-maps", plan, CommandResult { exit_code: 1, stdout: expected })
 }
 
+test "a slanted side's room is rounded down to whole millimeters" with scenarios {
+  plan = """
+    table Wedge: 0,0 100,100 0,100
+    wall rope: 0,-200 400,200
+    entrance: -500,50
+    reach Wedge: 1
+    """
+
+  expected = """
+    A footprint of 141.5 cm reaches 0 of 1 destination.
+
+    Destination     Width  Verdict  Limited by
+    table Wedge  141.4 cm  FAIL     side 1: room up to wall rope
+
+    """
+
+  expect_run("-w 141.5", plan, CommandResult { exit_code: 1, stdout: expected })
+}
+
 test "a table takes its place among the destinations, and shares their barriers" with scenarios {
   plan = """
     reach #4:
@@ -124,6 +143,30 @@ test "a side that's written #1 is refused, with its line" with scenarios {
     tight_hall("Dice") + "reach Dice: #1\n",
     refusal("line 4: write sides without '#', which begins a comment"),
   )
+}
+
+test "a line with two mistakes gets one message" with scenarios {
+  expect_run(
+    "",
+    "entrance: 150,200\ndestination Stage: 650,200\nwall: 0,0\n",
+    refusal("line 3: a wall needs two or more points, each different from the one before"),
+  )
+  expect_run(
+    "",
+    "table Dice: 300,40 500,40 500,115 300,115\nentrance: 150,250\nreach: #1\n",
+    refusal("line 3: expected a name before the colon"),
+  )
+}
+
+test "a destination that's named like a row of --tables is refused, with its own line"
+    with scenarios {
+  plan = """
+    entrance: 150,250
+    destination table Dice: 650,250
+    table Dice: 300,100 500,100 500,175 300,175 chairs 60
+    """
+
+  expect_run("--tables", plan, refusal("line 2: that name is taken by a table's row"))
 }
 
 test "a table can be called #4, and other comments may have digits" with scenarios {
