@@ -13,13 +13,18 @@ spec fn Arrival.is_true(self, shapes: [Shape], entrance: Point) -> Bool {
 }
 
 // What all the trips begin with.
-type Start { shapes: [Shape], bounds: Bounds, entrance: Point, room: Room }
-  claim @bounds.holds_all(@shapes) and @room.is_true(@entrance, @shapes)
+type Start { shapes: [Shape], bounds: Bounds, entrance: Point, clearance: Clearance }
+  claim @bounds.holds_all(@shapes) and @clearance.is_true(@entrance, @shapes)
 
 fn Start.new(entrance: Point, shapes: [Shape]) -> Start {
   claim result.shapes == shapes and result.entrance == entrance
 
-  Start { shapes, bounds: Bounds.around_all(shapes), entrance, room: room_at(entrance, shapes) }
+  Start {
+    shapes,
+    bounds: Bounds.around_all(shapes),
+    entrance,
+    clearance: Clearance.at(entrance, shapes),
+  }
 }
 
 spec fn Start.leads_to(self, goal: Goal, arrivals: [Arrival]) -> Bool {
@@ -44,8 +49,8 @@ fn Start.arrivals_at(self, goal: Goal) -> List<Arrival> {
 fn Start.arrival_on(self, point: Point) -> Arrival {
   claim result.stop == :point(point) and result.is_true(@shapes, @entrance)
 
-  room = room_at(point, @shapes)
-  @arrival(:point(point), :destination_room(room), room.width())
+  clearance = Clearance.at(point, @shapes)
+  @arrival(:point(point), :destination_room(clearance), clearance.room())
 }
 
 fn Start.arrival_beside(self, obstacle: Size, side: Side) -> Arrival {
@@ -61,9 +66,9 @@ fn Start.arrival_beside(self, obstacle: Size, side: Side) -> Arrival {
 fn Start.berth_beside(self, obstacle: Size, side: Side) -> Berth {
   claim any enough: approach.Width { result.is_true(side, obstacle, @shapes, enough) }
   claim result.in_the_way.size > 0
-    or @room.clearance.square().doubled().is_under(Ratio.of(result.room))
+    or @clearance.distance.square().doubled().is_under(Ratio.of(result.room))
 
-  Berth(side, obstacle, @shapes, enough: @room.width().rounded_down() + 1)
+  Berth(side, obstacle, @shapes, enough: @clearance.room().rounded_down() + 1)
 }
 
 // `end` is what the room at the stop would limit it to.
@@ -73,9 +78,9 @@ fn Start.arrival(self, take stop: Stop, take end: Limit, end_width: Distance) ->
 
   spec route = Trip { shapes: @shapes, entrance: @entrance, destination: stop }
   spec given = end
-  is_tighter = end_width.is_less_than(@room.width())
-  limit: Limit = if is_tighter { end } else { :entrance_room(@room) }
-  width = if is_tighter { end_width } else { @room.width() }
+  is_tighter = end_width.is_less_than(@clearance.room())
+  limit: Limit = if is_tighter { end } else { :entrance_room(@clearance) }
+  width = if is_tighter { end_width } else { @clearance.room() }
   proof tighter_end(self, stop, given, end_width, limit, width)
 
   // No ring comes between two places that are outside everything. With no walls, that spares the

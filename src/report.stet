@@ -1,6 +1,7 @@
 // The report that's printed: a line for each destination, and then each barrier's gaps.
 import unicode
 import ./centimeters { point_text }
+import ./clearance { Clearance }
 import ./distance { Distance }
 import ./plan { Plan }
 import ./survey { Barrier, Limit, Survey }
@@ -88,17 +89,17 @@ fn limit_text(floor: Plan, limit: Limit, unit: Unit) -> Text {
   match limit {
     :nothing => "nothing"
     :barrier(number) => "barrier {barrier_name(number)}"
-    :entrance_room(room) => room_text(floor, "the entrance", room, unit)
-    :destination_room(room) => room_text(floor, "the destination", room, unit)
+    :entrance_room(clearance) => clearance_text(floor, "the entrance", clearance, unit)
+    :destination_room(clearance) => clearance_text(floor, "the destination", clearance, unit)
     :side_room(berth) if berth.is_blocked => "blocked by {labels(floor, berth.in_the_way)}"
     :side_room(berth) => "room up to {labels(floor, berth.in_the_way)}"
   }
 }
 
-fn room_text(floor: Plan, place: Str, room: survey.Room, unit: Unit) -> Text {
-  nearest = labels(floor, room.nearest)
-  if room.clearance.is_zero() { return "{place} being blocked by {nearest}" }
-  "{place} being {width_text(room.clearance, unit)} from {nearest}"
+fn clearance_text(floor: Plan, place: Str, clearance: Clearance, unit: Unit) -> Text {
+  nearest = labels(floor, clearance.nearest)
+  if clearance.distance.is_zero() { return "{place} being blocked by {nearest}" }
+  "{place} being {width_text(clearance.distance, unit)} from {nearest}"
 }
 
 fn labels(floor: Plan, obstacles: [Size]) -> Text {

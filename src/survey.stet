@@ -5,6 +5,7 @@
 // the entrance, the room at the destination, and the first ring to separate them. A table has such
 // a trip to each allowed side, and the best one counts.
 import ./approach { Berth }
+import ./clearance { Clearance, no_room_to_spare }
 import ./distance { Distance, Ratio }
 import ./gaps { Gap, Levels }
 import ./geometry { Point, Span }
@@ -16,12 +17,6 @@ import ./units { Length, Unit }
 
 part arrivals, survey_proofs, survey_theorems
 
-// How far a point is from the obstacles that are nearest to it.
-pub data Room { clearance: Distance, nearest: List<Size> }
-
-// The widest footprint that can stand on the point.
-fn Room.width(self) -> Distance { @clearance.doubled() }
-
 // A gap that isn't closed altogether.
 pub data Opening { link: Link, span: Span }
 
@@ -31,8 +26,8 @@ pub data Barrier { width: Distance, openings: List<Opening>, obstacles: List<Siz
 pub type Limit =
   | nothing        // the plan has no obstacles
   | barrier(Size)  // an index into the survey's barriers
-  | entrance_room(Room)
-  | destination_room(Room)
+  | entrance_room(Clearance)
+  | destination_room(Clearance)
   | side_room(Berth)
 
 // `limits` and `stops` have an item for each destination. Several may share a barrier. A table's
@@ -44,7 +39,7 @@ pub fn Survey.width(self, destination: Size) -> Distance? {
   match @limits[destination] {
     :nothing => none
     :barrier(index) => @barriers[index].width
-    :entrance_room(room) | :destination_room(room) => room.width()
+    :entrance_room(clearance) | :destination_room(clearance) => clearance.room()
     :side_room(berth) => Distance.of(berth.room)
   }
 }
@@ -92,16 +87,16 @@ spec fn is_limit(limit: Limit, barriers: [Barrier], route: Trip) -> Bool {
   match limit {
     :nothing => route.shapes.is_empty()
     :barrier(index) => barriers.get(index) is some(barrier) and barrier.is_limit(route)
-    :entrance_room(room) => room.is_true(route.entrance, route.shapes)
-      and route.is_open_to(room.clearance.square().doubled())
+    :entrance_room(clearance) => clearance.is_true(route.entrance, route.shapes)
+      and route.is_open_to(clearance.distance.square().doubled())
     :side_room(berth) => route.destination == :berth(berth)
       and berth.in_the_way.size > 0
       and route.is_open_to(Ratio.of(berth.room))
       and route.has_room_to_spare(route.entrance, Ratio.of(berth.room))
-    :destination_room(room) => route.destination is :point(point)
-      and room.is_true(point, route.shapes)
-      and route.is_open_to(room.clearance.square().doubled())
-      and route.has_room_to_spare(route.entrance, room.clearance.square().doubled())
+    :destination_room(clearance) => route.destination is :point(point)
+      and clearance.is_true(point, route.shapes)
+      and route.is_open_to(clearance.distance.square().doubled())
+      and route.has_room_to_spare(route.entrance, clearance.distance.square().doubled())
   }
 }
 
@@ -245,48 +240,6 @@ fn Survey.of_empty_floor(plan: Plan) -> Survey {
   })
 
   Survey { limits: List.filled(stops.size, Limit.nothing), stops, barriers: [] }
-}
-
-// No shape is nearer than the clearance, and `nearest` has just those that are that near.
-spec fn Room.is_true(self, point: Point, shapes: [Shape]) -> Bool {
-  @nearest.size > 0
-    and (every index in @nearest { index < shapes.size })
-    and every index, shape in shapes {
-      not distance_to(point, shape).is_under(@clearance.square())
-        and (any listed in @nearest { listed == index })
-          == (not @clearance.square().is_under(distance_to(point, shape)))
-    }
-}
-
-fn room_at(point: Point, shapes: [Shape]) -> Room {
-  require shapes.size > 0
-  claim result.is_true(point, shapes)
-
-  spot = Shape.at(point)
-  var clearance = spot.span_to(shapes[0]).length, nearest = List<Size>()
-  for index, shape in shapes {
-    invariant if index == 0 {
-      nearest.is_empty() and clearance == spot.span_to(shapes[0]).length
-    }
-
-    invariant if index > 0 { Room { clearance, nearest }.is_true(point, shapes[..index]) }
-
-    prove distance_to(point, shape) == spot.span_to(shape).length.square()
-    if spot.bounds.squared_distance(shape.bounds) > clearance.whole {
-      prove clearance.is_less_than(spot.span_to(shape).length)
-      continue
-    }
-
-    length = spot.span_to(shape).length
-    if length.is_less_than(clearance) {
-      clearance = length
-      nearest.clear()
-    }
-
-    if not clearance.is_less_than(length) { nearest.push(index) }
-  }
-
-  Room { clearance, nearest }
 }
 
 // What the searches for all destinations share. The last four lists match, from the narrowest up.

@@ -9,8 +9,8 @@ fn limit_in(text: Str) -> (Int?, Text) {
     :nothing => "nothing"
     :barrier(index) =>
       "{survey.barriers[index].openings.map(gap => gap.span.length.rounded_down())}"
-    :entrance_room(room) => "entrance {room.nearest}"
-    :destination_room(room) => "destination {room.nearest}"
+    :entrance_room(clearance) => "entrance {clearance.nearest}"
+    :destination_room(clearance) => "destination {clearance.nearest}"
     :side_room(berth) => "side {berth.in_the_way}"
   }
 

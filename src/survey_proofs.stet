@@ -164,15 +164,15 @@ spec fn is_tighter_end(limit: Limit, width: Distance, route: Trip) -> Bool {
   route.fits_at(route.entrance, width.square())
     and route.fits_at_end(width.square())
     and match limit {
-      :entrance_room(room) => room.is_true(route.entrance, route.shapes)
-        and width.square() == room.clearance.square().doubled()
+      :entrance_room(clearance) => clearance.is_true(route.entrance, route.shapes)
+        and width.square() == clearance.distance.square().doubled()
       :side_room(berth) => route.destination == :berth(berth)
         and berth.in_the_way.size > 0
         and width.square() == Ratio.of(berth.room)
         and route.has_room_to_spare(route.entrance, width.square())
-      :destination_room(room) => route.destination is :point(point)
-        and room.is_true(point, route.shapes)
-        and width.square() == room.clearance.square().doubled()
+      :destination_room(clearance) => route.destination is :point(point)
+        and clearance.is_true(point, route.shapes)
+        and width.square() == clearance.distance.square().doubled()
         and route.has_room_to_spare(route.entrance, width.square())
       :nothing | :barrier(_) => false
     }
@@ -180,12 +180,13 @@ spec fn is_tighter_end(limit: Limit, width: Distance, route: Trip) -> Bool {
 
 spec fn Start.is_end(self, stop: Stop, end: Limit, width: Distance) -> Bool {
   match stop {
-    :point(point) => end is :destination_room(room)
-      and room.is_true(point, @shapes)
-      and width.square() == room.clearance.square().doubled()
+    :point(point) => end is :destination_room(clearance)
+      and clearance.is_true(point, @shapes)
+      and width.square() == clearance.distance.square().doubled()
     :berth(berth) => end == :side_room(berth)
       and width.square() == Ratio.of(berth.room)
-      and (berth.in_the_way.size > 0 or @room.clearance.square().doubled().is_under(width.square()))
+      and (berth.in_the_way.size > 0
+        or @clearance.distance.square().doubled().is_under(width.square()))
   }
 }
 
@@ -197,13 +198,13 @@ proof fn tighter_end(
   limit: Limit,
   width: Distance,
 ) {
-  spec at_start = start.room.clearance.square().doubled()
+  spec at_start = start.clearance.distance.square().doubled()
 
   require start.is_end(stop, end, end_width)
   require if end_width.square().is_under(at_start) {
     limit == end and width == end_width
   } else {
-    limit == :entrance_room(start.room) and width.square() == at_start
+    limit == :entrance_room(start.clearance) and width.square() == at_start
   }
 
   claim is_tighter_end(limit, width, Trip {
@@ -219,9 +220,9 @@ proof fn end_stops_wider(limit: Limit, width: Distance, route: Trip) {
   claim route.stops(width.micrometers() + 1)
 
   // Whichever end sets the limit has no room for a wider footprint.
-  if limit is :entrance_room(room) { no_room_to_spare(room, route.entrance, route) }
-  if limit is :destination_room(room) and route.destination is :point(point) {
-    no_room_to_spare(room, point, route)
+  if limit is :entrance_room(clearance) { no_room_to_spare(clearance, route.entrance, route) }
+  if limit is :destination_room(clearance) and route.destination is :point(point) {
+    no_room_to_spare(clearance, point, route)
   }
 
   trip.stops_next_micrometer(route, width)
@@ -406,11 +407,4 @@ proof fn barrier_is_the_limit(
 proof fn still_the_limit(limit: Limit, earlier: [Barrier], barriers: [Barrier], route: Trip) {
   require is_limit(limit, earlier, route) and earlier.is_prefix_of(barriers)
   claim is_limit(limit, barriers, route)
-}
-
-proof fn no_room_to_spare(room: Room, point: Point, route: Trip) {
-  require room.is_true(point, route.shapes)
-  claim not route.has_room_to_spare(point, room.clearance.square().doubled())
-
-  prove not room.clearance.square().is_under(distance_to(point, route.shapes[room.nearest[0]]))
 }

@@ -16,9 +16,9 @@ pub proof fn width_is_the_widest(plan: Plan, found: Survey, destination: Size, u
 
   // Whichever end sets the limit has no room for a wider footprint.
   spec limit = found.limits[destination]
-  if limit is :entrance_room(room) { no_room_to_spare(room, route.entrance, route) }
-  if limit is :destination_room(room) and route.destination is :point(point) {
-    no_room_to_spare(room, point, route)
+  if limit is :entrance_room(clearance) { no_room_to_spare(clearance, route.entrance, route) }
+  if limit is :destination_room(clearance) and route.destination is :point(point) {
+    no_room_to_spare(clearance, point, route)
   }
 }
 
