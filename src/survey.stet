@@ -15,7 +15,7 @@ import ./shape { Bounds, Shape }
 import ./trip { Stop, Trip, distance_to, next_in }
 import ./units { Length, Unit }
 
-part arrivals, survey_proofs, survey_theorems
+part arrivals, best_side, best_side_proofs, survey_proofs, survey_theorems
 
 // A gap that isn't closed altogether.
 pub data Opening { link: Link, span: Span }
@@ -105,65 +105,6 @@ spec fn Barrier.is_limit(self, route: Trip) -> Bool {
     and route.is_open_to(@width.square())
     and route.has_room_to_spare(route.entrance, @width.square())
     and route.has_room_at_end(@width.square())
-}
-
-// Where a footprint pulls up to a side. It depends on no destination.
-spec fn berth_for(obstacle: Size, side: Side, shapes: [Shape], entrance: Point) -> Berth? {
-  opaque
-  if shapes.size > Size.max_items() or not (Start(entrance, shapes) returns _) { return none }
-  start = Start(entrance, shapes)
-  if start.berth_beside(obstacle, side) returns _ {
-    start.berth_beside(obstacle, side)
-  } else {
-    none
-  }
-}
-
-// A mark is a whole millimeter, or a whole tenth of the unit. These are the last one that a width
-// reaches and the first that it doesn't, all in micrometers.
-spec fn mark_below(width: Size, unit: Unit) -> Int {
-  opaque
-
-  claim 0 <= result <= width
-
-  max(width / 1000 * 1000, width / unit.tenth * unit.tenth)
-}
-
-spec fn mark_above(width: Size, unit: Unit) -> Int {
-  opaque
-
-  claim result > width
-
-  min((width / 1000 + 1) * 1000, (width / unit.tenth + 1) * unit.tenth)
-}
-
-// The trip goes to `sides[best]`, and is open to `width` micrometers. No side is open to a farther
-// mark, and no earlier one to the same.
-spec fn is_best_side(
-  route: Trip,
-  obstacle: Size,
-  sides: [Side],
-  best: Int,
-  width: Size,
-  unit: Unit,
-) -> Bool {
-  0 <= best < sides.size and not route.stops(width) and every index, side in sides {
-    berth_for(obstacle, side, route.shapes, route.entrance) is some(berth)
-      and (index != best or route.destination == :berth(berth))
-      and Trip { ..route, destination: :berth(berth) }.stops(
-        if index < best { mark_below(width, unit) } else { mark_above(width, unit) }
-      )
-  }
-}
-
-spec fn serves(route: Trip, goal: Goal, unit: Unit) -> Bool {
-  opaque
-  match goal {
-    :point(point) => route.destination == :point(point)
-    :table(obstacle, sides) => any best: Int, width: Size {
-      is_best_side(route, obstacle, sides, best, width, unit)
-    }
-  }
 }
 
 spec fn Survey.is_true_of_first(self, count: Int, plan: Plan, unit: Unit) -> Bool {
@@ -289,44 +230,6 @@ fn Search.new(shapes: [Shape], entrance: Point, reach: Distance) -> Search {
 
 spec fn Search.trip_to(self, destination: Stop) -> Trip {
   Trip { shapes: @shapes, entrance: @entrance, destination }
-}
-
-// What sides are compared by: the last whole millimeter that a width reaches, or the last tenth of
-// the unit if that's farther. So the unit only matters where sides that tie in millimeters would
-// print differently, and then the best side is never printed narrower than another.
-fn last_mark(width: Distance, unit: Unit) -> Int {
-  claim result == mark_below(width.micrometers(), unit)
-
-  micrometers = width.micrometers()
-  micrometers - min(micrometers % 1000, micrometers % unit.tenth)
-}
-
-// The index of the first arrival that reaches the farthest mark, and any ring that limits it.
-fn Search.best_of(self, arrivals: [Arrival], unit: Unit) -> (Size, List<Step>?) {
-  proved require every arrival in arrivals { @can_take(arrival) }
-  claim @is_best(arrivals, arrivals.size, result.0, result.1, unit)
-
-  var best: Size = 0, best_ring = @ring_before(arrivals[0])
-  var to_beat = last_mark(@width_of(arrivals[0], best_ring), unit)
-  proof trip.open_to_just(@trip_to(arrivals[0].stop), @width_of(arrivals[0], best_ring))
-  for index in 1..arrivals.size {
-    // No arrival so far reaches a farther mark than the best, and no earlier one the same.
-    invariant @is_best(arrivals, index, best, best_ring, unit)
-    invariant to_beat == mark_below(@width_of(arrivals[best], best_ring).micrometers(), unit)
-
-    proof end_stops_wider(
-      arrivals[index].limit,
-      arrivals[index].width,
-      @trip_to(arrivals[index].stop),
-    )
-    if last_mark(arrivals[index].width, unit) <= to_beat { continue }
-    ring = @ring_before(arrivals[index])
-    mark = last_mark(@width_of(arrivals[index], ring), unit)
-    proof trip.open_to_just(@trip_to(arrivals[index].stop), @width_of(arrivals[index], ring))
-    if mark > to_beat { (best, best_ring, to_beat) = (index, ring, mark) }
-  }
-
-  (best, best_ring)
 }
 
 fn Search.ring_before(self, arrival: Arrival) -> List<Step>? {
