@@ -107,3 +107,18 @@ fn widest_reach(options: [List<Arrival>]) -> Distance {
 
   widest
 }
+
+// The tightest ring on the way, if it's narrower than both ends.
+fn Search.ring_before(self, arrival: Arrival) -> List<Step>? {
+  proved require @can_take(arrival)
+  claim @is_outcome(arrival, result)
+
+  ring = @first_ring(arrival.stop, arrival.reach)
+  proof ring_is_the_outcome(self, arrival, ring)
+  ring
+}
+
+// How wide a footprint can arrive, given what `ring_before` found.
+fn Search.width_of(self, arrival: Arrival, ring: List<Step>?) -> Distance {
+  if ring is some(steps) { @gaps[steps[0].link].width } else { arrival.width }
+}
