@@ -12,17 +12,11 @@ import ./geometry { Point, Span }
 import ./plan { Goal, Plan, Side }
 import ./rings { Forest, Link, Step }
 import ./shape { Bounds, Shape }
-import ./trip { Stop, Trip, distance_to, next_in }
+import ./trip { Stop, Trip, next_in }
 import ./units { Length, Unit }
 
-part arrivals, arrivals_proofs, best_side, best_side_proofs, search, search_proofs
+part arrivals, arrivals_proofs, barriers, best_side, best_side_proofs, search, search_proofs
 part survey_proofs, survey_theorems
-
-// A gap that isn't closed altogether.
-pub data Opening { link: Link, span: Span }
-
-// `openings` go around the ring, beginning with the widest. `obstacles` includes those that touch.
-pub data Barrier { width: Distance, openings: List<Opening>, obstacles: List<Size> }
 
 pub type Limit =
   | nothing        // the plan has no obstacles
@@ -132,44 +126,30 @@ pub fn Survey.new(plan: Plan, unit: Unit = :centimeters) -> Survey {
   start = Start(plan.entrance, shapes)
   options = plan.destinations.map(destination => start.arrivals_at(destination.goal))
   search = Search(shapes, plan.entrance, widest_reach(options))
-  var survey = Survey { limits: [], stops: [], barriers: [] }
-  var barrier_numbers = Map<List<Step>, Size>()
+  var limits = List<Limit>(), stops = List<Stop>(), numbering = Numbering {}
   for done, arrivals in options {
-    invariant survey.is_true_of_first(done, plan, unit)
-    invariant every ring, number in barrier_numbers {
-      number < survey.barriers.size and search.describes(ring, survey.barriers[number])
-    }
+    invariant Survey { limits, stops, barriers: numbering.barriers }.is_true_of_first(
+      done, plan, unit,
+    )
+    invariant numbering.is_from(search)
 
+    spec earlier = Survey { limits, stops, barriers: numbering.barriers }
     (best, found) = search.best_of(arrivals, unit)
     arrival = arrivals[best]
-    spec route = trip_in(plan, arrival.stop)
-    prove search.trip_to(arrival.stop) == route
+    limit: Limit = match found {
+      some(ring) => :barrier(numbering.number_of(ring, search))
+      none => arrival.limit
+    }
+
+    prove search.trip_to(arrival.stop) == trip_in(plan, arrival.stop)
     proof best_serves(search, start, plan.destinations[done].goal, arrivals, best, found, unit)
-    survey.stops.push(arrival.stop)
-    ring = found else {
-      proof end_is_the_limit(arrival.limit, arrival.width, survey.barriers, route)
-      survey.limits.push(arrival.limit)
-      continue
-    }
-
-    if not barrier_numbers.has(ring) {
-      spec earlier = survey.barriers
-      barrier_numbers[ring] = survey.barriers.size
-      survey.barriers.push(search.barrier(ring))
-      prove every i in 0..done {
-        is_limit(survey.limits[i], survey.barriers, trip_in(plan, survey.stops[i]))
-      } by {
-        still_the_limit(survey.limits[i], earlier, survey.barriers, trip_in(plan, survey.stops[i]))
-      }
-    }
-
-    number = barrier_numbers[ring]
-    prove search.describes(ring, survey.barriers[number])
-    proof barrier_is_the_limit(arrival.limit, arrival.width, survey.barriers, number, route)
-    survey.limits.push(:barrier(number))
+    proof outcome_is_the_limit(search, arrival, found, limit, numbering.barriers)
+    proof rows_stay_true(earlier, numbering.barriers, done, plan, unit)
+    limits.push(limit)
+    stops.push(arrival.stop)
   }
 
-  survey
+  Survey { limits, stops, barriers: numbering.barriers }
 }
 
 fn Survey.of_empty_floor(plan: Plan) -> Survey {
@@ -182,15 +162,4 @@ fn Survey.of_empty_floor(plan: Plan) -> Survey {
   })
 
   Survey { limits: List.filled(stops.size, Limit.nothing), stops, barriers: [] }
-}
-
-fn Search.barrier(self, ring: [Step]) -> Barrier {
-  claim @describes(ring, result)
-
-  openings = ring.filter(step => not @gaps[step.link].width.is_zero()).map(step => {
-    link = Link { first: step.from, second: step.to }
-    Opening { link, span: @shapes[link.first].span_to(@shapes[link.second]) }
-  })
-
-  Barrier { width: @gaps[ring[0].link].width, openings, obstacles: ring.map(step => step.from) }
 }

@@ -1,13 +1,6 @@
 // The lemmas that show each row's limit to be the one that `is_limit` asks for.
 part of survey
 
-spec fn Search.describes(self, ring: [Step], barrier: Barrier) -> Bool {
-  ring.size > 0
-    and ring[0].link < @gaps.size
-    and barrier.width == @gaps[ring[0].link].width
-    and barrier.obstacles == ring.map(step => step.from)
-}
-
 proof fn end_is_the_limit(limit: Limit, width: Distance, barriers: [Barrier], route: Trip) {
   require is_tighter_end(limit, width, route) and route.passes_every_fence(width.square())
   claim is_limit(limit, barriers, route)
@@ -27,7 +20,51 @@ proof fn barrier_is_the_limit(
   claim is_limit(:barrier(number), barriers, route)
 }
 
+proof fn outcome_is_the_limit(
+  search: Search,
+  arrival: Arrival,
+  found: List<Step>?,
+  limit: Limit,
+  barriers: [Barrier],
+) {
+  spec route = search.trip_to(arrival.stop)
+
+  require search.can_take(arrival) and search.is_tightest(arrival, found)
+  require match found {
+    some(ring) => limit is :barrier(number)
+      and number < barriers.size
+      and search.describes(ring, barriers[number])
+    none => limit == arrival.limit
+  }
+
+  claim is_limit(limit, barriers, route)
+
+  if found is none {
+    end_is_the_limit(arrival.limit, arrival.width, barriers, route)
+  } else if limit is :barrier(number) {
+    barrier_is_the_limit(arrival.limit, arrival.width, barriers, number, route)
+  }
+}
+
 proof fn still_the_limit(limit: Limit, earlier: [Barrier], barriers: [Barrier], route: Trip) {
   require is_limit(limit, earlier, route) and earlier.is_prefix_of(barriers)
   claim is_limit(limit, barriers, route)
+}
+
+// Adding barriers leaves the earlier rows as they were.
+proof fn rows_stay_true(
+  earlier: Survey,
+  barriers: List<Barrier>,
+  count: Int,
+  plan: Plan,
+  unit: Unit,
+) {
+  require earlier.is_true_of_first(count, plan, unit) and earlier.barriers.is_prefix_of(barriers)
+  claim Survey { ..earlier, barriers }.is_true_of_first(count, plan, unit)
+
+  prove every row, stop in earlier.stops {
+    is_limit(earlier.limits[row], barriers, trip_in(plan, stop))
+  } by {
+    still_the_limit(earlier.limits[row], earlier.barriers, barriers, trip_in(plan, stop))
+  }
 }
