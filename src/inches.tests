@@ -1,13 +1,7 @@
 // Widths in inches, through the real main.
 import server/scenarios { CommandResult, run_command }
 import ./drawn_hall { draw_hall, draw_reaches, in_centimeters }
-import ./main
-
-fn run_on(plan: Str, options: Str) -> CommandResult {
-  var ran = CommandResult { exit_code: 0 }
-  scenarios.run(main.main, autostart: false, () => { ran = run_command(options, input: plan) })
-  ran
-}
+import ./tool { first_row, refusal_with_help, run_on, with_tool }
 
 const dice_hall = """
   wall hall: 0,100 0,0 800,0 800,400 0,400 0,290.5
@@ -167,13 +161,9 @@ test "no limit is still any" with scenarios {
   expect run_on(plan, "--width 36in") == CommandResult { exit_code: 0, stdout: expected }
 }
 
-fn refusal(message: Str) -> CommandResult {
-  CommandResult { exit_code: 2, stderr: "aisles: {message} (see --help)\n" }
-}
-
 test "refuses another unit or spelling, or too fine a number" with scenarios {
   width = each("3ft", "36IN", "'36 in'", "36.25in", "91.55", "90cm", "in", "36inin", "36inch")
-  expect run_on(dice_hall, "--width {width}") == refusal(
+  expect run_on(dice_hall, "--width {width}") == refusal_with_help(
     "--width has to be centimeters with no unit, or inches as in 36in, with at most one decimal"
   )
 }
@@ -181,26 +171,21 @@ test "refuses another unit or spelling, or too fine a number" with scenarios {
 const loose_unit = "--width takes centimeters with no unit, or inches with no space, as in 36in"
 
 test "a space before the unit is a bad width, even if there's a plan called in" with scenarios {
-  scenarios.run(
-    main.main,
-    autostart: false,
-    files: [("hall", dice_hall), ("in", dice_hall)],
-    () => {
-      for line in ["hall --width 36 in", "-w 36 in hall", "hall --width=36 in", "hall -w36 in"] {
-        expect run_command(line) == refusal(loose_unit)
-      }
+  with_tool(files: [("hall", dice_hall), ("in", dice_hall)], () => {
+    for line in ["hall --width 36 in", "-w 36 in hall", "hall --width=36 in", "hall -w36 in"] {
+      expect run_command(line) == refusal_with_help(loose_unit)
+    }
 
-      for line in [
-        "--width 36 in", "--width 36 cm", "hall -w 36 IN", "hall -w 3 ft", "hall -w 3 FT",
-      ] {
-        expect run_command(line, input: dice_hall) == refusal(loose_unit)
-      }
+    for line in [
+      "--width 36 in", "--width 36 cm", "hall -w 36 IN", "hall -w 3 ft", "hall -w 3 FT",
+    ] {
+      expect run_command(line, input: dice_hall) == refusal_with_help(loose_unit)
+    }
 
-      expect run_command("--width 36 ./in").stdout.starts_with("A footprint of 36.0 cm ")
-      expect run_command("--width 36 hall in")
-        == refusal("too many arguments for [PLAN]: expected at most 1")
-    },
-  )
+    expect run_command("--width 36 ./in").stdout.starts_with("A footprint of 36.0 cm ")
+    expect run_command("--width 36 hall in")
+      == refusal_with_help("too many arguments for [PLAN]: expected at most 1")
+  })
 }
 
 const unit_words: List<Text> = [
@@ -213,12 +198,12 @@ test "no word for a unit after a bare width is taken for a plan, whatever files 
     with scenarios {
   (option, has_files) = (each(width_options), each(false, true))
   names = ["hall"] + unit_words.filter(_ => has_files)
-  scenarios.run(main.main, autostart: false, files: names.map(name => (name, dice_hall)), () => {
+  with_tool(files: names.map(name => (name, dice_hall)), () => {
     for unit in unit_words {
       for number in ["36", "32.5", "36.", "0", "36.25"] {
         width = "{option}{number} {unit}"
         for line in [width, "hall {width}", "--tables {width} hall", "{width} -w 36in"] {
-          expect run_command(line, input: dice_hall) == refusal(loose_unit)
+          expect run_command(line, input: dice_hall) == refusal_with_help(loose_unit)
         }
       }
     }
@@ -227,23 +212,18 @@ test "no word for a unit after a bare width is taken for a plan, whatever files 
 
 test "anywhere else, such a word is a plan's name" with scenarios {
   option = each(width_options)
-  scenarios.run(
-    main.main,
-    autostart: false,
-    files: unit_words.map(name => (name, dice_hall)),
-    () => {
-      (metric, inches) =
-        (run_command("-w 36", input: dice_hall), run_command("-w 36in", input: dice_hall))
-      for name in unit_words {
-        for line in ["{name} {option}36", "{option}36 ./{name}", "{option}36 -- {name}"] {
-          expect run_command(line) == metric
-        }
-
-        expect run_command("{option}36in {name}") == inches
-        expect run_command("-- {option}36 {name}").stderr.contains("too many arguments")
+  with_tool(files: unit_words.map(name => (name, dice_hall)), () => {
+    (metric, inches) =
+      (run_command("-w 36", input: dice_hall), run_command("-w 36in", input: dice_hall))
+    for name in unit_words {
+      for line in ["{name} {option}36", "{option}36 ./{name}", "{option}36 -- {name}"] {
+        expect run_command(line) == metric
       }
-    },
-  )
+
+      expect run_command("{option}36in {name}") == inches
+      expect run_command("-- {option}36 {name}").stderr.contains("too many arguments")
+    }
+  })
 }
 
 test "a plan from Windows can be called in, and spell a name two ways" with scenarios {
@@ -262,7 +242,7 @@ test "a plan from Windows can be called in, and spell a name two ways" with scen
 
     """
 
-  scenarios.run(main.main, autostart: false, files: [("in", lines.join("\r\n") + "\r\n")], () => {
+  with_tool(files: [("in", lines.join("\r\n") + "\r\n")], () => {
     expect run_command("-w 36 -- in") == CommandResult { exit_code: 0, stdout: expected }
   })
 }
@@ -272,7 +252,8 @@ test "inches run from 0.1 to 100000" with scenarios {
   expect run_on(dice_hall, "-w 100000in").stdout
     .starts_with("A footprint of 100000.0 in reaches 0 ")
   for width in ["0in", "-36in", "100000.1in", "900000000000000000in"] {
-    expect run_on(dice_hall, "-w {width}") == refusal("--width: must be from 0.1in to 100000in")
+    expect run_on(dice_hall, "-w {width}")
+      == refusal_with_help("--width: must be from 0.1in to 100000in")
   }
 }
 
@@ -292,13 +273,9 @@ fn booth(room: Str, sides: Str) -> Text {
     """
 }
 
-fn first_row(plan: Str, width: Str) -> Text {
-  run_on(plan, "-w {width}").stdout.lines()[3].words().list().join(" ")
-}
-
 test "a diagonal gap is measured in inches before it's rounded to millimeters" with scenarios {
-  expect first_row(booth("50", "3"), "36in") == "table a 36.0 in pass side 3: barrier A"
-  expect first_row(booth("50", "3"), "36.1in") == "table a 36.0 in FAIL side 3: barrier A"
+  expect first_row(booth("50", "3"), "-w 36in") == "table a 36.0 in pass side 3: barrier A"
+  expect first_row(booth("50", "3"), "-w 36.1in") == "table a 36.0 in FAIL side 3: barrier A"
   expect run_on(booth("50", "3"), "-w 36in --failures") == CommandResult {
     exit_code: 0,
     stdout: "A footprint of 36.0 in reaches 1 of 1 destination.\n",
@@ -341,14 +318,14 @@ test "sides that print alike only in inches are told apart as in centimeters" wi
     reach a: 1 3
     """
 
-  expect first_row(plan, "36") == "table a 91.4 cm pass side 3: room up to wall w (part 3)"
-  expect first_row(plan, "36in") == "table a 35.9 in FAIL side 3: room up to wall w (part 3)"
+  expect first_row(plan, "-w 36") == "table a 91.4 cm pass side 3: room up to wall w (part 3)"
+  expect first_row(plan, "-w 36in") == "table a 35.9 in FAIL side 3: room up to wall w (part 3)"
 }
 
 test "allowing a side that ties in centimeters doesn't cost a table its inches" with scenarios {
   plan = booth("91.4", "1 3")
-  expect first_row(plan, "91.4") == "table a 91.4 cm pass side 1: room up to wall w (part 2)"
-  expect first_row(plan, "36in") == "table a 36.0 in pass side 3: barrier A"
+  expect first_row(plan, "-w 91.4") == "table a 91.4 cm pass side 1: room up to wall w (part 2)"
+  expect first_row(plan, "-w 36in") == "table a 36.0 in pass side 3: barrier A"
 }
 
 fn verdicts(ran: CommandResult) -> List<Bool> {
@@ -359,7 +336,7 @@ fn verdicts(ran: CommandResult) -> List<Bool> {
 test "two ways of writing one width give the same verdicts" (seed: u64) with scenarios {
   hall = draw_hall(seed)
   plan = hall.text + draw_reaches(hall, seed).0
-  scenarios.run(main.main, autostart: false, () => {
+  with_tool(() => {
     for fives in [1, 2, 10, 18, 100, 1000, 20_000] {
       inches = run_command("--tables --no-maps -w {5 * fives}in", input: plan)
       metric = run_command("--tables --no-maps -w {in_centimeters(127 * fives)}", input: plan)

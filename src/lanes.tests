@@ -1,12 +1,6 @@
 // The lane from a table's side to the footprint, through the real main.
-import server/scenarios { CommandResult, run_command }
-import ./main
-
-fn run_on(plan: Str, options: Str = "") -> CommandResult {
-  var ran = CommandResult { exit_code: 0 }
-  scenarios.run(main.main, autostart: false, () => { ran = run_command(options, input: plan) })
-  ran
-}
+import server/scenarios { CommandResult }
+import ./tool { first_row, run_on }
 
 // The door is in front of the middle of the table's first side.
 fn booth(left_post: Str, right_post: Str, chairs: Str) -> Text {
@@ -43,8 +37,6 @@ test "a narrow door fails a table in inches too" with scenarios {
   expect run_on(booth("135", "185", "55"), "--tables --failures --width 32in")
     == CommandResult { exit_code: 1, stdout: expected }
 }
-
-fn first_row(plan: Str) -> Text { run_on(plan).stdout.lines()[3].words().list().join(" ") }
 
 test "a crack is no door" with scenarios {
   expect first_row(booth("159.9", "160.1", "60"))

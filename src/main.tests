@@ -3,6 +3,7 @@ import server/scenarios { CommandResult, run_command, start_command }
 import ./drawn_hall { draw_hall }
 import ./exact_model { Answer, Required, answer_for, pairs_of }
 import ./exact_report { expect_report, passes }
+import ./tool { refusal, refusal_with_help, run_on, with_tool }
 
 const small_hall = """
   wall hall: 0,0 800,0 800,400 0,400 0,0
@@ -11,11 +12,6 @@ const small_hall = """
   destination Desk: 200,60
   destination Stage: 650,200
   """
-
-// Runs a test's commands on a machine that has the small hall in the file `hall`.
-fn with_tool(scene: fn()) {
-  scenarios.run(main, autostart: false, files: [("hall", small_hall)], scene)
-}
 
 test "reports each destination, and the gaps of each barrier" with scenarios {
   expected = """
@@ -58,7 +54,7 @@ test "reports each destination, and the gaps of each barrier" with scenarios {
 
     """
 
-  with_tool(() => {
+  with_tool(files: [("hall", small_hall)], () => {
     expect run_command("hall") == CommandResult { exit_code: 1, stdout: expected + map }
     expect run_command("--no-maps", input: small_hall)
       == CommandResult { exit_code: 1, stdout: expected }
@@ -66,7 +62,7 @@ test "reports each destination, and the gaps of each barrier" with scenarios {
 }
 
 test "exactly the required width passes" with scenarios {
-  with_tool(() => {
+  with_tool(files: [("hall", small_hall)], () => {
     expect run_command("hall --width 90").exit_code == 0
     expect run_command("hall --width 90.1").exit_code == 1
   })
@@ -110,9 +106,7 @@ test "a destination's room is named before a barrier that ties with it" with sce
 
     """
 
-  with_tool(() => {
-    expect run_command("--no-maps", input: plan) == CommandResult { exit_code: 0, stdout: expected }
-  })
+  expect run_on(plan, "--no-maps") == CommandResult { exit_code: 0, stdout: expected }
 }
 
 test "a barrier with no gap lists what touches, in order around it" with scenarios {
@@ -134,9 +128,7 @@ test "a barrier with no gap lists what touches, in order around it" with scenari
 
     """
 
-  with_tool(() => {
-    expect run_command("--no-maps", input: plan) == CommandResult { exit_code: 1, stdout: expected }
-  })
+  expect run_on(plan, "--no-maps") == CommandResult { exit_code: 1, stdout: expected }
 }
 
 // Runs the tool on a drawn hall, and returns the model's answers. The required width is a
@@ -175,25 +167,21 @@ test "the report is exact on halls that have every kind of limit, large and smal
   })
 }
 
-fn refusal(message: Str) -> CommandResult {
-  CommandResult { exit_code: 2, stderr: "aisles: {message}\n" }
-}
-
 test "refuses a bad plan or a bad width, and reports nothing" with scenarios {
-  with_tool(() => {
+  with_tool(files: [("hall", small_hall)], () => {
     expect run_command("x") == refusal("\"x\": no such file or folder")
     expect run_command("", input: "") == refusal("the plan has no entrance")
     expect run_command("", input: small_hall + "\nentrance: 1,1")
       == refusal("line 6: there's already an entrance")
     for width in ["0", "1000000.1", "900000000000000000"] {
       expect run_command("hall --width {width}")
-        == refusal("--width: must be from 0.1 to 1000000 (see --help)")
+        == refusal_with_help("--width: must be from 0.1 to 1000000")
     }
   })
 }
 
 test "a reader that goes away ends the tool with 141" with scenarios {
-  with_tool(() => {
+  with_tool(files: [("hall", small_hall)], () => {
     process = start_command("hall")
     process.close_output()
     expect process.wait_for_exit(1m) == 141

@@ -4,13 +4,7 @@ import ./drawn_hall { draw_hall, draw_reaches }
 import ./exact_model { Answer, Required, answer_for, pairs_of }
 import ./exact_report { expect_report, passes }
 import ./exact_sides { answer_for_table }
-import ./main
-
-fn expect_run(options: Str, plan: Str, expected: CommandResult) {
-  scenarios.run(main.main, autostart: false, () => {
-    expect run_command(options, input: plan) == expected
-  })
-}
+import ./tool { first_row, refusal, run_on, with_tool, words_by_line }
 
 test "a side is limited by its room, or blocked" with scenarios {
   plan = """
@@ -38,7 +32,7 @@ test "a side is limited by its room, or blocked" with scenarios {
 
     """
 
-  expect_run("--no-maps", plan, CommandResult { exit_code: 1, stdout: expected })
+  expect run_on(plan, "--no-maps") == CommandResult { exit_code: 1, stdout: expected }
 }
 
 test "a slanted side's room is rounded down to whole millimeters" with scenarios {
@@ -57,7 +51,7 @@ test "a slanted side's room is rounded down to whole millimeters" with scenarios
 
     """
 
-  expect_run("-w 141.5", plan, CommandResult { exit_code: 1, stdout: expected })
+  expect run_on(plan, "-w 141.5") == CommandResult { exit_code: 1, stdout: expected }
 }
 
 test "a table takes its place among the destinations, and shares their barriers" with scenarios {
@@ -81,7 +75,7 @@ test "a table takes its place among the destinations, and shares their barriers"
 
     """
 
-  expect_run("--no-maps", plan, CommandResult { exit_code: 1, stdout: expected })
+  expect run_on(plan, "--no-maps") == CommandResult { exit_code: 1, stdout: expected }
 }
 
 test "a table's best side counts, or the lowest of those that tie" with scenarios {
@@ -106,25 +100,15 @@ test "a table's best side counts, or the lowest of those that tie" with scenario
 
     """
 
-  expect_run("--no-maps --width 100", plan, CommandResult { exit_code: 1, stdout: expected })
+  expect run_on(plan, "--no-maps --width 100") == CommandResult { exit_code: 1, stdout: expected }
 }
 
 test "refuses an unknown table, or a side that the table lacks, with the line" with scenarios {
   (dice, entrance) = ("table Dice: 0,0 200,0 200,75 0,75\n", "entrance: -150,200\n")
-  expect_run(
-    "",
-    "reach Dice: 1\nreach Cards:\n" + dice + entrance,
-    refusal("line 2: there's no table with that name"),
-  )
-  expect_run(
-    "",
-    dice + entrance + "reach Dice: 1 5\n",
-    refusal("line 3: expected side numbers, from 1 up to the number of the table's corners"),
-  )
-}
-
-fn refusal(message: Str) -> CommandResult {
-  CommandResult { exit_code: 2, stderr: "aisles: {message}\n" }
+  expect run_on("reach Dice: 1\nreach Cards:\n" + dice + entrance)
+    == refusal("line 2: there's no table with that name")
+  expect run_on(dice + entrance + "reach Dice: 1 5\n")
+    == refusal("line 3: expected side numbers, from 1 up to the number of the table's corners")
 }
 
 // The table's first side has 40 cm, and its third has plenty.
@@ -138,24 +122,15 @@ fn tight_hall(name: Str) -> Text {
 }
 
 test "a side that's written #1 is refused, with its line" with scenarios {
-  expect_run(
-    "",
-    tight_hall("Dice") + "reach Dice: #1\n",
-    refusal("line 4: write sides without '#', which begins a comment"),
-  )
+  expect run_on(tight_hall("Dice") + "reach Dice: #1\n")
+    == refusal("line 4: write sides without '#', which begins a comment")
 }
 
 test "a line with two mistakes gets one message" with scenarios {
-  expect_run(
-    "",
-    "entrance: 150,200\ndestination Stage: 650,200\nwall: 0,0\n",
-    refusal("line 3: a wall needs two or more points, each different from the one before"),
-  )
-  expect_run(
-    "",
-    "table Dice: 300,40 500,40 500,115 300,115\nentrance: 150,250\nreach: #1\n",
-    refusal("line 3: expected a name before the colon"),
-  )
+  expect run_on("entrance: 150,200\ndestination Stage: 650,200\nwall: 0,0\n")
+    == refusal("line 3: a wall needs two or more points, each different from the one before")
+  expect run_on("table Dice: 300,40 500,40 500,115 300,115\nentrance: 150,250\nreach: #1\n")
+    == refusal("line 3: expected a name before the colon")
 }
 
 test "a destination that's named like a row of --tables is refused, with its own line"
@@ -166,7 +141,7 @@ test "a destination that's named like a row of --tables is refused, with its own
     table Dice: 300,100 500,100 500,175 300,175 chairs 60
     """
 
-  expect_run("--tables", plan, refusal("line 2: that name is taken by a table's row"))
+  expect run_on(plan, "--tables") == refusal("line 2: that name is taken by a table's row")
 }
 
 test "a table can be called #4, and other comments may have digits" with scenarios {
@@ -179,7 +154,7 @@ test "a table can be called #4, and other comments may have digits" with scenari
     """
 
   plan = tight_hall("#4") + "#2 was taken away\nreach #4: 1 # 3 is for staff, as at #2\n"
-  expect_run("", plan, CommandResult { exit_code: 1, stdout: expected })
+  expect run_on(plan) == CommandResult { exit_code: 1, stdout: expected }
 }
 
 const curtained_hall = """
@@ -212,19 +187,14 @@ test "--tables adds the other tables that have chairs" with scenarios {
 
     """
 
-  expect_run("--tables --no-maps", curtained_hall + "reach Minis: 1", CommandResult {
-    exit_code: 1,
-    stdout: expected,
-  })
+  expect run_on(curtained_hall + "reach Minis: 1", "--tables --no-maps")
+    == CommandResult { exit_code: 1, stdout: expected }
 }
 
 test "a plan is refused for having no destination only if there would be no row" with scenarios {
-  expect_run("", curtained_hall, refusal("the plan has no destination"))
-  expect_run(
-    "--tables",
-    "entrance: -9,0\ntable a: 0,0 1,0 0,1 chairs 0",
-    refusal("the plan has no destination"),
-  )
+  expect run_on(curtained_hall) == refusal("the plan has no destination")
+  expect run_on("entrance: -9,0\ntable a: 0,0 1,0 0,1 chairs 0", "--tables")
+    == refusal("the plan has no destination")
 }
 
 test "--failures prints only the failing rows and their barriers, with the same letters"
@@ -241,19 +211,14 @@ test "--failures prints only the failing rows and their barriers, with the same 
 
     """
 
-  expect_run(
-    "--tables --failures --no-maps",
-    curtained_hall + "destination Lobby: 100,100",
-    CommandResult { exit_code: 1, stdout: expected },
-  )
+  expect run_on(curtained_hall + "destination Lobby: 100,100", "--tables --failures --no-maps")
+    == CommandResult { exit_code: 1, stdout: expected }
 }
 
 test "--failures prints the first line alone if nothing fails" with scenarios {
   expected = "A footprint of 80.0 cm reaches 3 of 3 destinations.\n"
-  expect_run("--tables --failures --width 80", curtained_hall, CommandResult {
-    exit_code: 0,
-    stdout: expected,
-  })
+  expect run_on(curtained_hall, "--tables --failures --width 80")
+    == CommandResult { exit_code: 0, stdout: expected }
 }
 
 // Runs the tool on a drawn hall with some tables asked for, and returns the model's answers for
@@ -279,10 +244,6 @@ fn expect_exact_report(seed: u64, in_inches: Bool) -> List<Answer> {
   for_tables
 }
 
-fn words_by_line(text: Str) -> List<Text> {
-  text.lines().map(line => line.words().list().join(" "))
-}
-
 fn without_passes(report: Str) -> Text {
   sections = report.split_text("\n\n").list()
   rows = sections[1].lines().filter(row => not row.contains("  pass  "))
@@ -297,13 +258,13 @@ fn without_passes(report: Str) -> Text {
 
 test "the report on any drawn hall's tables is exact" (seed: u64) with scenarios {
   in_inches = each(false, true)
-  scenarios.run(main.main, autostart: false, () => { _ = expect_exact_report(seed, in_inches) })
+  with_tool(() => { _ = expect_exact_report(seed, in_inches) })
 }
 
 test "the report is exact on tables that have every kind of limit" with scenarios {
   set_time_limit(120s)
   in_inches = each(false, true)
-  scenarios.run(main.main, autostart: false, () => {
+  with_tool(() => {
     var answers = List<Answer>()
     for seed in 0..400 { answers.append(expect_exact_report(u64(seed), in_inches)) }
 
@@ -313,14 +274,6 @@ test "the report is exact on tables that have every kind of limit" with scenario
     expect answers.count(answer => answer.cause is :entrance(_)) >= 50
     expect answers.count(answer => answer.cause is :room(_)) >= 50
     expect answers.count(answer => answer.cause is :blocked(_)) >= 20
-  })
-}
-
-// What limits the first side of a table whose spot is at 100,0.
-fn expect_limit(rest: Str, row_end: Str) {
-  scenarios.run(main.main, autostart: false, () => {
-    ran = run_command("", input: "table a: 0,0 200,0 200,75 0,75\nreach a: 1\n{rest}")
-    expect words_by_line(ran.stdout)[3] == "table a {row_end}"
   })
 }
 
@@ -343,5 +296,6 @@ test "the entrance wins ties, then the side, then a barrier" with scenarios {
     ),
   )
 
-  expect_limit(rest, row_end)
+  // The first side's spot is at 100,0.
+  expect first_row("table a: 0,0 200,0 200,75 0,75\nreach a: 1\n{rest}") == "table a {row_end}"
 }
