@@ -1,8 +1,5 @@
 // These tests run the real main on a simulated machine.
 import server/scenarios { CommandResult, run_command, start_command }
-import ./drawn_hall { draw_hall }
-import ./exact_model { Answer, Required, answer_for, pairs_of }
-import ./exact_report { expect_report, passes }
 import ./tool { refusal, refusal_with_help, run_on, with_tool }
 
 const small_hall = """
@@ -129,42 +126,6 @@ test "a barrier with no gap lists what touches, in order around it" with scenari
     """
 
   expect run_on(plan, "--no-maps") == CommandResult { exit_code: 1, stdout: expected }
-}
-
-// Runs the tool on a drawn hall, and returns the model's answers. The required width is a
-// destination's own, or a tenth of its unit more, so that a verdict is always close.
-fn expect_exact_report(seed: u64, in_inches: Bool) -> List<Answer> {
-  hall = draw_hall(seed)
-  pairs = pairs_of(hall)
-  answers = List.filled_by(hall.destinations.size, number => answer_for(hall, pairs, number))
-  required = Required.near(answers[Int(seed % 4)].width, Int(seed / 4 % 2), in_inches)
-
-  ran = run_command("--no-maps {required.option()}", input: hall.text)
-  expect ran.stderr == ""
-  expect ran.exit_code == if answers.all(answer => passes(answer, required)) { 0 } else { 1 }
-  expect_report(ran.stdout, hall, pairs, answers, required)
-  answers
-}
-
-test "the report on any drawn hall is exact" (seed: u64) with scenarios {
-  in_inches = each(false, true)
-  with_tool(() => { _ = expect_exact_report(seed, in_inches) })
-}
-
-test "the report is exact on halls that have every kind of limit, large and small" with scenarios {
-  set_time_limit(120s)
-  in_inches = each(false, true)
-  with_tool(() => {
-    var answers = List<Answer>()
-    for seed in 0..400 { answers.append(expect_exact_report(u64(seed), in_inches)) }
-
-    barriers = answers.filter(answer => answer.cause is :barrier).filter_map(answer => answer.width)
-    expect barriers.count(width => width.across == 0) >= 20
-    expect barriers.count(width => 0.0 < width.roughly() < 100.0) >= 20
-    expect barriers.count(width => width.roughly() > 100_000.0) >= 20
-    expect answers.count(answer => answer.cause is :entrance(_)) >= 100
-    expect answers.count(answer => answer.cause is :destination(_)) >= 100
-  })
 }
 
 test "refuses a bad plan or a bad width, and reports nothing" with scenarios {

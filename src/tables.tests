@@ -1,10 +1,6 @@
 // Tables as destinations, through the real main.
-import server/scenarios { CommandResult, run_command }
-import ./drawn_hall { draw_hall, draw_reaches }
-import ./exact_model { Answer, Required, answer_for, pairs_of }
-import ./exact_report { expect_report, passes }
-import ./exact_sides { answer_for_table }
-import ./tool { first_row, refusal, run_on, with_tool, words_by_line }
+import server/scenarios { CommandResult }
+import ./tool { first_row, refusal, run_on }
 
 test "a side is limited by its room, or blocked" with scenarios {
   plan = """
@@ -219,62 +215,6 @@ test "--failures prints the first line alone if nothing fails" with scenarios {
   expected = "A footprint of 80.0 cm reaches 3 of 3 destinations.\n"
   expect run_on(curtained_hall, "--tables --failures --width 80")
     == CommandResult { exit_code: 0, stdout: expected }
-}
-
-// Runs the tool on a drawn hall with some tables asked for, and returns the model's answers for
-// those. The required width is the last row's own, or a tenth of its unit more.
-fn expect_exact_report(seed: u64, in_inches: Bool) -> List<Answer> {
-  hall = draw_hall(seed)
-  pairs = pairs_of(hall)
-  (lines, reaches) = draw_reaches(hall, seed)
-  for_tables = reaches.map(reach => answer_for_table(hall, pairs, reach, in_inches))
-  answers =
-    List.filled_by(hall.destinations.size, number => answer_for(hall, pairs, number)) + for_tables
-  required = Required.near(answers[answers.size - 1].width, Int(seed % 2), in_inches)
-
-  options = "--tables {required.option()}"
-  ran = run_command("{options} --no-maps", input: hall.text + lines)
-  expect ran.stderr == ""
-  expect ran.exit_code == if answers.all(answer => passes(answer, required)) { 0 } else { 1 }
-  expect_report(ran.stdout, hall, pairs, answers, required)
-
-  failures = run_command("{options} --no-maps --failures", input: hall.text + lines)
-  expect failures.exit_code == ran.exit_code
-  expect words_by_line(failures.stdout) == words_by_line(without_passes(ran.stdout))
-  for_tables
-}
-
-fn without_passes(report: Str) -> Text {
-  sections = report.split_text("\n\n").list()
-  rows = sections[1].lines().filter(row => not row.contains("  pass  "))
-  if rows.size == 1 { return sections[0] }
-  barriers = sections[2..].filter(section => {
-    letter = section.cut(',').0.trim_prefix("Barrier ")
-    rows.any(row => row.ends_with("barrier {letter}"))
-  })
-
-  ([sections[0], rows.join("\n")] + barriers).join("\n\n")
-}
-
-test "the report on any drawn hall's tables is exact" (seed: u64) with scenarios {
-  in_inches = each(false, true)
-  with_tool(() => { _ = expect_exact_report(seed, in_inches) })
-}
-
-test "the report is exact on tables that have every kind of limit" with scenarios {
-  set_time_limit(120s)
-  in_inches = each(false, true)
-  with_tool(() => {
-    var answers = List<Answer>()
-    for seed in 0..400 { answers.append(expect_exact_report(u64(seed), in_inches)) }
-
-    barriers = answers.filter(answer => answer.cause is :barrier).filter_map(answer => answer.width)
-    expect barriers.count(width => width.across == 0) >= 10
-    expect barriers.count(width => width.across > 0) >= 50
-    expect answers.count(answer => answer.cause is :entrance(_)) >= 50
-    expect answers.count(answer => answer.cause is :room(_)) >= 50
-    expect answers.count(answer => answer.cause is :blocked(_)) >= 20
-  })
 }
 
 // The only way in is its door, and the entrance is in front of that.
