@@ -1,14 +1,7 @@
-// These tests run the real main on a simulated machine.
+// The command as a whole: its report, `--failures`, how it refuses a plan, and its exit codes.
 import server/scenarios { CommandResult, run_command, start_command }
-import ./tool { refusal, refusal_with_help, run_on, with_tool }
-
-const small_hall = """
-  wall hall: 0,0 800,0 800,400 0,400 0,0
-  table Dice: 350,70 450,70 450,310 350,310 chairs 0 50 0 50
-  entrance: 150,200
-  destination Desk: 200,60
-  destination Stage: 650,200
-  """
+import ./sample_halls { curtained_hall, small_hall }
+import ./tool { refusal, run_on, with_tool }
 
 test "reports each destination, and the gaps of each barrier" with scenarios {
   expected = """
@@ -128,17 +121,97 @@ test "a barrier with no gap lists what touches, in order around it" with scenari
   expect run_on(plan, "--no-maps") == CommandResult { exit_code: 1, stdout: expected }
 }
 
-test "refuses a bad plan or a bad width, and reports nothing" with scenarios {
-  with_tool(files: [("hall", small_hall)], () => {
+test "--failures prints only the failing rows and their barriers, with the same letters"
+    with scenarios {
+  expected = """
+    A footprint of 91.5 cm reaches 2 of 4 destinations.
+
+    Destination    Width  Verdict  Limited by
+    table Cards  80.0 cm  FAIL     side 1: barrier B
+    table Minis  80.0 cm  FAIL     side 1: room up to table Dice
+
+    Barrier B, on the way to table Cards, has 1 gap:
+      1  80.0 cm  wall screen to wall curtain  at 800,260  sets the limit
+
+    """
+
+  expect run_on(curtained_hall + "destination Lobby: 100,100", "--tables --failures --no-maps")
+    == CommandResult { exit_code: 1, stdout: expected }
+}
+
+test "--failures prints the first line alone if nothing fails" with scenarios {
+  expected = "A footprint of 80.0 cm reaches 3 of 3 destinations.\n"
+  expect run_on(curtained_hall, "--tables --failures --width 80")
+    == CommandResult { exit_code: 0, stdout: expected }
+}
+
+test "refuses a bad plan, and reports nothing" with scenarios {
+  with_tool(() => {
     expect run_command("x") == refusal("\"x\": no such file or folder")
     expect run_command("", input: "") == refusal("the plan has no entrance")
     expect run_command("", input: small_hall + "\nentrance: 1,1")
       == refusal("line 6: there's already an entrance")
-    for width in ["0", "1000000.1", "900000000000000000"] {
-      expect run_command("hall --width {width}")
-        == refusal_with_help("--width: must be from 0.1 to 1000000")
-    }
   })
+}
+
+test "a plan is refused for having no destination only if there would be no row" with scenarios {
+  expect run_on(curtained_hall) == refusal("the plan has no destination")
+  expect run_on("entrance: -9,0\ntable a: 0,0 1,0 0,1 chairs 0", "--tables")
+    == refusal("the plan has no destination")
+}
+
+test "a line with two mistakes gets one message" with scenarios {
+  expect run_on("entrance: 150,200\ndestination Stage: 650,200\nwall: 0,0\n")
+    == refusal("line 3: a wall needs two or more points, each different from the one before")
+  expect run_on("table Dice: 300,40 500,40 500,115 300,115\nentrance: 150,250\nreach: #1\n")
+    == refusal("line 3: expected a name before the colon")
+}
+
+test "a destination that's named like a row of --tables is refused, with its own line"
+    with scenarios {
+  plan = """
+    entrance: 150,250
+    destination table Dice: 650,250
+    table Dice: 300,100 500,100 500,175 300,175 chairs 60
+    """
+
+  expect run_on(plan, "--tables") == refusal("line 2: that name is taken by a table's row")
+}
+
+test "refuses an unknown table, or a side that the table lacks, with the line" with scenarios {
+  (dice, entrance) = ("table Dice: 0,0 200,0 200,75 0,75\n", "entrance: -150,200\n")
+  expect run_on("reach Dice: 1\nreach Cards:\n" + dice + entrance)
+    == refusal("line 2: there's no table with that name")
+  expect run_on(dice + entrance + "reach Dice: 1 5\n")
+    == refusal("line 3: expected side numbers, from 1 up to the number of the table's corners")
+}
+
+// The table's first side has 40 cm, and its third has plenty.
+fn tight_hall(name: Str) -> Text {
+  """
+    wall hall: 0,0 800,0 800,400 0,400 0,0
+    table {name}: 300,40 500,40 500,115 300,115
+    entrance: 150,250
+
+    """
+}
+
+test "a side that's written #1 is refused, with its line" with scenarios {
+  expect run_on(tight_hall("Dice") + "reach Dice: #1\n")
+    == refusal("line 4: write sides without '#', which begins a comment")
+}
+
+test "a table can be called #4, and other comments may have digits" with scenarios {
+  expected = """
+    A footprint of 91.5 cm reaches 0 of 1 destination.
+
+    Destination    Width  Verdict  Limited by
+    table #4     40.0 cm  FAIL     side 1: room up to wall hall (part 1)
+
+    """
+
+  plan = tight_hall("#4") + "#2 was taken away\nreach #4: 1 # 3 is for staff, as at #2\n"
+  expect run_on(plan) == CommandResult { exit_code: 1, stdout: expected }
 }
 
 test "a reader that goes away ends the tool with 141" with scenarios {
