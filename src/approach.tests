@@ -1,12 +1,10 @@
 import ./chairs
-
-fn points(pairs: [(Int, Int)]) -> List<Point> { pairs.map(((x, y)) => Point { x, y }) }
-fn shape_of(pairs: [(Int, Int)]) -> Shape { Shape.around(points(pairs)) }
+import ./sketch { points_of, shape_of }
 
 // The approach to a table's first side, and the floor that the table takes up.
 fn first_side(corners: [(Int, Int)], allowances: [Size]) -> (Approach, Shape) {
-  taken = chairs.pulled_out(points(corners), allowances)
-  (Approach(side_of(points(corners), 0), taken), taken)
+  taken = chairs.pulled_out(points_of(corners), allowances)
+  (Approach(side_of(points_of(corners), 0), taken), taken)
 }
 
 // Its first side faces up the page, and its spot is at (1000, -600).

@@ -1,7 +1,7 @@
+import ./sketch { points_of }
+
 type Near = Int where -2000 <= it <= 2000
 type Allowance = Int where 0 <= it <= 1000
-
-fn points_of(pairs: [(Int, Int)]) -> List<Point> { pairs.map(((x, y)) => Point { x, y }) }
 
 test "accepts convex outlines in either direction, and no others" {
   expect is_convex_outline(points_of([(0, 0), (4, 0), (4, 4), (0, 4)]))

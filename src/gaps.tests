@@ -1,7 +1,7 @@
+import ./sketch { shape_of }
+
 type Small = Int where -8 <= it <= 8
 type Reach = Int where 0 <= it <= 300
-
-fn shape_of(pairs: [(Int, Int)]) -> Shape { Shape.around(pairs.map(((x, y)) => Point { x, y })) }
 
 test "the sweep misses no gap, and sorts them" (drawn: List<[(Small, Small); 2]>, thirds: Reach) {
   shapes = drawn.first_items(12).map(ends => shape_of(ends.map(((x, y)) => (Int(x), Int(y)))))

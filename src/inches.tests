@@ -155,7 +155,7 @@ test "no limit is still any" with scenarios {
 
 // The table's first side has `room`, and its third has 2 m. The only door is 91.449 cm wide, which
 // is 36.003 in.
-fn booth(room: Str, sides: Str) -> Text {
+fn hall_with_diagonal_door(room: Str, sides: Str) -> Text {
   """
     wall w: -500,100 -500,-{room} 900,-{room} 900,275 -503,275 -503,191.4
     table a: 0,0 200,0 200,75 0,75
@@ -165,9 +165,11 @@ fn booth(room: Str, sides: Str) -> Text {
 }
 
 test "a diagonal gap is measured in inches before it's rounded to millimeters" with scenarios {
-  expect first_row(booth("50", "3"), "-w 36in") == "table a 36.0 in pass side 3: barrier A"
-  expect first_row(booth("50", "3"), "-w 36.1in") == "table a 36.0 in FAIL side 3: barrier A"
-  expect run_on(booth("50", "3"), "-w 36in --failures") == CommandResult {
+  expect first_row(hall_with_diagonal_door("50", "3"), "-w 36in")
+    == "table a 36.0 in pass side 3: barrier A"
+  expect first_row(hall_with_diagonal_door("50", "3"), "-w 36.1in")
+    == "table a 36.0 in FAIL side 3: barrier A"
+  expect run_on(hall_with_diagonal_door("50", "3"), "-w 36in --failures") == CommandResult {
     exit_code: 0,
     stdout: "A footprint of 36.0 in reaches 1 of 1 destination.\n",
   }
@@ -214,7 +216,7 @@ test "sides that print alike only in inches are told apart as in centimeters" wi
 }
 
 test "allowing a side that ties in centimeters doesn't cost a table its inches" with scenarios {
-  plan = booth("91.4", "1 3")
+  plan = hall_with_diagonal_door("91.4", "1 3")
   expect first_row(plan, "-w 91.4") == "table a 91.4 cm pass side 1: room up to wall w (part 2)"
   expect first_row(plan, "-w 36in") == "table a 36.0 in pass side 3: barrier A"
 }

@@ -1,14 +1,11 @@
 import math { tau }
 import random
 import ./distance { Distance }
+import ./sketch { points_of, shape_of }
 
 // So few places that shapes often touch, overlap or line up.
 type Small = Int where -6 <= it <= 6
 type Cloud = List<(Small, Small)> where 1 <= it.size <= 6
-
-fn points_of(pairs: [(Int, Int)]) -> List<Point> { pairs.map(((x, y)) => Point { x, y }) }
-
-fn shape_of(pairs: [(Int, Int)]) -> Shape { Shape.around(points_of(pairs)) }
 
 fn rectangle(left: Int, top: Int, right: Int, bottom: Int) -> Shape {
   shape_of([(left, top), (right, top), (right, bottom), (left, bottom)])

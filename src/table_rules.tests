@@ -72,7 +72,7 @@ test "asking for tables never changes another row's width" (seed: u64) {
   }
 }
 
-// The place that's `beyond` a side's spot, from the ticket's words and with no rounding.
+// The place that's `beyond` a side's spot, as README.md defines that, with no rounding.
 fn straight_out(hall: Hall, wanted: Table, number: Int, beyond: F64) -> Place {
   (from, to) = sides(wanted.corners)[number - 1]
   hand = if wanted.corners.any(corner => cross(from, to, corner) < 0) { -1 } else { 1 }

@@ -122,18 +122,18 @@ test "--tables adds the other tables that have chairs" with scenarios {
 }
 
 // The only way in is its door, and the entrance is in front of that.
-fn booth(top: Str, door: Str, entrance: Str) -> Text {
+fn one_door_hall(top: Str, door: Str, entrance: Str) -> Text {
   "wall w: -500,100 -500,-{top} 900,-{top} 900,900 -500,900 -500,{door}\nentrance: {entrance}"
 }
 
 test "the entrance wins ties, then the side, then a barrier" with scenarios {
   (rest, row_end) = each(
     (
-      booth("100", "200", "-550,0"),
+      one_door_hall("100", "200", "-550,0"),
       "100.0 cm pass side 1: the entrance being 50.0 cm from wall w (part 1)",
     ),
-    (booth("100", "200", "-550.1,0"), "100.0 cm pass side 1: room up to wall w (part 2)"),
-    (booth("100.1", "200", "-550.1,0"), "100.0 cm pass side 1: barrier A"),
+    (one_door_hall("100", "200", "-550.1,0"), "100.0 cm pass side 1: room up to wall w (part 2)"),
+    (one_door_hall("100.1", "200", "-550.1,0"), "100.0 cm pass side 1: barrier A"),
     (
       "wall w: 100,0 100,-9\nentrance: 100,-9",
       "0.0 cm FAIL side 1: the entrance being blocked by wall w",

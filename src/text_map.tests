@@ -39,7 +39,7 @@ test "a floor is cropped only past 30 cm a column, and then around both ends of 
   }
 }
 
-fn booth_at(x: Int, y: Int) -> Text {
+fn dice_hall_at(x: Int, y: Int) -> Text {
   """
     wall hall: {x},{y} {x + 800},{y} {x + 800},{y + 400} {x},{y + 400} {x},{y}
     table Dice: {x + 350},{y + 70} {x + 450},{y + 70} {x + 400},{y + 310} chairs 0 50 20
@@ -51,7 +51,7 @@ fn booth_at(x: Int, y: Int) -> Text {
 type Offset = Int where -999_000 <= it <= 999_000
 
 test "a floor is drawn the same wherever it lies" (x: Offset, y: Offset) {
-  expect picture_of(booth_at(x, y)) == picture_of(booth_at(0, 0))
+  expect picture_of(dice_hall_at(x, y)) == picture_of(dice_hall_at(0, 0))
 }
 
 test "a barrier with no gap is drawn whole" {
