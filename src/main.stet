@@ -5,17 +5,11 @@
 import cli
 import io
 import system
-import ./centimeters
 import ./plan
 import ./text_map
 import ./report
 import ./survey { Survey }
-import ./units { Length }
-
-type RequiredWidth = Length
-  where it.unit is :inches or 0 < it.tenths <= centimeters.max_millimeters,
-    "must be from 0.1 to 1000000",
-    it.unit is :centimeters or 0 < it.tenths <= 1_000_000, "must be from 0.1in to 100000in"
+import ./width_option { RequiredWidth, default_width }
 
 // Finds the widest round footprint that can get from a hall's entrance to each destination, and the
 // gaps that set the limit. It reads standard input if there's no PLAN.
@@ -23,7 +17,7 @@ type RequiredWidth = Length
 data Options {
   file: cli.File?,
   // the width that every destination needs
-  width: RequiredWidth = Length { tenths: 915, unit: :centimeters },
+  width: RequiredWidth = default_width,
   no_maps: Bool,   // list the barriers without drawing them
   tables: Bool,    // make every table that has chairs a destination
   failures: Bool,  // print only the destinations that fail, and their barriers
@@ -45,7 +39,7 @@ fn read_plan(file: cli.File?, every_seated_table: Bool) -> plan.Plan {
 // Returns whether every destination passes.
 fn run(options: Options) -> Bool {
   floor = read_plan(options.file, options.tables)
-  required = options.width
+  required = options.width.length
   found = Survey(floor, required.unit)
   io.with_stdout(print => {
     print(report.summary(floor, found, required, options.failures))
@@ -67,33 +61,12 @@ fn report_error(exit_code: u8, message: Str) -> u8 {
   io.report(exit_code, "aisles: {system.unquoted_line(message)}")
 }
 
-// A unit that's apart from its width would otherwise be taken for a PLAN.
-fn refuse_loose_unit() {
-  words = Env.args()
-  for index in 1..words.size {
-    previous = words[index - 1]
-    if previous == "--" { return }
-    is_joined = previous.starts_with("-w") or previous.starts_with("--width=")
-    is_apart = index >= 2 and (words[index - 2] == "-w" or words[index - 2] == "--width")
-    has_unit = previous.bytes.last() is some(byte) and byte.is_letter()
-    if (is_joined or is_apart)
-        and not has_unit
-        and words[index].lower_ascii() is "in" | "ft" | "cm" {
-      fail cli.invalid(
-        "aisles",
-        "--width takes centimeters with no unit, or inches with no space, as in 36in",
-      )
-    }
-  }
-}
-
+// A loose unit is reported before any other mistake, since it may be why there are too many
+// arguments. `--help` still wins, because `cli.read` ends the program once it has printed that.
 fn read_options() -> Options {
-  options = cli.read<Options>("aisles") catch e {
-    refuse_loose_unit()  // It may be why there are too many arguments.
-    fail e
-  }
-
-  refuse_loose_unit()
+  loose_unit = width_option.loose_unit_error("aisles", Env.args())
+  options = cli.read<Options>("aisles") catch mistake { fail loose_unit else mistake }
+  if loose_unit is some(mistake) { fail mistake }
   options
 }
 

@@ -1,4 +1,4 @@
-// How the required width is written on the command line, through the real main.
+// These tests give their widths to the real main.
 import server/scenarios { CommandResult, run_command }
 import ./drawn_hall { draw_hall, draw_reaches, in_centimeters }
 import ./sample_halls { dice_hall, small_hall }
