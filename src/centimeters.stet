@@ -1,4 +1,4 @@
-// Lengths as a plan and its maps have them. The rest of the program counts in millimeters.
+// Numbers and points as a plan has them. The rest of the program counts in millimeters.
 import ./geometry { Point }
 
 // Its `units` are millimeters.
@@ -15,8 +15,6 @@ pub fn parse(text: Str) -> Int? {
   if -max_millimeters <= length.units <= max_millimeters { length.units } else { none }
 }
 
-pub fn length_text(millimeters: Int) -> Text { "{Centimeters.units(millimeters)} cm" }
-
 // As it would be written in a plan.
 pub fn point_text(point: Point) -> Text {
   [point.x, point.y].map(part => Centimeters.units(part).text().without_trailing_zeros()).join(",")
@@ -27,7 +25,4 @@ test "reads centimeters to the millimeter, and never rounds" {
   expect parse(each("91.55", "1000000.1", "-1000000.1", "", "1m", "99999999999999999999")) is none
 }
 
-test "writes lengths and points" {
-  expect length_text(900) == "90.0 cm"
-  expect point_text(Point { x: 1000, y: -5 }) == "100,-0.5"
-}
+test "writes points" { expect point_text(Point { x: 1000, y: -5 }) == "100,-0.5" }

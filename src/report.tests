@@ -6,7 +6,7 @@ fn report_on(text: Str, required: Size) -> Text {
     found.barriers.size,
     number => barrier_details(floor, found, number, :centimeters),
   )
-  summary(floor, found, Length { tenths: required, unit: :centimeters }) + details.join("")
+  summary(floor, found, Length.of_millimeters(required)) + details.join("")
 }
 
 const hall = "wall hall: 0,0 1000,0 1000,600 0,600 0,0\nentrance: 150,300\n"

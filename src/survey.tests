@@ -1,7 +1,5 @@
 const hall = "wall hall: 0,0 1000,0 1000,600 0,600 0,0\nentrance: 150,300\n"
 
-fn millimeters(count: Int) -> Length { Length { tenths: count, unit: :centimeters } }
-
 // The first destination's width in millimeters, and what limits it.
 fn limit_in(text: Str) -> (Int?, Text) {
   survey = Survey(plan.parse(text))
@@ -31,11 +29,13 @@ test "a diagonal gap counts, and is compared before it's rounded" {
   // 60 by 80 is exactly 100 cm.
   tables = "table a: 300,0 400,0 400,250 300,250\ndestination far: 850,300\n"
   exact = Survey(plan.parse(hall + tables + "table b: 460,330 560,330 560,600 460,600"))
-  expect exact.passes(0, millimeters(1000)) and not exact.passes(0, millimeters(1001))
+  expect exact.passes(0, Length.of_millimeters(1000))
+    and not exact.passes(0, Length.of_millimeters(1001))
 
   // 60.3 by 79.7 is 99.94 cm.
   under = Survey(plan.parse(hall + tables + "table b: 460.3,329.7 560,329.7 560,600 460.3,600"))
-  expect under.passes(0, millimeters(999)) and not under.passes(0, millimeters(1000))
+  expect under.passes(0, Length.of_millimeters(999))
+    and not under.passes(0, Length.of_millimeters(1000))
 }
 
 test "a narrow gap with a way around it sets no limit" {
@@ -106,7 +106,7 @@ test "the room at an end wins a tie with a barrier" {
 test "an empty floor has no limit" {
   text = "entrance: 0,0\ndestination a: 0,0"
   expect limit_in(text) == (none, "nothing")
-    and Survey(plan.parse(text)).passes(0, millimeters(915))
+    and Survey(plan.parse(text)).passes(0, Length.of_millimeters(915))
 }
 
 test "destinations behind one barrier share it" {

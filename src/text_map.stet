@@ -1,10 +1,11 @@
 // Draws a barrier on a map made of characters. It's only a picture: nothing is measured from it.
-import ./centimeters { length_text, point_text }
+import ./centimeters { point_text }
 import ./geometry { Point }
 import ./plan { Obstacle, Plan }
 import ./shape { Bounds, Shape, side_of }
 import ./survey { Barrier, Survey }
 import ./trip { Stop }
+import ./units { Length }
 
 const max_columns = 76
 const max_rows = 38
@@ -35,7 +36,9 @@ pub fn draw(floor: Plan, found: Survey, number: Size) -> Text {
     canvas.label(barrier.openings[index].span.middle().rounded(), "{index + 1}")
   }
 
-  scale = "{length_text(canvas.scale)} by {length_text(2 * canvas.scale)}"
+  scale = [canvas.scale, 2 * canvas.scale]
+    .map(side => Length.of_millimeters(side).with_symbol())
+    .join(" by ")
   "{canvas.text()}\n  {legend}\n  The top left is {point_text(canvas.view.low)}. A character is {scale}.\n"
 }
 

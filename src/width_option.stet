@@ -14,7 +14,7 @@ pub type RequiredWidth = WrittenWidth
     it.length.unit is :centimeters or 0 < it.length.tenths <= 1_000_000,
     "must be from 0.1in to 100000in"
 
-pub const default_width = WrittenWidth { length: Length { tenths: 915, unit: :centimeters } }
+pub const default_width = WrittenWidth { length: Length.of_millimeters(915) }
 
 fn suffix_of(unit: Unit) -> Str {
   if unit is :centimeters { "" } else { unit.symbol }
