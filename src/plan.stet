@@ -60,6 +60,18 @@ pub table Problem    | message: Str {
   no_destination     | "the plan has no destination"
 }
 
+// A line that reads `KEYWORD NAME: VALUES # COMMENT`. The name has one space between its words.
+data Line { keyword: Str, name: Text, values: List<Str>, comment: Str }
+
+fn Line.checked_name(self) -> Str {
+  if @name.is_empty() { fail Problem.no_name }
+  if @name.char_list().any(char => char.is_unsafe_to_print()) { fail Problem.unsafe_name }
+  @name
+}
+
+// Such as "table Dice".
+fn Line.checked_label(self) -> Text { "{@keyword} {@checked_name()}" }
+
 // A row that's been asked for. A `reach` may come before its table, so it's settled at the end.
 data Request { line_number: Int?, target: Target }
 type Target = point(name: Text, Point) | table(key: Text, side_numbers: List<Size>)
@@ -67,7 +79,7 @@ type Target = point(name: Text, Point) | table(key: Text, side_numbers: List<Siz
 // What a row needs to know of a table. `obstacle` is its index.
 data Table { obstacle: Size, edges: List<Segment>, has_chairs: Bool }
 
-// What has been read so far. The keys are labels, such as "table Dice", in one Unicode form.
+// What has been read so far. The two sets and the map hold labels by `key_of`.
 type Draft {
   obstacles: List<Obstacle> = [],
   entrance: Point? = none,
@@ -99,53 +111,102 @@ pub fn parse(input: [u8], every_seated_table: Bool = false) -> Plan {
   Plan { obstacles: draft.obstacles, entrance, destinations }
 }
 
-fn Draft.add_line(edit self, bytes: [u8], line_number: Int) {
-  line = unicode.trim(bytes.utf8() else fail Problem.not_utf8)
+// It's none for a blank line or a comment.
+fn split_line(bytes: [u8]) -> Line? {
+  text = unicode.trim(bytes.utf8() else fail Problem.not_utf8)
 
   // An editor may show what follows one as a line of its own, which a comment would swallow.
-  if line.char_list().any(is_line_break) { fail Problem.stray_line_break }
-  if line.is_empty() or line.starts_with("#") { return }
+  if text.char_list().any(is_line_break) { fail Problem.stray_line_break }
+  if text.is_empty() or text.starts_with("#") { return none }
 
   // A comment can only begin after the colon, so that a table can be called #4.
-  (heading, some(rest)) = line.cut(':') else fail Problem.unknown_line
+  (heading, some(rest)) = text.cut(':') else fail Problem.unknown_line
   (content, comment) = rest.cut('#')
-  values = content.words().list()
   words = unicode.words(heading)
   keyword = words.first() else fail Problem.unknown_line
-  name = words[1..].join(" ")
-  match keyword {
-    "table" => @add_table(name, values)
-    "wall" => {
-      parts = parse_wall(name, values)
-      if parts.size > 1 {
-        for part in parts { @reserve(part.label) }
-      }
+  Line {
+    keyword,
+    name: words[1..].join(" "),
+    values: content.words().list(),
+    comment: comment else "",
+  }
+}
 
-      @obstacles.append(parts)
-    }
-    "destination" => {
-      @requests.push(Request { line_number, target: :point(name, parse_only_point(values)) })
-    }
-    "reach" => {
-      check_name(name)
-
-      // Skipping a side that's written as #1 could allow every side.
-      if starts_with_digit(comment else "") { fail Problem.side_as_comment }
-      key = table_key(name)
-      if not @tables_with_rows.add(key) { fail Problem.second_reach }
-      @requests.push(Request { line_number, target: :table(key, parse_side_numbers(values)) })
-      return
-    }
-    "entrance" if name.is_empty() => {
-      if @entrance is not none { fail Problem.second_entrance }
-      @entrance = parse_only_point(values)
-      return
-    }
+// Only a line's first mistake is reported, so the order of the checks in each of these matters.
+fn Draft.add_line(edit self, bytes: [u8], line_number: Int) {
+  line = split_line(bytes) else return
+  match line.keyword {
+    "table" => @add_table(line)
+    "wall" => @add_wall(line)
+    "entrance" if line.name.is_empty() => @add_entrance(line)
+    "destination" => @add_destination(line, line_number)
+    "reach" => @add_reach(line, line_number)
     else => fail Problem.unknown_line
   }
+}
 
-  check_name(name)
-  @reserve("{keyword} {name}")
+fn Draft.add_table(edit self, line: Line) {
+  values = line.values
+  chairs_at = values.find("chairs")
+  corners = values[..chairs_at else values.size].map(value => parse_point(value))
+  if not chairs.is_convex_outline(corners) { fail Problem.not_convex }
+
+  allowances = match chairs_at {
+    some(at) => parse_allowances(values[at + 1..], corners.size)
+    none => List.filled(corners.size, Size(0))
+  }
+
+  label = line.checked_label()
+  @reserve(label)
+  @tables[key_of(label)] = Table {
+    obstacle: @obstacles.size,
+    edges: chairs.edges_of(corners),
+    has_chairs: allowances.any(allowance => allowance > 0),
+  }
+
+  @obstacles.push(Obstacle {
+    label,
+    kind: :table(Shape.around(corners)),
+    shape: chairs.pulled_out(corners, allowances),
+  })
+}
+
+fn Draft.add_wall(edit self, line: Line) {
+  parts = parse_wall(line.name, line.values)
+  if parts.size > 1 {
+    for part in parts { @reserve(part.label) }
+  }
+
+  @reserve(line.checked_label())
+  @obstacles.append(parts)
+}
+
+fn Draft.add_entrance(edit self, line: Line) {
+  if @entrance is not none { fail Problem.second_entrance }
+  @entrance = parse_only_point(line.values)
+}
+
+fn Draft.add_destination(edit self, line: Line, line_number: Int) {
+  point = parse_only_point(line.values)
+  @reserve(line.checked_label())
+  @requests.push(Request { line_number, target: :point(line.name, point) })
+}
+
+fn Draft.add_reach(edit self, line: Line, line_number: Int) {
+  key = key_of("table {line.checked_name()}")
+
+  // Skipping a side that's written as #1 could allow every side.
+  if starts_with_digit(line.comment) { fail Problem.side_as_comment }
+  if not @tables_with_rows.add(key) { fail Problem.second_reach }
+  @requests.push(Request { line_number, target: :table(key, parse_side_numbers(line.values)) })
+}
+
+// Labels are compared by their keys, since an accented letter looks the same whether it's written
+// as one character or as two.
+fn key_of(label: Str) -> Text { unicode.nfc(label) }
+
+fn Draft.reserve(edit self, label: Str) {
+  if not @labels.add(key_of(label)) { fail Problem.repeated_name }
 }
 
 fn Draft.request_seated_tables(edit self) {
@@ -159,7 +220,7 @@ fn Draft.request_seated_tables(edit self) {
 fn Draft.row_for(self, request: Request) -> Destination {
   match request.target {
     :point(name, point) => {
-      if @tables_with_rows.has(unicode.nfc(name)) { fail Problem.named_like_table }
+      if @tables_with_rows.has(key_of(name)) { fail Problem.named_like_table }
       Destination { name, goal: :point(point) }
     }
     :table(key, side_numbers) => {
@@ -178,46 +239,11 @@ fn Draft.table_row(self, wanted: Table, side_numbers: [Size]) -> Destination {
   Destination { name: @obstacles[wanted.obstacle].label, goal: :table(wanted.obstacle, sides) }
 }
 
-fn table_key(name: Str) -> Text { unicode.nfc("table {name}") }
-
 // LF, the vertical tab, the form feed, CR, and Unicode's next line, line and paragraph separators.
 fn is_line_break(char: Char) -> Bool { char is '\n'..='\r' | '\u{85}' | '\u{2028}' | '\u{2029}' }
 
 fn starts_with_digit(text: Str) -> Bool {
   text.char_list().first() is some(char) and unicode.is_digit(char)
-}
-
-fn check_name(name: Str) {
-  if name.is_empty() { fail Problem.no_name }
-  if name.char_list().any(char => char.is_unsafe_to_print()) { fail Problem.unsafe_name }
-}
-
-// An accented letter looks the same whether it's written as one character or as two.
-fn Draft.reserve(edit self, label: Str) {
-  if not @labels.add(unicode.nfc(label)) { fail Problem.repeated_name }
-}
-
-fn Draft.add_table(edit self, name: Str, values: [Str]) {
-  chairs_at = values.find("chairs")
-  corners = values[..chairs_at else values.size].map(value => parse_point(value))
-  if not chairs.is_convex_outline(corners) { fail Problem.not_convex }
-
-  allowances = match chairs_at {
-    some(at) => parse_allowances(values[at + 1..], corners.size)
-    none => List.filled(corners.size, Size(0))
-  }
-
-  @tables[table_key(name)] = Table {
-    obstacle: @obstacles.size,
-    edges: chairs.edges_of(corners),
-    has_chairs: allowances.any(allowance => allowance > 0),
-  }
-
-  @obstacles.push(Obstacle {
-    label: "table {name}",
-    kind: :table(Shape.around(corners)),
-    shape: chairs.pulled_out(corners, allowances),
-  })
 }
 
 fn parse_side_numbers(values: [Str]) -> List<Size> {
