@@ -8,6 +8,7 @@
 import ./geometry { ExactPoint, Point, Portion, Segment, is_product_less, turn }
 import ./plan { Side }
 import ./shape { Bounds, Shape, side_of }
+import ./stretch { Stretch }
 
 part approach_proofs
 
@@ -262,35 +263,6 @@ fn enters_lane(from: Offset, to: Offset, radius: Radius, depth: Depth) -> Bool {
   }
 
   across.meets(along)
-}
-
-// The places that are strictly between `first / whole` and `last / whole` of the way along a
-// segment. They may run past its ends.
-data Stretch { first: Int, last: Int, whole: Int } where whole > 0
-
-// Where a number that goes from `start` to `end` is strictly between `low` and `high`.
-fn Stretch.new(start: Int, end: Int, low: Int, high: Int) -> Stretch {
-  claim every at: Portion { result.has(at) == is_between_at(start, end, at, low, high) }
-
-  if start < end {
-    return Stretch { first: low - start, last: high - start, whole: end - start }
-  }
-
-  if start > end {
-    return Stretch { first: start - high, last: start - low, whole: start - end }
-  }
-
-  Stretch { first: -1, last: if low < start < high { 2 } else { -1 }, whole: 1 }
-}
-
-// Whether some place on the segment is in both.
-fn Stretch.meets(self, other: Stretch) -> Bool {
-  claim result == any at: Portion { @has(at) and other.has(at) }
-
-  proof overlap_decides(self, other)
-  first = max(i128(@first) * other.whole, i128(other.first) * @whole)
-  last = min(i128(@last) * other.whole, i128(other.last) * @whole)
-  max(first, 0) < min(last, i128(@whole) * other.whole)
 }
 
 // The other shapes that may be near enough to meet the line, a footprint of this radius or its

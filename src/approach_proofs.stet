@@ -18,26 +18,25 @@ spec fn offset_at(from: Offset, to: Offset, at: Portion) -> (Int, Int) {
 
 spec fn is_on_line(from: Offset, to: Offset, at: Portion, depth: Int) -> Bool {
   (aside, ahead) = offset_at(from, to, at)
-  0 <= at.part <= at.whole and at.whole > 0 and aside == 0 and -depth * at.whole <= ahead <= 0
+  at.is_on_segment() and aside == 0 and -depth * at.whole <= ahead <= 0
 }
 
 spec fn is_in_circle(from: Offset, to: Offset, at: Portion, radius: Int) -> Bool {
   (aside, ahead) = offset_at(from, to, at)
-  reach = radius * at.whole
-  0 <= at.part <= at.whole
-    and at.whole > 0
-    and aside * aside + (ahead - reach) * (ahead - reach) < reach * reach
+  scaled_radius = radius * at.whole
+  at.is_on_segment()
+    and aside * aside + (ahead - scaled_radius) * (ahead - scaled_radius)
+      < scaled_radius * scaled_radius
 }
 
 // The lane is as wide as the footprint, and runs from the side to level with the footprint's
 // middle. Its edges aren't in it.
 spec fn is_in_lane(from: Offset, to: Offset, at: Portion, radius: Int, depth: Int) -> Bool {
   (aside, ahead) = offset_at(from, to, at)
-  reach = radius * at.whole
-  0 <= at.part <= at.whole
-    and at.whole > 0
-    and -reach < aside < reach
-    and -depth * at.whole < ahead < reach
+  scaled_radius = radius * at.whole
+  at.is_on_segment()
+    and -scaled_radius < aside < scaled_radius
+    and -depth * at.whole < ahead < scaled_radius
 }
 
 spec fn has_point_on_line(from: Offset, to: Offset, depth: Int) -> Bool {
@@ -288,7 +287,7 @@ proof fn nearest_decides(from: Offset, to: Offset, radius: Radius) {
 proof fn same_place(from: Offset, to: Offset, radius: Radius, at: Portion) {
   spec (dx, dy) = (to.aside - from.aside, to.ahead - from.ahead)
 
-  require 0 <= at.part <= at.whole and at.whole > 0
+  require at.is_on_segment()
 
   claim is_in_circle(from, to, at, radius)
     == is_place_inside(from.aside, from.ahead - radius, dx, dy, radius, at.part, at.whole)
@@ -403,45 +402,6 @@ proof fn ends_decide(from: Offset, to: Offset, depth: Depth) {
   }
 }
 
-spec fn is_between_at(start: Int, end: Int, at: Portion, low: Int, high: Int) -> Bool {
-  0 <= at.part <= at.whole
-    and at.whole > 0
-    and low * at.whole < start * at.whole + (end - start) * at.part < high * at.whole
-}
-
-spec fn Stretch.has(self, at: Portion) -> Bool {
-  0 <= at.part <= at.whole
-    and at.whole > 0
-    and @first * at.whole < at.part * @whole < @last * at.whole
-}
-
-// If two stretches overlap on the segment, the middle of that overlap is in both.
-proof fn overlap_decides(one: Stretch, other: Stretch) {
-  spec whole = one.whole * other.whole
-  spec first = max(max(one.first * other.whole, other.first * one.whole), 0)
-  spec last = min(min(one.last * other.whole, other.last * one.whole), whole)
-
-  claim (first < last) == any at: Portion { one.has(at) and other.has(at) }
-
-  spec middle = Portion { part: first + last, whole: 2 * whole }
-  prove if first < last { one.has(middle) and other.has(middle) }
-  prove every at: Portion {
-    if one.has(at) and other.has(at) { first < last }
-  } by {
-    starts_before_end(one, other, at)
-    starts_before_end(other, one, at)
-  }
-}
-
-proof fn starts_before_end(one: Stretch, other: Stretch, at: Portion) {
-  claim if one.has(at) and other.has(at) {
-    one.first * other.whole < other.last * one.whole
-      and one.first < one.last
-      and one.first < one.whole
-      and one.last > 0
-  }
-}
-
 proof fn ends_outside_lane(from: Offset, to: Offset, radius: Radius, depth: Depth) {
   claim if min(from.aside, to.aside) >= radius or max(from.aside, to.aside) <= -radius {
     not has_point_in_lane(from, to, radius, depth)
@@ -450,7 +410,7 @@ proof fn ends_outside_lane(from: Offset, to: Offset, radius: Radius, depth: Dept
 
 proof fn stays_between(start: Int, end: Int, low: Int, high: Int, at: Portion) {
   require low <= start <= high and low <= end <= high
-  claim if 0 <= at.part <= at.whole {
+  claim if at.is_on_segment() {
     low * at.whole <= start * at.whole + (end - start) * at.part <= high * at.whole
   }
 }
@@ -527,9 +487,7 @@ proof fn far_side_is_clear(approach: Approach, radius: Radius, bounds: Bounds, s
       and not is_in_circle(from, to, at, radius)
       and not is_in_lane(from, to, at, radius, approach.depth)
   } by {
-    if 0 <= at.part <= at.whole and at.whole > 0 {
-      far_place_is_clear(approach, radius, bounds, side, at)
-    }
+    if at.is_on_segment() { far_place_is_clear(approach, radius, bounds, side, at) }
   }
 }
 
@@ -543,7 +501,7 @@ proof fn far_place_is_clear(
   spec (from, to) = (approach.offset_of(side.from), approach.offset_of(side.to))
 
   require approach.is_far_from(radius, bounds) and bounds.has(side.from) and bounds.has(side.to)
-  require 0 <= at.part <= at.whole and at.whole > 0
+  require at.is_on_segment()
 
   claim not is_on_line(from, to, at, approach.depth) and not is_in_circle(from, to, at, radius)
   claim not is_in_lane(from, to, at, radius, approach.depth)

@@ -111,6 +111,8 @@ spec fn scaled_square(segment: Segment, point: Point, part: Int, whole: Int) -> 
 // A place along a segment. Its numbers may be any size.
 pub spec data Portion { part: Int, whole: Int }
 
+pub spec fn Portion.is_on_segment(self) -> Bool { 0 <= @part <= @whole and @whole > 0 }
+
 // No point of the segment is nearer to `point` than `length`.
 pub spec fn Segment.keeps_away(self, point: Point, length: Distance) -> Bool {
   opaque
