@@ -5,10 +5,11 @@
 // covers all the floor that a narrower one would. So does its lane, which is a rectangle as wide as
 // the footprint, from the side to level with the footprint's middle. Only the side's own table may
 // overlap that.
-import ./geometry { ExactPoint, Point, Portion, Segment, is_product_less, turn }
+import ./geometry { ExactPoint, Point, Portion, Segment, turn }
+import ./offsets { Depth, Offset, Radius, enters_circle, enters_lane, meets_line }
+import ./offsets { has_point_in_circle, has_point_in_lane, has_point_on_line }
 import ./plan { Side }
 import ./shape { Bounds, Shape, side_of }
-import ./stretch { Stretch }
 
 part approach_proofs
 
@@ -62,12 +63,6 @@ pub fn Berth.spot(self) -> Point { @approach.middle_of(0).rounded() }
 // length, which is a millimeter divided by twice the edge's length, so that every corner is on
 // whole units. `depth` is the length of the line.
 pub type Approach { edge: Segment, depth: Depth } where edge.from != edge.to
-
-type Depth = Int where 0 <= it <= 1 << 58
-type Radius = Int where 0 <= it <= 1 << 60
-
-// Where something is from the spot.
-data Offset { aside: Int, ahead: Int }
 
 // `taken` is the floor that the table takes up with its chairs.
 fn Approach.new(edge: Segment, taken: Shape) -> Approach {
@@ -145,25 +140,6 @@ fn Approach.touches(self, shape: Shape) -> Bool {
   shape.has_middle_of(@edge)
 }
 
-// Whether a segment has a point that's straight behind the spot, by no more than `depth`.
-fn meets_line(from: Offset, to: Offset, depth: Depth) -> Bool {
-  claim result == has_point_on_line(from, to, depth)
-
-  if from.aside == 0 and to.aside == 0 {
-    proof ends_decide(from, to, depth)
-    return min(from.ahead, to.ahead) <= 0 and max(from.ahead, to.ahead) >= -depth
-  }
-
-  proof crossing_decides(from, to, depth)
-  (left, right) = if from.aside < to.aside { (from, to) } else { (to, from) }
-  if left.aside > 0 or right.aside < 0 { return false }
-
-  // How far ahead it crosses, times `run`.
-  run = i128(right.aside) - left.aside
-  ahead = i128(left.ahead) * right.aside - i128(right.ahead) * left.aside
-  -depth * run <= ahead <= 0
-}
-
 // The widest footprint that can stand at the spot with its lane clear, and what one that's 1 mm
 // wider or its lane would overlap. The search stops at `enough`, and then lists nothing. The line
 // mustn't be blocked.
@@ -230,39 +206,6 @@ fn Approach.overlaps(self, radius: Radius, shape: Shape) -> Bool {
   }
 
   false
-}
-
-// Whether a segment has a point that's strictly inside the circle that stands on the spot.
-fn enters_circle(from: Offset, to: Offset, radius: Radius) -> Bool {
-  claim result == has_point_in_circle(from, to, radius)
-
-  proof nearest_decides(from, to, radius)
-  (x, y) = (i128(from.aside), i128(from.ahead) - radius)
-  (dx, dy) = (i128(to.aside) - from.aside, i128(to.ahead) - from.ahead)
-  (along, squared_length) = (-(x * dx + y * dy), dx * dx + dy * dy)
-  square = i128(radius) * radius
-  if along <= 0 { return x * x + y * y < square }
-  if along >= squared_length { return (x + dx) * (x + dx) + (y + dy) * (y + dy) < square }
-
-  across = x * dy - y * dx
-  is_product_less(across, across, square, squared_length)
-}
-
-// Whether a segment has a point that's strictly inside the lane of a footprint.
-fn enters_lane(from: Offset, to: Offset, radius: Radius, depth: Depth) -> Bool {
-  claim result == has_point_in_lane(from, to, radius, depth)
-
-  // Most segments are off to one side, which is quicker to see.
-  proof ends_outside_lane(from, to, radius, depth)
-  if min(from.aside, to.aside) >= radius or max(from.aside, to.aside) <= -radius { return false }
-
-  across = Stretch(from.aside, to.aside, -radius, radius)
-  along = Stretch(from.ahead, to.ahead, -depth, radius)
-  prove every at: Portion {
-    is_in_lane(from, to, at, radius, depth) == (across.has(at) and along.has(at))
-  }
-
-  across.meets(along)
 }
 
 // The other shapes that may be near enough to meet the line, a footprint of this radius or its
