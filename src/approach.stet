@@ -11,7 +11,7 @@ import ./offsets { has_point_in_circle, has_point_in_lane, has_point_on_line }
 import ./plan { Side }
 import ./shape { Bounds, Shape, side_of }
 
-part approach_proofs
+part approach_specs, approach_proofs
 
 // In whole millimeters. It leaves room for any width that the coordinates of a plan can give.
 pub type Width = Int where 0 <= it <= 1 << 31
