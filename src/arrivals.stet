@@ -3,13 +3,13 @@ part of survey
 
 // A point has one of these, and a table has one for each allowed side. Its limit is the tighter of
 // the two ends, and only a barrier that's narrower than `width` replaces that. Such a barrier's
-// gaps are all narrower than `reach`.
-data Arrival { stop: Stop, limit: Limit, width: Distance, reach: Distance }
+// gaps are all narrower than `cutoff`, so the search can leave out the wider ones.
+data Arrival { stop: Stop, limit: Limit, width: Distance, cutoff: Distance }
 
 spec fn Arrival.is_true(self, shapes: [Shape], entrance: Point) -> Bool {
   route = Trip { shapes, entrance, destination: @stop }
   is_tighter_end(@limit, @width, route)
-    and (@reach == @width or (@reach.is_zero() and route.passes_every_fence(@width.square())))
+    and (@cutoff == @width or (@cutoff.is_zero() and route.passes_every_fence(@width.square())))
 }
 
 // What all the trips begin with.
@@ -87,21 +87,21 @@ fn Start.arrival(self, take stop: Stop, take end: Limit, end_width: Distance) ->
   // outermost tables a search of every pair.
   if @bounds.excludes(@entrance.exact()) and @bounds.excludes(stop.middle()) {
     proof trip.no_fence_outside(route, @bounds, width.square())
-    return Arrival { stop, limit, width, reach: Distance.zero() }
+    return Arrival { stop, limit, width, cutoff: Distance.zero() }
   }
 
-  Arrival { stop, limit, width, reach: width }
+  Arrival { stop, limit, width, cutoff: width }
 }
 
-fn widest_reach(options: [List<Arrival>]) -> Distance {
+fn widest_cutoff(options: [List<Arrival>]) -> Distance {
   claim every arrivals in options {
-    every arrival in arrivals { not result.square().is_under(arrival.reach.square()) }
+    every arrival in arrivals { not result.square().is_under(arrival.cutoff.square()) }
   }
 
   var widest = Distance.zero()
   for arrivals in options {
     for arrival in arrivals {
-      if widest.is_less_than(arrival.reach) { widest = arrival.reach }
+      if widest.is_less_than(arrival.cutoff) { widest = arrival.cutoff }
     }
   }
 
@@ -113,7 +113,7 @@ fn Search.ring_before(self, arrival: Arrival) -> List<Step>? {
   proved require @can_take(arrival)
   claim @is_outcome(arrival, result)
 
-  ring = @first_ring(arrival.stop, arrival.reach)
+  ring = @first_ring(arrival.stop, arrival.cutoff)
   proof ring_is_the_outcome(self, arrival, ring)
   ring
 }

@@ -34,7 +34,7 @@ spec fn Start.is_end(self, stop: Stop, end: Limit, width: Distance) -> Bool {
 }
 
 spec fn Search.can_take(self, arrival: Arrival) -> Bool {
-  arrival.is_true(@shapes, @entrance) and not @reach.square().is_under(arrival.reach.square())
+  arrival.is_true(@shapes, @entrance) and not @cutoff.square().is_under(arrival.cutoff.square())
 }
 
 // The ring is the tightest fence, or there's none that's narrower than the arrival's ends.

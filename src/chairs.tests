@@ -56,8 +56,8 @@ fn expect_whole_allowance(corners: [Point], allowances: [Size], is_reversed: Boo
     angle = F64(side.to.y - side.from.y).atan2(F64(side.to.x - side.from.x))
       + (if is_reversed { 90.0 } else { -90.0 }).to_radians()
     for end in [side.from, side.to] {
-      for reach in [0.0, F64(allowance)] {
-        exact.push((F64(end.x) + reach * angle.cos(), F64(end.y) + reach * angle.sin()))
+      for out in [0.0, F64(allowance)] {
+        exact.push((F64(end.x) + out * angle.cos(), F64(end.y) + out * angle.sin()))
       }
     }
   }

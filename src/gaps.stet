@@ -31,11 +31,11 @@ pub spec fn Gap.is_true(self, shapes: [Shape]) -> Bool {
     and @middle.scale == 2 * span.from.scale
 }
 
-// The gap between two of the shapes is in the list, unless it's at least `reach`.
-pub spec fn accounts_for(gaps: [Gap], reach: Distance, shapes: [Shape], a: Int, b: Int) -> Bool {
+// The gap between two of the shapes is in the list, unless it's at least `cutoff`.
+pub spec fn accounts_for(gaps: [Gap], cutoff: Distance, shapes: [Shape], a: Int, b: Int) -> Bool {
   require 0 <= a < shapes.size and 0 <= b < shapes.size
 
-  not gap_between(shapes, a, b).is_under(reach.square())
+  not gap_between(shapes, a, b).is_under(cutoff.square())
     or any gap in gaps { gap.link.first == min(a, b) and gap.link.second == max(a, b) }
 }
 
@@ -43,57 +43,59 @@ pub spec fn are_in_order(gaps: [Gap]) -> Bool {
   gaps.sorted((a, b) => a.width.square().is_under(b.width.square()))
 }
 
-// Every gap that's narrower than `reach`, including those between shapes that touch.
-pub fn narrower_than(reach: Distance, shapes: [Shape]) -> List<Gap> {
+// Every gap that's narrower than `cutoff`, including those between shapes that touch.
+pub fn narrower_than(cutoff: Distance, shapes: [Shape]) -> List<Gap> {
   claim every gap in result {
-    gap.is_true(shapes) and gap.width.square().is_under(reach.square())
+    gap.is_true(shapes) and gap.width.square().is_under(cutoff.square())
   }
 
   claim every b in 0..shapes.size {
-    every a in 0..b { accounts_for(result, reach, shapes, a, b) }
+    every a in 0..b { accounts_for(result, cutoff, shapes, a, b) }
   }
 
   claim are_in_order(result)
 
   order = left_to_right(shapes)
-  millimeters = reach.rounded_up()
+  millimeters = cutoff.rounded_up()
   var gaps = List<Gap>()
   for position, left in order {
     bounds = shapes[left].bounds
     for next in position + 1..order.size {
       invariant every gap in gaps {
-        gap.is_true(shapes) and gap.width.square().is_under(reach.square())
+        gap.is_true(shapes) and gap.width.square().is_under(cutoff.square())
       }
 
       invariant every i in 0..position {
-        every j in i + 1..order.size { accounts_for(gaps, reach, shapes, order[i], order[j]) }
+        every j in i + 1..order.size { accounts_for(gaps, cutoff, shapes, order[i], order[j]) }
       }
 
-      invariant every j in position + 1..next { accounts_for(gaps, reach, shapes, left, order[j]) }
+      invariant every j in position + 1..next { accounts_for(gaps, cutoff, shapes, left, order[j]) }
 
       right = order[next]
       if shapes[right].bounds.low.x - bounds.high.x >= millimeters {
-        prove every j in next..order.size { accounts_for(gaps, reach, shapes, left, order[j]) } by {
-          too_far_right(shapes, left, order[j], reach, millimeters)
+        prove every j in next..order.size {
+          accounts_for(gaps, cutoff, shapes, left, order[j])
+        } by {
+          too_far_right(shapes, left, order[j], cutoff, millimeters)
         }
 
         break
       }
 
-      if bounds.squared_distance(shapes[right].bounds) > reach.whole {
-        proof too_far_apart(shapes, left, right, reach)
+      if bounds.squared_distance(shapes[right].bounds) > cutoff.whole {
+        proof too_far_apart(shapes, left, right, cutoff)
         continue
       }
 
       link = Link { first: min(left, right), second: max(left, right) }
       span = shapes[link.first].span_to(shapes[link.second])
-      if not span.length.is_less_than(reach) { continue }
+      if not span.length.is_less_than(cutoff) { continue }
       gaps.push(Gap { link, width: span.length, middle: span.middle() })
     }
   }
 
   prove every b in 0..shapes.size {
-    every a in 0..b { accounts_for(gaps, reach, shapes, a, b) }
+    every a in 0..b { accounts_for(gaps, cutoff, shapes, a, b) }
   }
 
   gaps.sort_with((a, b) => a.width.is_less_than(b.width))
@@ -113,23 +115,23 @@ fn left_to_right(shapes: [Shape]) -> List<Size> {
   List.filled_by(shapes.size, index => Size(index)).sorted_by(index => shapes[index].bounds.low.x)
 }
 
-proof fn too_far_apart(shapes: [Shape], a: Int, b: Int, reach: Distance) {
+proof fn too_far_apart(shapes: [Shape], a: Int, b: Int, cutoff: Distance) {
   require 0 <= a < shapes.size and 0 <= b < shapes.size
-  require shapes[a].bounds.squared_distance(shapes[b].bounds) > reach.whole
-  claim not gap_between(shapes, a, b).is_under(reach.square())
+  require shapes[a].bounds.squared_distance(shapes[b].bounds) > cutoff.whole
+  claim not gap_between(shapes, a, b).is_under(cutoff.square())
 
-  prove not span_between(shapes, a, b).length.is_less_than(reach)
+  prove not span_between(shapes, a, b).length.is_less_than(cutoff)
 }
 
-proof fn too_far_right(shapes: [Shape], a: Int, b: Int, reach: Distance, millimeters: Size) {
+proof fn too_far_right(shapes: [Shape], a: Int, b: Int, cutoff: Distance, millimeters: Size) {
   require 0 <= a < shapes.size and 0 <= b < shapes.size
   require shapes[b].bounds.low.x - shapes[a].bounds.high.x >= millimeters
-  require millimeters * millimeters * reach.denominator >= reach.numerator()
-  claim not gap_between(shapes, a, b).is_under(reach.square())
+  require millimeters * millimeters * cutoff.denominator >= cutoff.numerator()
+  claim not gap_between(shapes, a, b).is_under(cutoff.square())
 
   spec length = span_between(shapes, a, b).length
   prove length.whole >= millimeters * millimeters
-  prove not length.is_less_than(reach)
+  prove not length.is_less_than(cutoff)
 }
 
 // Whether a ray that runs from `start` toward +x crosses the gap's link an odd number of times.

@@ -1,19 +1,21 @@
 import ./sketch { shape_of }
 
 type Small = Int where -8 <= it <= 8
-type Reach = Int where 0 <= it <= 300
+type Cutoff = Int where 0 <= it <= 300
 
-test "the sweep misses no gap, and sorts them" (drawn: List<[(Small, Small); 2]>, thirds: Reach) {
+test "the sweep misses no gap, and sorts them" (drawn: List<[(Small, Small); 2]>, thirds: Cutoff) {
   shapes = drawn.first_items(12).map(ends => shape_of(ends.map(((x, y)) => (Int(x), Int(y)))))
-  reach = Distance.from_square(thirds, 3)
+  cutoff = Distance.from_square(thirds, 3)
   var expected = List<(Int, Int)>()
   for first, shape in shapes {
     for second in first + 1..shapes.size {
-      if shape.span_to(shapes[second]).length.is_less_than(reach) { expected.push((first, second)) }
+      if shape.span_to(shapes[second]).length.is_less_than(cutoff) {
+        expected.push((first, second))
+      }
     }
   }
 
-  gaps = narrower_than(reach, shapes)
+  gaps = narrower_than(cutoff, shapes)
   expect gaps.map(gap => (Int(gap.link.first), Int(gap.link.second))).sorted() == expected
   for index in 1..gaps.size {
     expect not gaps[index].width.is_less_than(gaps[index - 1].width)

@@ -292,17 +292,23 @@ test "a destination can't be named like a table that's added for its chairs" {
 }
 
 // Every character of ASCII that's printed, but for the digits, which would make another number.
-fn side_marks() -> List<Text> {
+fn side_characters() -> List<Text> {
   List
     .filled_by(95, index => u8(32 + index))
     .filter(byte => not byte.is_digit())
     .map(byte => "{Char(byte)}")
 }
 
-test "whatever mark is put on a side's number, the side is taken or its line is refused" {
+test "whatever character is put on a side's number, the side is taken or its line is refused" {
   gap = each("", " ")
-  for mark in side_marks() {
-    for sides in ["{mark}1 3", "1 {mark}3", "1{mark}3", "{mark}1 {mark}3", "{mark}3 1  # front"] {
+  for character in side_characters() {
+    for sides in [
+      "{character}1 3",
+      "1 {character}3",
+      "1{character}3",
+      "{character}1 {character}3",
+      "{character}3 1  # front",
+    ] {
       plan = parse("{sample}\nreach dice:{gap}{sides}") catch mistake {
         expect mistake.line_number == 10
         continue
@@ -316,7 +322,7 @@ test "whatever mark is put on a side's number, the side is taken or its line is 
 test "only a reach line's comment is refused, and only for beginning with a digit" {
   reach = "{sample}\nreach dice: 1 "
   expect parse("{reach}#") == parse(reach)
-  for mark in side_marks() { expect parse("{reach}#{mark}2 #3") == parse(reach) }
+  for character in side_characters() { expect parse("{reach}#{character}2 #3") == parse(reach) }
 
   for digit in "0123456789\u{663}\u{ff13}".chars {
     expect refused_line("{reach}#{digit}") == 10

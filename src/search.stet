@@ -5,7 +5,7 @@ part of survey
 type Search {
   shapes: [Shape],
   entrance: ProofOnly<Point>,
-  reach: ProofOnly<Distance>,
+  cutoff: ProofOnly<Distance>,
   forest: Forest,
   gaps: List<Gap>,
   links: List<Link>,
@@ -23,21 +23,21 @@ type Search {
   }
   claim gaps.are_in_order(@gaps)
   claim every b in 0..@shapes.size {
-    every a in 0..b { gaps.accounts_for(@gaps, @reach, @shapes, a, b) }
+    every a in 0..b { gaps.accounts_for(@gaps, @cutoff, @shapes, a, b) }
   }
 
-// A footprint as wide as `reach` has to fit at the entrance.
-fn Search.new(shapes: [Shape], entrance: Point, reach: Distance) -> Search {
-  claim result.shapes == shapes and result.entrance == entrance and result.reach == reach
+// A footprint as wide as `cutoff` has to fit at the entrance.
+fn Search.new(shapes: [Shape], entrance: Point, cutoff: Distance) -> Search {
+  claim result.shapes == shapes and result.entrance == entrance and result.cutoff == cutoff
 
-  found = gaps.narrower_than(reach, shapes)
+  found = gaps.narrower_than(cutoff, shapes)
   links = found.map(gap => gap.link)
   levels = found.map(gap => gap.levels(shapes))
   is_crossed_from_entrance = found.map(gap => gap.is_crossed_by_ray(entrance.exact(), shapes))
   Search {
     shapes,
     entrance: proof_only(entrance),
-    reach: proof_only(reach),
+    cutoff: proof_only(cutoff),
     forest: Forest(shapes.size, links),
     gaps: found,
     links,
@@ -55,7 +55,7 @@ spec fn Search.trip_to(self, destination: Stop) -> Trip {
 fn Search.first_ring(self, destination: Stop, end_width: Distance) -> List<Step>? {
   spec route = @trip_to(destination)
 
-  proved require not @reach.square().is_under(end_width.square())
+  proved require not @cutoff.square().is_under(end_width.square())
 
   claim if result is none { route.passes_every_fence(end_width.square()) }
   claim if result is some(ring) {

@@ -83,7 +83,7 @@ proof fn no_narrower_fence(
   spec route = search.trip_to(destination)
 
   require search.has_crossings(destination, is_crossed) and limit <= is_crossed.size
-  require not search.reach.square().is_under(width)
+  require not search.cutoff.square().is_under(width)
   require every index, gap in search.gaps {
     index < limit or not gap.width.square().is_under(width)
   }
@@ -126,14 +126,14 @@ proof fn narrow_gap_is_listed(
   spec route = search.trip_to(destination)
 
   require route.is_link(a, b) and route.gap(a, b).is_under(width)
-  require not search.reach.square().is_under(width)
+  require not search.cutoff.square().is_under(width)
   require every index, gap in search.gaps {
     index < limit or not gap.width.square().is_under(width)
   }
 
   claim search.lists(a, b, limit)
 
-  prove gaps.accounts_for(search.gaps, search.reach, search.shapes, min(a, b), max(a, b))
+  prove gaps.accounts_for(search.gaps, search.cutoff, search.shapes, min(a, b), max(a, b))
 }
 
 proof fn fence_is_a_ring(

@@ -125,7 +125,7 @@ pub fn Survey.new(plan: Plan, unit: Unit = :centimeters) -> Survey {
 
   start = Start(plan.entrance, shapes)
   options = plan.destinations.map(destination => start.arrivals_at(destination.goal))
-  search = Search(shapes, plan.entrance, widest_reach(options))
+  search = Search(shapes, plan.entrance, widest_cutoff(options))
   var limits = List<Limit>(), stops = List<Stop>(), numbering = Numbering {}
   for done, arrivals in options {
     invariant Survey { limits, stops, barriers: numbering.barriers }.is_true_of_first(
