@@ -3,45 +3,45 @@
 // program.
 import random
 
-// In millimeters.
-pub data Spot { x: Int, y: Int }
+// A point on whole millimeters.
+pub data WholePoint { x: Int, y: Int }
 
 // `outline` is convex, and makes positive turns. It includes a table's chairs.
-pub data Item { label: Text, outline: List<Spot> }
+pub data Item { label: Text, outline: List<WholePoint> }
 
 // `item` is its index among the items, and `corners` are as they're written.
-pub data Table { item: Size, corners: List<Spot>, has_chairs: Bool }
+pub data Table { item: Size, corners: List<WholePoint>, has_chairs: Bool }
 
 // The destinations are called d0, d1 and so on.
 pub data Hall {
   text: Text,
   items: List<Item>,
   tables: List<Table>,
-  entrance: Spot,
-  destinations: List<Spot>,
+  entrance: WholePoint,
+  destinations: List<WholePoint>,
 }
 
-pub fn cross(a: Spot, b: Spot, c: Spot) -> Int {
+pub fn cross(a: WholePoint, b: WholePoint, c: WholePoint) -> Int {
   (b.x - a.x) * (c.y - a.y) - (b.y - a.y) * (c.x - a.x)
 }
 
-fn square_between(a: Spot, b: Spot) -> Int { (b.x - a.x).pow(2) + (b.y - a.y).pow(2) }
+fn square_between(a: WholePoint, b: WholePoint) -> Int { (b.x - a.x).pow(2) + (b.y - a.y).pow(2) }
 
-pub fn sides(corners: [Spot]) -> List<(Spot, Spot)> {
+pub fn sides(corners: [WholePoint]) -> List<(WholePoint, WholePoint)> {
   List.filled_by(corners.size, index => (corners[index], corners[(index + 1) % corners.size]))
 }
 
 // The convex hull by gift wrapping, from its leftmost corner.
-fn wrapped(spots: [Spot]) -> List<Spot> {
-  start = spots.min_by(spot => (spot.x, spot.y)) else panic("no spots")
-  var corners = List<Spot>(), at = start
+fn wrapped(points: [WholePoint]) -> List<WholePoint> {
+  start = points.min_by(point => (point.x, point.y)) else panic("no points")
+  var corners = List<WholePoint>(), at = start
   loop {
     corners.push(at)
     var next = at
-    for spot in spots {
-      side = cross(at, next, spot)
-      if side < 0 or (side == 0 and square_between(at, spot) > square_between(at, next)) {
-        next = spot
+    for point in points {
+      side = cross(at, next, point)
+      if side < 0 or (side == 0 and square_between(at, point) > square_between(at, next)) {
+        next = point
       }
     }
 
@@ -60,36 +60,36 @@ fn neighbors(allowance: Int, component: Int, squared_length: Int) -> [Int; 2] {
 }
 
 // As NOTES.md has it: each side's strip goes straight out, and its corners are rounded outward.
-fn with_chairs(corners: [Spot], allowances: [Int]) -> List<Spot> {
+fn with_chairs(corners: [WholePoint], allowances: [Int]) -> List<WholePoint> {
   direction = sides(corners).sum(((from, to)) => cross(corners[0], from, to)).sign()
-  var spots = copy corners
+  var points = copy corners
   for index, (from, to) in sides(corners) {
     squared_length = square_between(from, to)
     for dx in neighbors(allowances[index], direction * (to.y - from.y), squared_length) {
       for dy in neighbors(allowances[index], direction * (from.x - to.x), squared_length) {
-        spots.extend([from, to].map(end => Spot { x: end.x + dx, y: end.y + dy }))
+        points.extend([from, to].map(end => WholePoint { x: end.x + dx, y: end.y + dy }))
       }
     }
   }
 
-  wrapped(spots)
+  wrapped(points)
 }
 
 pub fn in_centimeters(millimeters: Int) -> Text {
   "{if millimeters < 0 { "-" } else { "" }}{millimeters.abs() / 10}.{millimeters.abs() % 10}"
 }
 
-fn spots_text(spots: [Spot]) -> Text {
-  spots.map(spot => "{in_centimeters(spot.x)},{in_centimeters(spot.y)}").join(" ")
+fn points_text(points: [WholePoint]) -> Text {
+  points.map(point => "{in_centimeters(point.x)},{in_centimeters(point.y)}").join(" ")
 }
 
 fn one_of(edit rng: random.Rng, choices: [Int]) -> Int { choices[rng.below(choices.size)] }
 
-// Spots lie up to `jitter` off a lattice of 13 by 13. With none, things often touch, tie or line
+// Points lie up to `jitter` off a lattice of 13 by 13. With none, things often touch, tie or line
 // up, and with 1 mm they nearly do.
 type Drafter {
   rng: random.Rng,
-  origin: Spot,
+  origin: WholePoint,
   step: Int,
   jitter: Int,
   text: Text,
@@ -103,44 +103,44 @@ fn Drafter.new(seed: u64) -> Drafter {
   jitter = one_of(edit rng, [0, 1, step])
   (low, high) = (-10_000_000, 10_000_000 - 12 * step - jitter)
   starts = [low, high, -6 * step, rng.between(low, high)]
-  origin = Spot { x: one_of(edit rng, starts), y: one_of(edit rng, starts) }
+  origin = WholePoint { x: one_of(edit rng, starts), y: one_of(edit rng, starts) }
   Drafter { rng, origin, step, jitter, text: "", items: [] }
 }
 
-fn Drafter.spot(edit self, column: Int, row: Int) -> Spot {
-  Spot {
+fn Drafter.point(edit self, column: Int, row: Int) -> WholePoint {
+  WholePoint {
     x: @origin.x + column.clamp(0, 12) * @step + @rng.between(0, @jitter),
     y: @origin.y + row.clamp(0, 12) * @step + @rng.between(0, @jitter),
   }
 }
 
-fn Drafter.spots_near(edit self, count: Size, spread: Int) -> List<Spot> {
+fn Drafter.points_near(edit self, count: Size, spread: Int) -> List<WholePoint> {
   (column, row) = (@rng.between(0, 12), @rng.between(0, 12))
-  var spots = List<Spot>()
+  var points = List<WholePoint>()
   for _ in 0..count {
     (across, down) = (@rng.between(-spread, spread), @rng.between(-spread, spread))
-    spots.push(@spot(column + across, row + down))
+    points.push(@point(column + across, row + down))
   }
 
-  spots
+  points
 }
 
-fn Drafter.add_wall(edit self, take spots: List<Spot>) {
-  spots.dedup()
-  if spots.size < 2 { return }
+fn Drafter.add_wall(edit self, take points: List<WholePoint>) {
+  points.dedup()
+  if points.size < 2 { return }
   name = "wall w{@items.size}"
-  @text.add("{name}: {spots_text(spots)}\n")
-  for part in 1..spots.size {
-    label = if spots.size == 2 { name } else { "{name} (part {part})" }
-    @items.push(Item { label, outline: wrapped([spots[part - 1], spots[part]]) })
+  @text.add("{name}: {points_text(points)}\n")
+  for part in 1..points.size {
+    label = if points.size == 2 { name } else { "{name} (part {part})" }
+    @items.push(Item { label, outline: wrapped([points[part - 1], points[part]]) })
   }
 }
 
 fn Drafter.add_table(edit self) {
-  spots = @spots_near(@rng.between(2, 5), 2)
-  hull = wrapped(match spots {
-    [a, b] => [a, b, Spot { x: a.x, y: b.y }, Spot { x: b.x, y: a.y }]
-    else => spots
+  points = @points_near(@rng.between(2, 5), 2)
+  hull = wrapped(match points {
+    [a, b] => [a, b, WholePoint { x: a.x, y: b.y }, WholePoint { x: b.x, y: a.y }]
+    else => points
   })
 
   if hull.size < 3 { return }
@@ -157,7 +157,7 @@ fn Drafter.add_table(edit self) {
   allowances = List.filled_by(corners.size, side => written.get(side) else written.first() else 0)
   chairs = if written.is_empty() { "" } else { " chairs " + written.map(in_centimeters).join(" ") }
   label = "table t{@items.size}"
-  @text.add("{label}: {spots_text(corners)}{chairs}\n")
+  @text.add("{label}: {points_text(corners)}{chairs}\n")
   @tables.push(Table {
     item: @items.size,
     corners,
@@ -167,22 +167,22 @@ fn Drafter.add_table(edit self) {
   @items.push(Item { label, outline: with_chairs(corners, allowances) })
 }
 
-// Most spots of a crowded floor are limited by their own room, so this takes the best of a few.
-fn Drafter.roomy_spot(edit self) -> Spot {
-  var spots = List<Spot>()
-  for _ in 0..@rng.between(1, 12) { spots.append(@spots_near(1, 0)) }
-  spots.max_by(spot => {
-    @items.map(item => distance(place_of(spot), item.outline)).min() else 0.0
-  }) else panic("no spots")
+// Most points of a crowded floor are limited by their own room, so this takes the best of a few.
+fn Drafter.roomy_point(edit self) -> WholePoint {
+  var points = List<WholePoint>()
+  for _ in 0..@rng.between(1, 12) { points.append(@points_near(1, 0)) }
+  points.max_by(point => {
+    @items.map(item => distance(place_of(point), item.outline)).min() else 0.0
+  }) else panic("no points")
 }
 
 pub fn draw_hall(seed: u64) -> Hall {
   var drafter = Drafter(seed)
 
   // The outer wall, with a door that may be shut.
-  var outer = List<Spot>()
+  var outer = List<WholePoint>()
   for (column, row) in [(0, 0), (12, 0), (12, 12), (0, 12), (0, drafter.rng.between(0, 3))] {
-    outer.push(drafter.spot(column, row))
+    outer.push(drafter.point(column, row))
   }
 
   if drafter.rng.below(8) > 0 { drafter.add_wall(outer) }
@@ -190,16 +190,16 @@ pub fn draw_hall(seed: u64) -> Hall {
     if drafter.rng.chance(0.5) {
       drafter.add_table()
     } else {
-      drafter.add_wall(drafter.spots_near(drafter.rng.between(2, 3), 6))
+      drafter.add_wall(drafter.points_near(drafter.rng.between(2, 3), 6))
     }
   }
 
-  entrance = drafter.roomy_spot()
-  drafter.text.add("entrance: {spots_text([entrance])}\n")
-  var destinations = List<Spot>()
+  entrance = drafter.roomy_point()
+  drafter.text.add("entrance: {points_text([entrance])}\n")
+  var destinations = List<WholePoint>()
   for index in 0..4 {
-    destinations.push(drafter.roomy_spot())
-    drafter.text.add("destination d{index}: {spots_text([destinations[index]])}\n")
+    destinations.push(drafter.roomy_point())
+    drafter.text.add("destination d{index}: {points_text([destinations[index]])}\n")
   }
 
   Hall { text: drafter.text, items: drafter.items, tables: drafter.tables, entrance, destinations }
@@ -235,12 +235,12 @@ pub fn draw_reaches(hall: Hall, seed: u64) -> (Text, List<Reach>) {
 // A point anywhere, for what needn't be exact.
 pub data Place { x: F64, y: F64 }
 
-pub fn place_of(spot: Spot) -> Place { Place { x: F64(spot.x), y: F64(spot.y) } }
+pub fn place_of(point: WholePoint) -> Place { Place { x: F64(point.x), y: F64(point.y) } }
 
 pub fn Place.distance_to(self, other: Place) -> F64 { (@x - other.x).hypot(@y - other.y) }
 
 // The outline's nearest point, which is the place itself if that's inside.
-pub fn nearest_place(place: Place, outline: [Spot]) -> Place {
+pub fn nearest_place(place: Place, outline: [WholePoint]) -> Place {
   var nearest = place_of(outline[0]), is_inside = outline.size > 2
   for (from, to) in sides(outline) {
     if from == to { continue }
@@ -255,6 +255,6 @@ pub fn nearest_place(place: Place, outline: [Spot]) -> Place {
   if is_inside { place } else { nearest }
 }
 
-pub fn distance(place: Place, outline: [Spot]) -> F64 {
+pub fn distance(place: Place, outline: [WholePoint]) -> F64 {
   place.distance_to(nearest_place(place, outline))
 }

@@ -2,7 +2,7 @@
 // a gap is the widest empty strip between two outlines, and a chain of obstacles separates two
 // places if it winds around one more often than around the other.
 import big { Integer }
-import ./drawn_hall { Hall, Place, Spot, cross, nearest_place, place_of, sides }
+import ./drawn_hall { Hall, Place, WholePoint, cross, nearest_place, place_of, sides }
 
 // `across / √squared_unit`, in millimeters.
 pub data Length { across: Int, squared_unit: Int }
@@ -62,15 +62,15 @@ fn narrowest(lengths: [Length]) -> Length {
 }
 
 // The widest strip runs along a side, or across the line between two corners.
-fn widest_strip(first: [Spot], second: [Spot]) -> Length {
+fn widest_strip(first: [WholePoint], second: [WholePoint]) -> Length {
   directions = sides(first).map(((from, to)) => (to.y - from.y, from.x - to.x))
     + sides(second).map(((from, to)) => (from.y - to.y, to.x - from.x))
     + first.flat_map(from => second.map(to => (to.x - from.x, to.y - from.y)))
 
   var widest = Length { across: 0, squared_unit: 1 }
   for (dx, dy) in directions {
-    start = first.map(spot => spot.x * dx + spot.y * dy).max() else panic("no corners")
-    end = second.map(spot => spot.x * dx + spot.y * dy).min() else panic("no corners")
+    start = first.map(point => point.x * dx + point.y * dy).max() else panic("no corners")
+    end = second.map(point => point.x * dx + point.y * dy).min() else panic("no corners")
     strip = Length { across: end - start, squared_unit: dx * dx + dy * dy }
     if end > start and widest.is_under(strip) { widest = strip }
   }
@@ -79,9 +79,9 @@ fn widest_strip(first: [Spot], second: [Spot]) -> Length {
 }
 
 // A nearest point of each outline.
-fn bridge(first: [Spot], second: [Spot]) -> (Place, Place) {
-  var bridges = first.map(spot => (place_of(spot), nearest_place(place_of(spot), second)))
-    + second.map(spot => (nearest_place(place_of(spot), first), place_of(spot)))
+fn bridge(first: [WholePoint], second: [WholePoint]) -> (Place, Place) {
+  var bridges = first.map(point => (place_of(point), nearest_place(place_of(point), second)))
+    + second.map(point => (nearest_place(place_of(point), first), place_of(point)))
   for (a, b) in sides(first) {
     for (c, d) in sides(second) {
       (before, after) = (F64(cross(c, d, a)), F64(cross(c, d, b)))
@@ -157,9 +157,9 @@ pub data Clearance { length: Length, nearest: List<Text> }
 // `end` is where the footprint's middle is headed, and `side` is for a table.
 pub data Answer { name: Text, width: Length?, cause: Cause, end: Place, side: Int? = none }
 
-pub fn clearance_at(spot: Spot, hall: Hall) -> Clearance {
-  length = narrowest(hall.items.map(item => widest_strip([spot], item.outline)))
-  nearest = hall.items.filter(item => not length.is_under(widest_strip([spot], item.outline)))
+pub fn clearance_at(point: WholePoint, hall: Hall) -> Clearance {
+  length = narrowest(hall.items.map(item => widest_strip([point], item.outline)))
+  nearest = hall.items.filter(item => not length.is_under(widest_strip([point], item.outline)))
   Clearance { length, nearest: nearest.map(item => item.label) }
 }
 

@@ -1,6 +1,6 @@
 // Holds the report on a drawn hall to the exact model, word for word. Only the choice among
 // barriers that tie, and of a place along a gap with parallel sides, is left to the program.
-import ./drawn_hall { Hall, Place, Spot, distance }
+import ./drawn_hall { Hall, Place, distance }
 import ./exact_model { Answer, Clearance, Length, Pair, Required, cuts_off }
 
 fn length_text(length: Length, in_inches: Bool) -> Text {

@@ -2,7 +2,7 @@
 // another way: it stays in the plan's own axes, looks for a line between two things to tell that
 // they're apart, and moves the footprint to where it stands for each width that it tries.
 import big { Integer }
-import ./drawn_hall { Hall, Item, Place, Reach, Spot, cross, sides }
+import ./drawn_hall { Hall, Item, Place, Reach, WholePoint, cross, sides }
 import ./exact_model { Answer, Length, Pair, clearance_at, cuts_off }
 
 data Vector { x: Integer, y: Integer }
@@ -19,7 +19,7 @@ fn Vector.dot(self, other: Vector) -> Integer { @x.mul(other.x).add(@y.mul(other
 fn Vector.turned(self) -> Vector { Vector { x: @y, y: @x.neg() } }
 
 // Away from an outline that makes positive turns.
-fn outward(from: Spot, to: Spot) -> Vector { vector(to.y - from.y, from.x - to.x) }
+fn outward(from: WholePoint, to: WholePoint) -> Vector { vector(to.y - from.y, from.x - to.x) }
 
 // A side's line. Its points are in millimeters times `scale`, and `normal` is as long as the side.
 data Line { middle: Vector, spot: Vector, normal: Vector, scale: Int }
@@ -37,15 +37,15 @@ fn line_of(hall: Hall, reach: Reach, number: Int) -> Line {
   Line { middle, spot: middle.plus(normal.times(2 * farthest)), normal, scale: 2 * squared_length }
 }
 
-fn Line.scaled(self, spot: Spot) -> Vector { vector(spot.x, spot.y).times(@scale) }
+fn Line.scaled(self, point: WholePoint) -> Vector { vector(point.x, point.y).times(@scale) }
 
 // If an outline is apart from the line or from a lane, it's apart in one of these directions.
-fn Line.directions(self, outline: [Spot]) -> List<Vector> {
+fn Line.directions(self, outline: [WholePoint]) -> List<Vector> {
   [@normal, @normal.times(-1), @normal.turned(), @normal.turned().times(-1)]
     + sides(outline).map(((from, to)) => outward(from, to))
 }
 
-fn Line.touches(self, outline: [Spot]) -> Bool {
+fn Line.touches(self, outline: [WholePoint]) -> Bool {
   not @directions(outline).any(direction => {
     outline.all(corner => {
       [@middle, @spot].all(end => end.minus(@scaled(corner)).dot(direction).sign() > 0)
@@ -66,7 +66,7 @@ fn Line.standing_place(self, width: Int) -> Place {
   Place { x: parts[0], y: parts[1] }
 }
 
-fn Line.overlaps(self, width: Int, outline: [Spot]) -> Bool {
+fn Line.overlaps(self, width: Int, outline: [WholePoint]) -> Bool {
   radius = @radius(width)
   (center, square) = (@spot.plus(radius), radius.dot(radius))
   for (from, to) in sides(outline) {
@@ -85,7 +85,7 @@ fn Line.overlaps(self, width: Int, outline: [Spot]) -> Bool {
 }
 
 // The lane is a rectangle as wide as the footprint, from the side to the footprint's middle.
-fn Line.lane_overlaps(self, width: Int, outline: [Spot]) -> Bool {
+fn Line.lane_overlaps(self, width: Int, outline: [WholePoint]) -> Bool {
   radius = @radius(width)
   lane = [@middle, @spot.plus(radius)].flat_map(end => [
     end.plus(radius.turned()),

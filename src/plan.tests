@@ -1,4 +1,4 @@
-import ./drawn_hall { Item, Spot, draw_hall }
+import ./drawn_hall { Item, WholePoint, draw_hall }
 
 const sample = """
   # Every kind of line
@@ -31,18 +31,18 @@ test "reads every kind of line" {
     == [Destination { name: "First aid", goal: :point(Point { x: 9000, y: 3000 }) }]
 }
 
-fn spot_of(point: Point) -> Spot { Spot { x: point.x, y: point.y } }
+fn whole_point_of(point: Point) -> WholePoint { WholePoint { x: point.x, y: point.y } }
 
 test "every obstacle of a drawn hall takes up exactly the floor that it should" (seed: u64) {
   hall = draw_hall(seed)
   plan = parse(hall.text)
   expect plan.obstacles.map(obstacle => {
-    Item { label: obstacle.label, outline: obstacle.shape.corners.map(spot_of) }
+    Item { label: obstacle.label, outline: obstacle.shape.corners.map(whole_point_of) }
   }) == hall.items
 
-  expect spot_of(plan.entrance) == hall.entrance
+  expect whole_point_of(plan.entrance) == hall.entrance
   expect plan.destinations.map(destination => destination.goal)
-    == hall.destinations.map(spot => Goal.point(Point { x: spot.x, y: spot.y }))
+    == hall.destinations.map(point => Goal.point(Point { x: point.x, y: point.y }))
 }
 
 test "keeps all the words of a name" {
