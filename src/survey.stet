@@ -1,9 +1,16 @@
 // Finds what limits the footprint on its way from the entrance to each destination.
 //
-// A footprint is stopped either by a ring of obstacles whose gaps are all too narrow for it, or by
-// not fitting at one of the two ends. So the limit is the narrowest of three things: the room at
-// the entrance, the room at the destination, and the first ring to separate them. A table has such
-// a trip to each allowed side, and the best one counts.
+// A footprint is stopped either by a fence whose gaps are all too narrow for it, or by not fitting
+// at one of the two ends. So the limit is the narrowest of three things: the room at the entrance,
+// the room at the destination, and the first ring to separate them. A table has such a trip to each
+// allowed side, and the best one counts. README.md says how a fence, a ring and a barrier differ.
+//
+// This file has the results, and puts together the work of its parts:
+// - arrivals.stet finds the ways to each destination, and the room at their ends.
+// - search.stet finds the first ring across one of those ways.
+// - best_side.stet chooses among a table's.
+// - barriers.stet numbers the rings that limit a row.
+// - survey_theorems.stet has what's proved of the whole, and each file of proofs has lemmas.
 import ./approach { Berth }
 import ./clearance { Clearance, no_room_to_spare }
 import ./distance { Distance, Ratio }
