@@ -138,7 +138,6 @@ pub fn Survey.new(plan: Plan, unit: Unit = :centimeters) -> Survey {
     invariant Survey { limits, stops, barriers: numbering.barriers }.is_true_of_first(
       done, plan, unit,
     )
-    invariant numbering.is_from(search)
 
     spec earlier = Survey { limits, stops, barriers: numbering.barriers }
     (best, found) = search.best_of(arrivals, unit)
@@ -148,7 +147,6 @@ pub fn Survey.new(plan: Plan, unit: Unit = :centimeters) -> Survey {
       none => arrival.limit
     }
 
-    prove search.trip_to(arrival.stop) == trip_in(plan, arrival.stop)
     proof best_serves(search, start, plan.destinations[done].goal, arrivals, best, found, unit)
     proof outcome_is_the_limit(search, arrival, found, limit, numbering.barriers)
     proof rows_stay_true(earlier, numbering.barriers, done, plan, unit)

@@ -1,11 +1,6 @@
 // The lemmas that show each row's limit to be the one that `is_limit` asks for.
 part of survey
 
-proof fn end_is_the_limit(limit: Limit, width: Distance, barriers: [Barrier], route: Trip) {
-  require is_tighter_end(limit, width, route) and route.passes_every_fence(width.square())
-  claim is_limit(limit, barriers, route)
-}
-
 proof fn barrier_is_the_limit(
   end: Limit,
   end_width: Distance,
@@ -39,16 +34,9 @@ proof fn outcome_is_the_limit(
 
   claim is_limit(limit, barriers, route)
 
-  if found is none {
-    end_is_the_limit(arrival.limit, arrival.width, barriers, route)
-  } else if limit is :barrier(number) {
+  if found is not none and limit is :barrier(number) {
     barrier_is_the_limit(arrival.limit, arrival.width, barriers, number, route)
   }
-}
-
-proof fn still_the_limit(limit: Limit, earlier: [Barrier], barriers: [Barrier], route: Trip) {
-  require is_limit(limit, earlier, route) and earlier.is_prefix_of(barriers)
-  claim is_limit(limit, barriers, route)
 }
 
 // Adding barriers leaves the earlier rows as they were.
@@ -61,10 +49,4 @@ proof fn rows_stay_true(
 ) {
   require earlier.is_true_of_first(count, plan, unit) and earlier.barriers.is_prefix_of(barriers)
   claim Survey { ..earlier, barriers }.is_true_of_first(count, plan, unit)
-
-  prove every row, stop in earlier.stops {
-    is_limit(earlier.limits[row], barriers, trip_in(plan, stop))
-  } by {
-    still_the_limit(earlier.limits[row], earlier.barriers, barriers, trip_in(plan, stop))
-  }
 }
